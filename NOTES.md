@@ -1,0 +1,14 @@
+# Notes
+
+## Open questions
+- **What may a rule's cost depend on?** SPEC.md says only "a cost per rule". Here it depends on the rule's value, and is 1 unless the caller says otherwise. It can't depend on the rule's prefix or range.
+- **May a rule say "no match"?** Here it may not: a key that must have no match is covered by no rule at all. A caller whose format has such rules can make "deny" one of the values.
+- **What if the given regions overlap?** They're read as a table of that style is: the longest prefix wins, or the first range. A key doesn't have to satisfy the other regions that it's in.
+
+## Rules that must always hold
+1. Every key that I care about gets a value that I said was acceptable.
+2. A key that I said must have no match has none.
+3. No table in the same style does that for less.
+4. Every rule in the table that I get decides some key.
+5. I'm only told that there's no such table when there really is none.
+6. Comparing two tables shows every key on which they differ, and no other.
