@@ -1,0 +1,34 @@
+// Finds the cheapest table of prefix or range rules that gives every key an acceptable value.
+//
+// This module has what the two rule styles share. The tables are in `prefix` and `range`.
+
+pub module
+
+// What a region of keys has to resolve to.
+pub type Want<V: Owned> =
+  | exactly(V)
+  | one_of(List<V>)
+  | no_match  // No rule may cover these keys.
+  | no_match_or(List<V>)
+  | anything
+
+// Whether a key may have this outcome, where none means that no rule matches it.
+pub fn Want.accepts<V: Owned + Equal>(self, outcome: V?) -> Bool {
+  claim if outcome is none { result == (self is :no_match | :no_match_or(_) | :anything) }
+  claim if outcome is some(value) {
+    result == match self {
+      :exactly(wanted) => value == wanted
+      :one_of(values) | :no_match_or(values) => values.has(value)
+      :no_match => false
+      :anything => true
+    }
+  }
+
+  match self {
+    :exactly(wanted) => outcome is some(value) and value == wanted
+    :one_of(values) => outcome is some(value) and values.has(value)
+    :no_match => outcome is none
+    :no_match_or(values) => if outcome is some(value) { values.has(value) } else { true }
+    :anything => true
+  }
+}
