@@ -1,0 +1,27 @@
+// Slow, plain versions of what range tables do, and small inputs to try them on.
+
+import ../range { Rule, Table }
+
+// With so few keys and values, generated rules often overlap and agree.
+pub type Point = Int where 0 <= it <= 7
+pub type Color = red | green | blue
+
+pub data Stroke<V: Owned> { one_end: Point, other_end: Point, value: V }
+
+pub fn table_of<V: Owned + Copy>(strokes: [Stroke<V>]) -> Table<V> {
+  Table.new(strokes.map(stroke => Rule<V> {
+    low: min(stroke.one_end, stroke.other_end),
+    high: max(stroke.one_end, stroke.other_end),
+    value: stroke.value,
+  }))
+}
+
+pub fn first_match<V: Owned + Copy>(rules: [Rule<V>], key: Int) -> V? {
+  for rule in rules {
+    if rule.low <= key <= rule.high { return rule.value }
+  }
+
+  none
+}
+
+pub fn rule<V: Owned>(low: Int, high: Int, take value: V) -> Rule<V> { Rule { low, high, value } }

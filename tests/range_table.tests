@@ -1,0 +1,23 @@
+import ../range { Backwards, Table }
+import ./range_model { Color, Stroke, first_match, rule, table_of }
+
+test "the first rule that covers a key decides it" {
+  table = Table.new([rule(5, 5, 1), rule(0, 9, 2), rule(8, 12, 3)])
+  found = [-1, 0, 4, 5, 6, 9, 10, 12, 13].map(key => table.lookup(key))
+  expect found == [none, 2, 2, 1, 2, 2, 3, 3, none]
+}
+
+test "a range may reach either end of the Ints" {
+  table = Table.new([rule(Int.max_value(), Int.max_value(), 1), rule(Int.min_value(), 0, 2)])
+  expect table.lookup(Int.max_value()) == 1 and table.lookup(Int.max_value() - 1) is none
+  expect table.lookup(Int.min_value()) == 2
+}
+
+test "a range that ends before it starts is refused" {
+  expect Table.new([rule(0, 9, 1), rule(5, 4, 2)]) fails Backwards { low: 5, high: 4 }
+}
+
+test "lookup agrees with reading the rules from the top" (strokes: List<Stroke<Color>>) {
+  table = table_of(strokes)
+  for key in -1..=8 { expect table.lookup(key) == first_match(table.rules, key) }
+}
