@@ -32,3 +32,12 @@ pub fn Want.accepts<V: Owned + Equal>(self, outcome: V?) -> Bool {
     :anything => true
   }
 }
+
+// Whether a key may have this outcome, given what a table of wants says of it. A key that the table
+// leaves out must have no match, so that forgetting a region never lets a rule spread over it.
+pub fn is_acceptable<V: Owned + Equal>(want: Want<V>?, outcome: V?) -> Bool {
+  claim if want is none { result == (outcome is none) }
+  claim if want is some(given) { result == given.accepts(outcome) }
+
+  if want is some(given) { given.accepts(outcome) } else { outcome is none }
+}

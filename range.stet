@@ -2,10 +2,16 @@
 
 pub module
 
+import ./fewest { Want, is_acceptable }
 import ./line/spans { Span, Winner }
 
 // Gives a value to the keys from `low` to `high`, inclusive.
 pub data Rule<V: Owned> { low: Int, high: Int, value: V }
+
+// A rule that covers every key. Put it last, to decide the keys that no other rule does.
+pub fn otherwise<V: Owned>(take value: V) -> Rule<V> {
+  Rule { low: Int.min_value(), high: Int.max_value(), value }
+}
 
 pub type Table<V: Owned> { pub readonly rules: List<Rule<V>>, spans: List<Span<Winner>> }
   claim spans.resolves(@spans, @rules, 0, @rules.size)
@@ -53,4 +59,133 @@ fn Table.value_in<V: Owned + Copy>(self, span: Int) -> V? {
   }
 
   @rules[try @spans[span].label].value
+}
+
+// Returns the positions of the rules that decide no key, because earlier rules hide all of theirs.
+pub fn Table.unused_rules(self) -> List<Int> {
+  claim every at in 0..@rules.size { result.has(at) == not @decides_a_key(at) }
+
+  var is_used = List.filled(@rules.size, false)
+  for done, span in @spans {
+    invariant is_used.size == @rules.size
+    invariant every at in 0..@rules.size {
+      if is_used[at] { @decides_a_key(at) }
+    }
+
+    invariant every earlier in @spans[..done] {
+      if earlier.label is some(at) { is_used[at] }
+    }
+
+    prove spans.wins(@rules, 0, @rules.size, span.low, span.label)
+    prove @decider(span.low) == span.label
+    if span.label is some(at) { is_used[at] = true }
+  }
+
+  prove every key: Int {
+    if @decider(key) is some(at) { is_used[at] }
+  } by {
+    prove @spans[spans.locate(@spans, key)].label == @decider(key)
+  }
+
+  List.filled_by(@rules.size, at => at).filter(at => not is_used[at])
+}
+
+pub spec fn Table.decides_a_key(self, at: Int) -> Bool {
+  any key: Int { @decider(key) == at }
+}
+
+// The keys from `low` to `high` all resolve to `left` in one table, and to `right` in the other.
+pub data Difference<L: Owned, R: Owned> { low: Int, high: Int, left: L?, right: R? }
+
+// Returns the ranges of keys that two tables resolve differently, lowest first. Each is as long as
+// it can be.
+pub fn compare<V: Owned + Copy + Equal>(left: Table<V>, right: Table<V>) -> List<Difference<V, V>> {
+  claim are_accurate(result, left, right)
+  claim every key: Int {
+    includes(result, key) == (left.outcome(key) != right.outcome(key))
+  }
+
+  differences(left, right, (a, b) => a == b)
+}
+
+// Returns the ranges of keys to which a table doesn't give what's wanted, lowest first.
+pub fn violations<V: Owned + Copy + Equal>(
+  wants: Table<Want<V>>,
+  table: Table<V>,
+) -> List<Difference<Want<V>, V>> {
+  claim are_accurate(result, wants, table)
+  claim every key: Int {
+    includes(result, key) == not is_acceptable(wants.outcome(key), table.outcome(key))
+  }
+
+  differences(wants, table, (want, outcome) => is_acceptable(want, outcome))
+}
+
+pub spec fn includes<L: Owned, R: Owned>(found: [Difference<L, R>], key: Int) -> Bool {
+  any each in found { each.low <= key <= each.high }
+}
+
+// Each difference says what the two tables really give all of its keys.
+pub spec fn are_accurate<L: Owned + Equal, R: Owned + Equal>(
+  found: [Difference<L, R>],
+  left: Table<L>,
+  right: Table<R>,
+) -> Bool {
+  every each in found {
+    each.low <= each.high and every key: Int {
+      if each.low <= key <= each.high {
+        each.left == left.outcome(key) and each.right == right.outcome(key)
+      }
+    }
+  }
+}
+
+fn differences<L: Owned + Copy + Equal, R: Owned + Copy + Equal>(
+  left: Table<L>,
+  right: Table<R>,
+  agree: pure fn(L?, R?) -> Bool,
+) -> List<Difference<L, R>> {
+  claim are_accurate(result, left, right)
+  claim every key: Int {
+    includes(result, key) == not agree(left.outcome(key), right.outcome(key))
+  }
+
+  var found = List<Difference<L, R>>()
+  overlaps = spans.overlay(left.spans, right.spans)
+  for done, span in overlaps {
+    invariant are_accurate(found, left, right)
+    invariant every key: Int {
+      includes(found, key)
+        == (done > 0
+          and key <= overlaps[done - 1].high
+          and not agree(left.outcome(key), right.outcome(key)))
+    }
+
+    next = Difference<L, R> {
+      low: span.low,
+      high: span.high,
+      left: left.value_in(span.label.0),
+      right: right.value_in(span.label.1),
+    }
+
+    if not agree(next.left, next.right) { push_or_join(edit found, next) }
+  }
+
+  found
+}
+
+// Adds a difference, or lengthens the last one if the new one just carries it on.
+fn push_or_join<L: Owned + Equal, R: Owned + Equal>(
+  edit found: List<Difference<L, R>>,
+  take next: Difference<L, R>,
+) {
+  if edit found.last() is some(last)
+      and last.high < next.low
+      and last.high + 1 == next.low
+      and last.left == next.left
+      and last.right == next.right {
+    last.high = next.high
+  } else {
+    found.push(next)
+  }
 }
