@@ -41,3 +41,9 @@ pub fn is_acceptable<V: Owned + Equal>(want: Want<V>?, outcome: V?) -> Bool {
 
   if want is some(given) { given.accepts(outcome) } else { outcome is none }
 }
+
+// What one rule costs. A table costs the sum of its rules.
+pub type Cost = u32
+
+// The default cost, which makes the cheapest table the one with the fewest rules.
+pub fn one_each<V: Owned>(_value: V) -> Cost { 1 }

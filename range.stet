@@ -2,8 +2,10 @@
 
 pub module
 
-import ./fewest { Want, is_acceptable }
-import ./line/spans { Span, Winner }
+import ./fewest { Cost, Want, is_acceptable, one_each }
+import ./search/line
+import ./search/palette { Demand, Palette }
+import ./spans { Span, Winner }
 
 // Gives a value to the keys from `low` to `high`, inclusive.
 pub data Rule<V: Owned> { low: Int, high: Int, value: V }
@@ -188,4 +190,72 @@ fn push_or_join<L: Owned + Equal, R: Owned + Equal>(
   } else {
     found.push(next)
   }
+}
+
+// No table can meet the wants, because this key has to have one of no values.
+pub data Impossible { key: Int }
+
+Impossible is Shown {
+  fn text(self) -> Text { "no outcome is acceptable for the key {@key}" }
+}
+
+// Returns the cheapest table that gives every key what `wants` does, and the shortest of those that
+// cost the same. A key that `wants` doesn't cover gets no match.
+pub fn minimize<V: Owned + Key + Copy>(
+  wants: Table<Want<V>>,
+  cost: fn(V) -> Cost = one_each,
+) -> Table<V> fails Impossible {
+  claim if succeeds {
+    every key: Int { is_acceptable(wants.outcome(key), result.outcome(key)) }
+  }
+
+  claim if succeeds {
+    every at in 0..result.rules.size { result.decides_a_key(at) }
+  }
+
+  claim if fails Impossible(e) {
+    every outcome: V? { not is_acceptable(wants.outcome(e.key), outcome) }
+  }
+
+  for at, span in wants.spans {
+    if wants.value_in(at) is some(:one_of([])) { fail Impossible { key: span.low } }
+  }
+
+  table = Table.new(cheapest_rules(wants, cost)) catch _ { panic("the search reversed a range") }
+  if not violations(wants, table).is_empty() { panic("the search gave a key the wrong outcome") }
+  if not table.unused_rules().is_empty() { panic("the search left a rule that decides no key") }
+  table
+}
+
+// Keys that have the same demand. Any keys between them that don't have it accept anything.
+data Piece { low: Int, high: Int, demand: Demand }
+
+fn cheapest_rules<V: Owned + Key + Copy>(
+  wants: Table<Want<V>>,
+  cost: fn(V) -> Cost,
+) -> List<Rule<V>> {
+  var palette = Palette<V>.new(), pieces = List<Piece>()
+  for at, span in wants.spans {
+    demand = palette.demand(wants.value_in(at), cost)
+    if demand.allows_any_value { continue }
+    if edit pieces.last() is some(last) and last.demand == demand {
+      last.high = span.high
+    } else {
+      pieces.push(Piece { low: span.low, high: span.high, demand })
+    }
+  }
+
+  // No rule can cross a piece that accepts no value, so the rows between those are independent.
+  var rules = List<Rule<V>>()
+  for row in pieces.split_where(piece => piece.demand.values.is_empty()) {
+    for stroke in line.cheapest(row.map(piece => piece.demand), palette.prices) {
+      rules.push(Rule {
+        low: row[stroke.first].low,
+        high: row[stroke.last].high,
+        value: palette.value(stroke.value),
+      })
+    }
+  }
+
+  rules
 }

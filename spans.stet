@@ -1,6 +1,6 @@
 // Cuts the line of Ints into spans, within each of which the same rule of a first-match list wins.
 
-import ../range { Rule }
+import ./range { Rule }
 
 // The keys from `low` to `high`, inclusive, and something that holds for all of them.
 pub data Span<T: Owned> { low: Int, high: Int, label: T }

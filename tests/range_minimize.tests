@@ -1,0 +1,65 @@
+import ../fewest { Want }
+import ../range { Impossible, Rule, Table }
+import ./range_model { rule }
+
+fn minimized(wants: List<Rule<Want<Int>>>) -> List<Rule<Int>> {
+  range.minimize(Table.new(wants)).rules
+}
+
+// Wants each value in turn, for the keys from 0 up.
+fn in_turn(values: [Int]) -> List<Rule<Want<Int>>> {
+  List.filled_by(values.size, key => rule(key, key, Want.exactly(values[key])))
+}
+
+test "exceptions go on top of a blanket rule, and may have exceptions of their own" {
+  expect minimized(in_turn([1, 2, 3, 2, 1])) == [rule(2, 2, 3), rule(1, 3, 2), rule(0, 4, 1)]
+}
+
+test "no rule crosses a key that must have no match" {
+  expect minimized([rule(0, 4, :exactly(1)), rule(6, 9, :exactly(1))])
+    == [rule(0, 4, 1), rule(6, 9, 1)]
+}
+
+test "a rule crosses keys that don't matter, but reaches no further than it has to" {
+  wants: List<Rule<Want<Int>>> = [
+    rule(0, 4, :exactly(1)),
+    rule(8, 9, :exactly(1)),
+    range.otherwise(:anything),
+  ]
+  expect minimized(wants) == [rule(0, 9, 1)]
+}
+
+test "a key that may go unmatched is covered only if that saves a rule" {
+  expect minimized([
+    rule(0, 0, :exactly(1)),
+    rule(2, 2, :exactly(1)),
+    rule(1, 3, :no_match_or([1])),
+  ]) == [rule(0, 2, 1)]
+}
+
+test "regions share a value that they all accept" {
+  expect minimized([rule(0, 4, :one_of([1, 2])), rule(5, 9, :one_of([3, 2]))]) == [rule(0, 9, 2)]
+}
+
+test "the dearest value becomes the blanket" {
+  wants = Table.new(in_turn([1, 2, 1, 2]))
+  dear_two = range.minimize(wants, value => if value == 2 { 9 } else { 1 })
+  expect dear_two.rules == [rule(0, 0, 1), rule(2, 2, 1), rule(1, 3, 2)]
+  dear_one = range.minimize(wants, value => if value == 1 { 9 } else { 1 })
+  expect dear_one.rules == [rule(1, 1, 2), rule(0, 2, 1), rule(3, 3, 2)]
+}
+
+test "rules that cost nothing or the most are still as few as can be" {
+  price = each(0, u32.max_value())
+  expect range.minimize(Table.new(in_turn([1, 2, 1, 3, 1])), _ => price).rules.size == 3
+}
+
+test "nothing wanted takes no rules, and every Int takes one" {
+  expect minimized([]) == [] and minimized([range.otherwise(:anything)]) == []
+  expect minimized([range.otherwise(:exactly(1))]) == [range.otherwise(1)]
+}
+
+test "an empty choice is impossible, unless earlier regions hide it" {
+  expect minimized([rule(0, 3, :exactly(1)), rule(0, 9, :one_of([]))]) fails Impossible { key: 4 }
+  expect minimized([rule(0, 9, :exactly(1)), rule(0, 9, :one_of([]))]) == [rule(0, 9, 1)]
+}
