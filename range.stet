@@ -63,6 +63,9 @@ fn Table.value_in<V: Owned + Copy>(self, span: Int) -> V? {
   @rules[try @spans[span].label].value
 }
 
+// Adds up what the rules cost.
+pub fn Table.cost(self, cost: fn(V) -> Cost) -> Int { @rules.sum(rule => Int(cost(rule.value))) }
+
 // Returns the positions of the rules that decide no key, because earlier rules hide all of theirs.
 pub fn Table.unused_rules(self) -> List<Int> {
   claim every at in 0..@rules.size { result.has(at) == not @decides_a_key(at) }
@@ -220,6 +223,28 @@ pub fn minimize<V: Owned + Key + Copy>(
   for at, span in wants.spans {
     if wants.value_in(at) is some(:one_of([])) { fail Impossible { key: span.low } }
   }
+
+  checked_search(wants, cost)
+}
+
+// Returns the cheapest table that resolves every key as this one does.
+pub fn shrink<V: Owned + Key + Copy>(table: Table<V>, cost: fn(V) -> Cost = one_each) -> Table<V> {
+  claim every key: Int { result.outcome(key) == table.outcome(key) }
+  claim every at in 0..result.rules.size { result.decides_a_key(at) }
+
+  rules = table.rules.map(rule => Rule<Want<V>> {
+    low: rule.low,
+    high: rule.high,
+    value: :exactly(rule.value),
+  })
+
+  checked_search(Table { rules, spans: table.spans }, cost)
+}
+
+// The search isn't proved, so its answer is checked by code that is.
+fn checked_search<V: Owned + Key + Copy>(wants: Table<Want<V>>, cost: fn(V) -> Cost) -> Table<V> {
+  claim every key: Int { is_acceptable(wants.outcome(key), result.outcome(key)) }
+  claim every at in 0..result.rules.size { result.decides_a_key(at) }
 
   table = Table.new(cheapest_rules(wants, cost)) catch _ { panic("the search reversed a range") }
   if not violations(wants, table).is_empty() { panic("the search gave a key the wrong outcome") }

@@ -1,6 +1,6 @@
 import ../fewest { Want }
 import ../range { Impossible, Rule, Table }
-import ./range_model { rule }
+import ./range_model { Color, Stroke, first_match, rule, table_of }
 
 fn minimized(wants: List<Rule<Want<Int>>>) -> List<Rule<Int>> {
   range.minimize(Table.new(wants)).rules
@@ -62,4 +62,25 @@ test "nothing wanted takes no rules, and every Int takes one" {
 test "an empty choice is impossible, unless earlier regions hide it" {
   expect minimized([rule(0, 3, :exactly(1)), rule(0, 9, :one_of([]))]) fails Impossible { key: 4 }
   expect minimized([rule(0, 9, :exactly(1)), rule(0, 9, :one_of([]))]) == [rule(0, 9, 1)]
+}
+
+test "shrink drops hidden rules and joins the rest, at a lower cost" {
+  table = Table.new([rule(0, 3, 5), rule(1, 2, 9), rule(4, 4, 7), rule(5, 9, 5)])
+  shrunk = range.shrink(table)
+  expect shrunk.rules == [rule(4, 4, 7), rule(0, 9, 5)]
+  expect table.cost(value => u32(value)) == 26 and shrunk.cost(value => u32(value)) == 12
+}
+
+test "shrink changes no outcome, and each rule that it keeps is needed" (
+  strokes: List<Stroke<Color>>,
+) {
+  table = table_of(strokes)
+  rules = range.shrink(table, color => u32(Int(color))).rules
+  keys = List.filled_by(10, at => at - 1)
+  expect keys.all(key => first_match(rules, key) == first_match(table.rules, key))
+  for at in 0..rules.size {
+    var others = copy rules
+    _ = others.remove(at)
+    expect keys.any(key => first_match(others, key) != first_match(rules, key))
+  }
 }
