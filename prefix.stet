@@ -1,0 +1,83 @@
+// Tables of rules over prefixes of texts, in which the longest prefix that covers a key decides it.
+
+pub module
+
+import ./fewest { Cost }
+import ./key_space
+import ./prefix_index { Index }
+
+pub type Codes = key_space.Codes
+
+pub type KeySpace = key_space.KeySpace
+pub type Alphabet = key_space.Alphabet
+pub type CodeLength = key_space.CodeLength
+
+// The keys that have exactly `length` symbols from an alphabet, as `codes("01", 32)` has for IPv4.
+pub fn codes(take alphabet: Alphabet, length: CodeLength) -> KeySpace {
+  :codes(key_space.Codes { alphabet, length })
+}
+
+// Gives a value to the keys that a prefix covers. The empty prefix covers them all.
+pub data Rule<V: Owned> { prefix: Text, value: V }
+
+pub type Table<V: Owned> { pub readonly rules: List<Rule<V>>, index: Index }
+  claim @index.prefixes.size == @rules.size
+  claim every at, rule in @rules { @index.prefixes[at] == rule.prefix }
+
+// Why a list of rules isn't a table. Each case holds the prefix at fault.
+pub type BadRule =
+  | no_such_keys(Text)  // It's longer than a code, or has a symbol that's not in the alphabet.
+  | two_values(Text)
+
+BadRule is Shown {
+  fn text(self) -> Text {
+    match self {
+      :no_such_keys(prefix) => "no key starts with \"{prefix}\""
+      :two_values(prefix) => "the prefix \"{prefix}\" is given two different values"
+    }
+  }
+}
+
+// The order of the rules doesn't matter.
+pub fn Table.new<V: Owned + Equal>(take space: KeySpace, take rules: List<Rule<V>>) -> Table<V>
+    fails BadRule {
+  claim if succeeds { result.space() == old space and result.rules == old rules }
+
+  if rules.first_where(rule => not space.is_prefix(rule.prefix)) is some(rule) {
+    fail :no_such_keys(rule.prefix)
+  }
+
+  index = Index.new(space, rules.map(rule => rule.prefix))
+  for rule in rules {
+    if index.find(rule.prefix) is some(first) and rules[first].value != rule.value {
+      fail :two_values(rule.prefix)
+    }
+  }
+
+  Table { rules, index }
+}
+
+pub fn Table.space(self) -> read KeySpace { @index.space }
+
+// The position of the rule with the longest prefix that covers a key. Claims are written in terms
+// of this.
+pub spec fn Table.decider(self, key: [u8]) -> Int? {
+  if @index.space.is_key(key) { @index.winner(key) } else { none }
+}
+
+// The value that the rules give a key, if they give it one.
+pub spec fn Table.outcome(self, key: [u8]) -> V? {
+  if @decider(key) is some(at) { @rules[at].value } else { none }
+}
+
+// Returns the value of the longest prefix that covers a key. In a table of codes, a text that isn't
+// one of the codes has no match.
+pub fn Table.lookup<V: Owned + Copy>(self, key: Str) -> V? {
+  claim identical(result, @outcome(key))
+
+  if not @index.space.is_key(key) { return none }
+  @rules[try @index.find(key)].value
+}
+
+// Adds up what the rules cost.
+pub fn Table.cost(self, cost: fn(V) -> Cost) -> Int { @rules.sum(rule => Int(cost(rule.value))) }

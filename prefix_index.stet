@@ -1,0 +1,91 @@
+// Finds the longest of a list of prefixes that covers a key.
+
+import ./key_space { KeySpace }
+
+pub type Index {
+  pub readonly space: KeySpace,
+  pub readonly prefixes: List<Text>,
+  // Where each prefix is first listed.
+  positions: Map<List<u8>, Int>,
+  // Whether there's a prefix of each size, so that a lookup needn't hash the key at the other
+  // sizes.
+  has_size: List<Bool>,
+}
+  claim every prefix in @prefixes { @space.is_prefix(prefix) }
+  claim is_indexed(@prefixes, @positions, @has_size)
+
+spec fn is_indexed(prefixes: [Text], positions: Map<List<u8>, Int>, has_size: [Bool]) -> Bool {
+  (every prefix, at in positions { 0 <= at < prefixes.size and prefixes[at].bytes == prefix })
+    and every at, prefix in prefixes {
+      positions.get(prefix.bytes) is some(first)
+        and first <= at
+        and prefix.size < has_size.size
+        and has_size[prefix.size]
+    }
+}
+
+// The position of the longest prefix that covers a key, or of the first if it's listed twice.
+pub spec fn longest_match(space: KeySpace, prefixes: [Text], key: [u8]) -> Int? {
+  claim is_longest_match(space, prefixes, key, result)
+
+  last = prefixes.last() else return none
+  best = longest_match(space, prefixes[..prefixes.size - 1], key)
+  is_longer = if best is some(at) { last.size > prefixes[at].size } else { true }
+  if space.covers(last, key) and is_longer { prefixes.size - 1 } else { best }
+}
+
+pub spec fn is_longest_match(space: KeySpace, prefixes: [Text], key: [u8], winner: Int?) -> Bool {
+  at = winner else return every prefix in prefixes { not space.covers(prefix, key) }
+  0 <= at < prefixes.size and space.covers(prefixes[at], key) and every other, prefix in prefixes {
+    if space.covers(prefix, key) {
+      prefix.size < prefixes[at].size or (prefix.size == prefixes[at].size and at <= other)
+    }
+  }
+}
+
+pub spec fn Index.winner(self, key: [u8]) -> Int? { longest_match(@space, @prefixes, key) }
+
+pub fn Index.new(take space: KeySpace, take prefixes: List<Text>) -> Index {
+  proved require every prefix in prefixes { space.is_prefix(prefix) }
+  claim result.space == old space and result.prefixes == old prefixes
+
+  var positions = Map<List<u8>, Int>(), has_size = List<Bool>()
+  for at, prefix in prefixes {
+    invariant is_indexed(prefixes[..at], positions, has_size)
+
+    if not positions.has(prefix.bytes) { positions[prefix.bytes] = at }
+    has_size.grow_to(prefix.size + 1, false)
+    has_size[prefix.size] = true
+  }
+
+  Index { space, prefixes, positions, has_size }
+}
+
+// Returns the position of the longest prefix that covers a key.
+pub fn Index.find(self, key: [u8]) -> Int? {
+  claim result == @winner(key)
+
+  for size in reverse 0..min(key.size + 1, @has_size.size) {
+    invariant every prefix in @prefixes {
+      if @space.covers(prefix, key) { prefix.size < size }
+    }
+
+    if @find_sized(key, size) is some(at) { return at }
+  }
+
+  none
+}
+
+// Returns the position of the prefix of one size that covers a key.
+fn Index.find_sized(self, key: [u8], size: Int) -> Int? {
+  claim if result is some(at) {
+    0 <= at < @prefixes.size and @prefixes[at].size == size and @space.covers(@prefixes[at], key)
+  }
+
+  claim every other, prefix in @prefixes {
+    if prefix.size == size and @space.covers(prefix, key) { result is some(at) and at <= other }
+  }
+
+  if @has_size.get(size) != true or not @space.can_cut(key, size) { return none }
+  @positions.get(key[..size])
+}

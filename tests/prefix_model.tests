@@ -1,0 +1,67 @@
+// Slow, plain versions of what prefix tables do, and small inputs to try them on.
+
+import random { Rng }
+import ../prefix { KeySpace, Rule }
+
+// A small key space. Its prefixes are the texts of up to `depth` symbols.
+pub data World { space: KeySpace, symbols: List<Text>, depth: Int }
+
+// "é" and "è" share their first byte, and "." sorts before "/".
+pub fn worlds() -> List<World> {
+  [
+    World { space: prefix.codes("01", 4), symbols: ["0", "1"], depth: 4 },
+    World { space: prefix.codes("cab", 3), symbols: ["a", "b", "c"], depth: 3 },
+    World { space: prefix.codes("x", 2), symbols: ["x"], depth: 2 },
+    World { space: :text, symbols: ["a", "é", "è"], depth: 3 },
+    World { space: :paths('/'), symbols: ["a", ".", "/"], depth: 3 },
+  ]
+}
+
+fn World.texts(self, max_symbols: Int) -> List<Text> {
+  if max_symbols == 0 { return [""] }
+  [Text("")] + @texts(max_symbols - 1).flat_map(rest => @symbols.map(symbol => symbol + rest))
+}
+
+pub fn World.prefixes(self) -> List<Text> { @texts(@depth) }
+
+// Every code, or else the prefixes and the texts that are one symbol longer.
+pub fn World.keys(self) -> List<Text> {
+  if @space is :codes(_) {
+    @prefixes().filter(key => key.size == @depth)
+  } else {
+    @texts(@depth + 1)
+  }
+}
+
+// Up to `max_count` different prefixes, in any order. Short ones are likelier, so that they nest.
+pub fn World.random_prefixes(self, edit rng: Rng, max_count: Int) -> List<Text> {
+  var prefixes = List<Text>()
+  for _ in 0..rng.between(0, max_count) {
+    symbols = List.filled_by(rng.between(0, @depth), _ => @symbols[rng.below(@symbols.size)])
+    prefixes.push_unique(symbols.join(""))
+  }
+
+  prefixes
+}
+
+pub fn World.random_rules(self, edit rng: Rng) -> List<Rule<Int>> {
+  @random_prefixes(edit rng, 12).map(start => rule(start, rng.below(3)))
+}
+
+pub fn World.is_under(self, key: Str, start: Str) -> Bool {
+  if @space is :paths(_) and start != "" and not start.ends_with("/") {
+    key == start or key.starts_with("{start}/")
+  } else {
+    key.starts_with(start)
+  }
+}
+
+pub fn World.best_rule<V: Owned + Copy>(self, rules: [Rule<V>], key: Str) -> Rule<V>? {
+  rules.filter(each => @is_under(key, each.prefix)).max_by(each => each.prefix.size)
+}
+
+pub fn World.resolve<V: Owned + Copy>(self, rules: [Rule<V>], key: Str) -> V? {
+  @best_rule(rules, key)?.value
+}
+
+pub fn rule<V: Owned>(start: Str, take value: V) -> Rule<V> { Rule { prefix: start, value } }
