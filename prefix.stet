@@ -81,3 +81,24 @@ pub fn Table.lookup<V: Owned + Copy>(self, key: Str) -> V? {
 
 // Adds up what the rules cost.
 pub fn Table.cost(self, cost: fn(V) -> Cost) -> Int { @rules.sum(rule => Int(cost(rule.value))) }
+
+// Returns the positions of the rules that decide no key: repeats, and in a table of codes, those
+// whose codes are all covered by longer prefixes.
+pub fn Table.unused_rules(self) -> List<Int> {
+  claim every at in 0..@rules.size { result.has(at) == not @decides_a_key(at) }
+
+  var unused = List<Int>()
+  for at in 0..@rules.size {
+    invariant every other in 0..@rules.size {
+      unused.has(other) == (other < at and not @decides_a_key(other))
+    }
+
+    if @index.own_key(at) is none { unused.push(at) }
+  }
+
+  unused
+}
+
+pub spec fn Table.decides_a_key(self, at: Int) -> Bool {
+  any key: Text { @decider(key) == at }
+}

@@ -1,6 +1,6 @@
 // Finds the longest of a list of prefixes that covers a key.
 
-import ./key_space { KeySpace }
+import ./key_space { Codes, KeySpace }
 
 pub type Index {
   pub readonly space: KeySpace,
@@ -88,4 +88,59 @@ fn Index.find_sized(self, key: [u8], size: Int) -> Int? {
 
   if @has_size.get(size) != true or not @space.can_cut(key, size) { return none }
   @positions.get(key[..size])
+}
+
+// Returns a key that the prefix at a position wins, or none if it wins no key.
+pub fn Index.own_key(self, at: Int) -> Text? {
+  proved require 0 <= at < @prefixes.size
+  claim if result is some(key) { @space.is_key(key) and @winner(key) == at }
+  claim if result is none {
+    every key: Text {
+      if @space.is_key(key) { @winner(key) != at }
+    }
+  }
+
+  prefix = @prefixes[at]
+  if @positions.get(prefix.bytes) != at { return none }
+  if @space is :codes(codes) { @free_code(codes, prefix) } else { prefix }
+}
+
+// Returns a code that starts with `start`, and with no listed prefix that's longer.
+fn Index.free_code(self, codes: Codes, start: Str) -> Text? {
+  proved require @space == :codes(codes) and @space.is_prefix(start)
+  claim if result is some(code) {
+    @space.is_key(code) and code.bytes.starts_with(start) and not @is_taken(code, start.size)
+  }
+
+  claim if result is none {
+    every code: Text {
+      if @space.is_key(code) and code.bytes.starts_with(start) { @is_taken(code, start.size) }
+    }
+  }
+
+  decreases codes.length - start.size
+
+  if start.size >= codes.length { return start }
+  for done, symbol in codes.alphabet.bytes {
+    invariant every code: Text {
+      if @space.is_key(code)
+          and code.bytes.starts_with(start)
+          and codes.alphabet.bytes[..done].has(code.bytes[start.size]) {
+        @is_taken(code, start.size)
+      }
+    }
+
+    var longer = Text(start)
+    longer.push(symbol)
+    if @find_sized(longer, longer.size) is none and @free_code(codes, longer) is some(code) {
+      return code
+    }
+  }
+
+  none
+}
+
+// Whether a code starts with a listed prefix that's longer than `size`.
+spec fn Index.is_taken(self, code: [u8], size: Int) -> Bool {
+  any prefix in @prefixes { prefix.size > size and code.starts_with(prefix) }
 }

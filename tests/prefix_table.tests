@@ -41,3 +41,23 @@ test "lookup agrees with trying every rule" (seed: u32) {
     for key in world.keys() { expect table.lookup(key) == world.resolve(rules, key) }
   }
 }
+
+test "longer prefixes can hide a rule for codes, but not one for any text" {
+  rules = [rule("0", 1), rule("00", 2), rule("010", 2), rule("011", 2), rule("00", 2)]
+  expect Table.new(prefix.codes("01", 3), rules).unused_rules() == [0, 4]
+  expect Table.new(:text, rules).unused_rules() == [4]
+}
+
+test "a code of the greatest length is found" {
+  expect Table.new(prefix.codes("01", 1024), [rule("", 1)]).unused_rules() == []
+}
+
+test "the unused rules are those that are best for no key" (seed: u32) {
+  var rng = random.new(seed)
+  for world in worlds() {
+    rules = world.random_rules(edit rng)
+    used = world.keys().filter_map(key => world.best_rule(rules, key))
+    unused = Table.new(world.space, rules).unused_rules()
+    expect unused.map(at => rules[at]) == rules.filter(each => not used.has(each))
+  }
+}
