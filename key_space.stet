@@ -41,3 +41,7 @@ pub fn KeySpace.can_cut(self, key: [u8], size: Int) -> Bool {
 pub fn KeySpace.covers(self, prefix: [u8], key: [u8]) -> Bool {
   key.starts_with(prefix) and @can_cut(key, prefix.size)
 }
+
+pub spec fn KeySpace.covers_except(self, prefix: Text, exceptions: [Text], key: Text) -> Bool {
+  @covers(prefix, key) and not any exception in exceptions { @covers(exception, key) }
+}

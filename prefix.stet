@@ -2,7 +2,7 @@
 
 pub module
 
-import ./fewest { Cost }
+import ./fewest { Cost, Want, is_acceptable }
 import ./key_space
 import ./prefix_index { Index }
 
@@ -101,4 +101,136 @@ pub fn Table.unused_rules(self) -> List<Int> {
 
 pub spec fn Table.decides_a_key(self, at: Int) -> Bool {
   any key: Text { @decider(key) == at }
+}
+
+// The keys that `prefix` covers, apart from those that one of `exceptions` does, all resolve to
+// `left` in one table and to `right` in the other. `example` is one of them.
+pub data Difference<L: Owned, R: Owned> {
+  prefix: Text,
+  exceptions: List<Text>,
+  example: Text,
+  left: L?,
+  right: R?,
+}
+
+// Two tables have different key spaces, so the same prefix doesn't mean the same keys in both.
+pub data DifferentKeys {}
+
+DifferentKeys is Shown {
+  fn text(self) -> Text { "the two tables have different key spaces" }
+}
+
+// Returns the regions of keys that two tables resolve differently, in order of their prefixes.
+pub fn compare<V: Owned + Copy + Equal>(left: Table<V>, right: Table<V>) -> List<Difference<V, V>>
+    fails DifferentKeys {
+  claim fails == (left.space() != right.space())
+  claim if succeeds { are_accurate(result, left, right) }
+  claim if succeeds {
+    every key: Text {
+      includes(left.space(), result, key) == (left.outcome(key) != right.outcome(key))
+    }
+  }
+
+  if left.space() != right.space() { fail DifferentKeys {} }
+  differences(left, right, (a, b) => a == b)
+}
+
+// Returns the regions of keys to which a table doesn't give what's wanted, in order of their
+// prefixes.
+pub fn violations<V: Owned + Copy + Equal>(
+  wants: Table<Want<V>>,
+  table: Table<V>,
+) -> List<Difference<Want<V>, V>> fails DifferentKeys {
+  claim fails == (wants.space() != table.space())
+  claim if succeeds { are_accurate(result, wants, table) }
+  claim if succeeds {
+    every key: Text {
+      includes(wants.space(), result, key)
+        == not is_acceptable(wants.outcome(key), table.outcome(key))
+    }
+  }
+
+  if wants.space() != table.space() { fail DifferentKeys {} }
+  differences(wants, table, (want, outcome) => is_acceptable(want, outcome))
+}
+
+pub spec fn Difference.has(self, space: KeySpace, key: Text) -> Bool {
+  space.is_key(key) and space.covers_except(@prefix, @exceptions, key)
+}
+
+pub spec fn includes<L: Owned, R: Owned>(
+  space: KeySpace,
+  found: [Difference<L, R>],
+  key: Text,
+) -> Bool {
+  any each in found { each.has(space, key) }
+}
+
+// Each difference says what the two tables really give all of its keys.
+pub spec fn are_accurate<L: Owned + Equal, R: Owned + Equal>(
+  found: [Difference<L, R>],
+  left: Table<L>,
+  right: Table<R>,
+) -> Bool {
+  every each in found {
+    each.has(left.space(), each.example) and every key: Text {
+      if each.has(left.space(), key) {
+        each.left == left.outcome(key) and each.right == right.outcome(key)
+      }
+    }
+  }
+}
+
+// Keys that have the same longest prefix among both tables' resolve alike in each table, so it's
+// enough to look up one key for each prefix.
+fn differences<L: Owned + Copy + Equal, R: Owned + Copy + Equal>(
+  left: Table<L>,
+  right: Table<R>,
+  agree: pure fn(L?, R?) -> Bool,
+) -> List<Difference<L, R>> {
+  proved require left.space() == right.space() and agree(none, none)
+  claim are_accurate(result, left, right)
+  claim every key: Text {
+    includes(left.space(), result, key) == not agree(left.outcome(key), right.outcome(key))
+  }
+
+  both = Index.new(left.space(), left.index.prefixes + right.index.prefixes)
+  exceptions = both.exceptions()
+  var found = List<Difference<L, R>>()
+  for at, prefix in both.prefixes {
+    invariant are_accurate(found, left, right)
+    invariant every each in found { not agree(each.left, each.right) }
+    invariant every key: Text {
+      if both.winner(key) is some(winner)
+          and winner < at
+          and not agree(left.outcome(key), right.outcome(key)) {
+        includes(left.space(), found, key)
+      }
+    }
+
+    example = both.own_key(at) else continue
+    prove every key: Text {
+      if both.winner(key) == at {
+        left.index.winner(key) == left.index.winner(example)
+          and right.index.winner(key) == right.index.winner(example)
+      }
+    } by {
+      prefix_index.same_winner(both, left.index, key, example)
+      prefix_index.same_winner(both, right.index, key, example)
+    }
+
+    (in_left, in_right) = (left.lookup(example), right.lookup(example))
+    if not agree(in_left, in_right) {
+      found.push(Difference {
+        prefix,
+        exceptions: exceptions[at].sorted(),
+        example,
+        left: in_left,
+        right: in_right,
+      })
+    }
+  }
+
+  found.sort_by(each => each.prefix[..])
+  found
 }

@@ -65,9 +65,33 @@ pub fn Index.new(take space: KeySpace, take prefixes: List<Text>) -> Index {
 pub fn Index.find(self, key: [u8]) -> Int? {
   claim result == @winner(key)
 
-  for size in reverse 0..min(key.size + 1, @has_size.size) {
+  @find_shorter(key, key.size + 1)
+}
+
+// Returns the position of the next prefix out from the one at a position.
+pub fn Index.parent(self, at: Int) -> Int? {
+  proved require 0 <= at < @prefixes.size
+
+  @find_shorter(@prefixes[at], @prefixes[at].size)
+}
+
+// As `find`, among the prefixes that are shorter than `limit`.
+fn Index.find_shorter(self, key: [u8], limit: Int) -> Int? {
+  claim if result is some(at) {
+    0 <= at < @prefixes.size and @prefixes[at].size < limit and @space.covers(@prefixes[at], key)
+  }
+
+  claim every other, prefix in @prefixes {
+    if prefix.size < limit and @space.covers(prefix, key) {
+      result is some(at)
+        and (prefix.size < @prefixes[at].size
+          or (prefix.size == @prefixes[at].size and at <= other))
+    }
+  }
+
+  for size in reverse 0..min(limit, @has_size.size) {
     invariant every prefix in @prefixes {
-      if @space.covers(prefix, key) { prefix.size < size }
+      if prefix.size < limit and @space.covers(prefix, key) { prefix.size < size }
     }
 
     if @find_sized(key, size) is some(at) { return at }
@@ -90,6 +114,8 @@ fn Index.find_sized(self, key: [u8], size: Int) -> Int? {
   @positions.get(key[..size])
 }
 
+pub fn Index.is_repeat(self, at: Int) -> Bool { @positions.get(@prefixes[at].bytes) != at }
+
 // Returns a key that the prefix at a position wins, or none if it wins no key.
 pub fn Index.own_key(self, at: Int) -> Text? {
   proved require 0 <= at < @prefixes.size
@@ -101,7 +127,7 @@ pub fn Index.own_key(self, at: Int) -> Text? {
   }
 
   prefix = @prefixes[at]
-  if @positions.get(prefix.bytes) != at { return none }
+  if @is_repeat(at) { return none }
   if @space is :codes(codes) { @free_code(codes, prefix) } else { prefix }
 }
 
@@ -143,4 +169,83 @@ fn Index.free_code(self, codes: Codes, start: Str) -> Text? {
 // Whether a code starts with a listed prefix that's longer than `size`.
 spec fn Index.is_taken(self, code: [u8], size: Int) -> Bool {
   any prefix in @prefixes { prefix.size > size and code.starts_with(prefix) }
+}
+
+// Lists the prefixes that are directly inside each one.
+pub fn Index.exceptions(self) -> List<List<Text>> {
+  claim result.size == @prefixes.size
+  claim every at in 0..@prefixes.size {
+    every key: Text {
+      if not @is_repeat(at) {
+        (@winner(key) == at) == @space.covers_except(@prefixes[at], result[at], key)
+      }
+    }
+  }
+
+  var inside = List.filled(@prefixes.size, List<Text>())
+  for at, prefix in @prefixes {
+    invariant @lists_children(inside, at)
+
+    if not @is_repeat(at) and @parent(at) is some(parent) { inside[parent].push(prefix) }
+  }
+
+  prove every at in 0..@prefixes.size {
+    every key: Text {
+      if not @is_repeat(at)
+          and @space.covers(@prefixes[at], key)
+          and @winner(key) is some(winner)
+          and winner != at {
+        any child in inside[at] { @space.covers(child, key) }
+      }
+    }
+  } by {
+    child_covers(self, inside, at, @winner(key) else 0, key)
+  }
+
+  inside
+}
+
+// Each prefix before `done` is in its parent's list, and a list has only longer prefixes.
+spec fn Index.lists_children(self, inside: [List<Text>], done: Int) -> Bool {
+  inside.size == @prefixes.size
+    and done <= @prefixes.size
+    and (every at in 0..done {
+      if not @is_repeat(at) and @parent(at) is some(parent) { inside[parent].has(@prefixes[at]) }
+    })
+    and every at, children in inside {
+      every child in children { @prefixes.has(child) and child.size > @prefixes[at].size }
+    }
+}
+
+// Going out from an inner prefix of a key, parent by parent, leads to a child of the outer one.
+proof fn child_covers(index: Index, inside: [List<Text>], outer: Int, inner: Int, key: Text) {
+  require index.lists_children(inside, index.prefixes.size)
+  require 0 <= outer < index.prefixes.size and 0 <= inner < index.prefixes.size
+  require not index.is_repeat(outer) and not index.is_repeat(inner)
+  require index.space.covers(index.prefixes[outer], key)
+    and index.space.covers(index.prefixes[inner], key)
+  require index.prefixes[outer].size < index.prefixes[inner].size
+  claim any child in inside[outer] { index.space.covers(child, key) }
+  decreases index.prefixes[inner].size
+
+  prove index.space.covers(index.prefixes[outer], index.prefixes[inner])
+
+  if index.parent(inner) is some(parent) and parent != outer {
+    child_covers(index, inside, outer, parent, key)
+  }
+}
+
+// Keys that one index can't tell apart can't be told apart by some of its prefixes either.
+pub proof fn same_winner(whole: Index, part: Index, a: Text, b: Text) {
+  require whole.space == part.space and every prefix in part.prefixes { whole.prefixes.has(prefix) }
+  require whole.winner(a) == whole.winner(b)
+  claim part.winner(a) == part.winner(b)
+
+  prove every prefix in whole.prefixes {
+    whole.space.covers(prefix, a) == whole.space.covers(prefix, b)
+  }
+
+  prove every prefix in part.prefixes {
+    part.space.covers(prefix, a) == part.space.covers(prefix, b)
+  }
 }
