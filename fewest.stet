@@ -33,6 +33,19 @@ pub fn Want.accepts<V: Owned + Equal>(self, outcome: V?) -> Bool {
   }
 }
 
+// Whether a rule could cover these keys at all.
+pub fn Want.accepts_some_value<V: Owned + Equal>(self) -> Bool {
+  claim if not result {
+    every value: V { not @accepts(value) }
+  }
+
+  match self {
+    :exactly(_) | :anything => true
+    :one_of(values) | :no_match_or(values) => not values.is_empty()
+    :no_match => false
+  }
+}
+
 // Whether a key may have this outcome, given what a table of wants says of it. A key that the table
 // leaves out must have no match, so that forgetting a region never lets a rule spread over it.
 pub fn is_acceptable<V: Owned + Equal>(want: Want<V>?, outcome: V?) -> Bool {

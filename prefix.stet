@@ -2,9 +2,11 @@
 
 pub module
 
-import ./fewest { Cost, Want, is_acceptable }
+import ./fewest { Cost, Want, is_acceptable, one_each }
 import ./key_space
 import ./prefix_index { Index }
+import ./search/palette { Palette }
+import ./search/tree
 
 pub type Codes = key_space.Codes
 
@@ -233,4 +235,110 @@ fn differences<L: Owned + Copy + Equal, R: Owned + Copy + Equal>(
 
   found.sort_by(each => each.prefix[..])
   found
+}
+
+// Why no table of prefixes can meet some wants.
+pub type Impossible =
+  // This key has to have one of no values.
+  | no_outcome(Text)
+  // The first key must have a match and the second none, but any rule for the first covers both.
+  | hole(Text, Text)
+
+Impossible is Shown {
+  fn text(self) -> Text {
+    match self {
+      :no_outcome(key) => "no outcome is acceptable for the key \"{key}\""
+      :hole(outer, inner) =>
+        "\"{inner}\" must have no match, but any rule for \"{outer}\" covers it"
+    }
+  }
+}
+
+// Returns the cheapest table that gives every key what `wants` does, and the shortest of those that
+// cost the same. A key that `wants` doesn't cover gets no match. The rules come longest first, so
+// they also work where the first match wins.
+pub fn minimize<V: Owned + Key + Copy>(
+  wants: Table<Want<V>>,
+  cost: fn(V) -> Cost = one_each,
+) -> Table<V> fails Impossible {
+  claim if succeeds { result.space() == wants.space() }
+  claim if succeeds {
+    every key: Text { is_acceptable(wants.outcome(key), result.outcome(key)) }
+  }
+
+  claim if succeeds {
+    every at in 0..result.rules.size { result.decides_a_key(at) }
+  }
+
+  claim if fails Impossible(why) {
+    every table: Table<V> {
+      if table.space() == wants.space() { why.rules_out(wants, table) }
+    }
+  }
+
+  for at in 0..wants.rules.size {
+    if obstacle(wants, at) is some(why) { fail why }
+  }
+
+  checked_search(wants, cost)
+}
+
+// Returns why the want at a position can't be met, if it can't.
+fn obstacle<V: Owned + Copy + Equal>(wants: Table<Want<V>>, at: Int) -> Impossible? {
+  proved require 0 <= at < wants.rules.size
+  claim if result is some(why) {
+    every table: Table<V> {
+      if table.space() == wants.space() { why.rules_out(wants, table) }
+    }
+  }
+
+  want = wants.rules[at].value
+  if want.accepts_some_value() { return none }
+  key = try wants.index.own_key(at)
+  if not want.accepts(none) { return :no_outcome(key) }
+
+  // Around a code there's no trouble, since a shorter prefix isn't a key and so wants nothing.
+  var inner = at
+  while wants.index.parent(inner) is some(outer) {
+    invariant 0 <= inner < wants.rules.size
+      and wants.space().covers(wants.index.prefixes[inner], key)
+    decreases wants.index.prefixes[inner].size
+
+    prefix = wants.index.prefixes[outer]
+    if not is_acceptable(wants.lookup(prefix), none) { return :hole(prefix, key) }
+    inner = outer
+  }
+
+  none
+}
+
+// Whether a table gets wrong one of the keys that the failure names.
+pub spec fn Impossible.rules_out<V: Owned + Equal>(
+  self,
+  wants: Table<Want<V>>,
+  table: Table<V>,
+) -> Bool {
+  match self {
+    :no_outcome(key) => not is_acceptable(wants.outcome(key), table.outcome(key))
+    :hole(outer, inner) => not is_acceptable(wants.outcome(outer), table.outcome(outer))
+      or not is_acceptable(wants.outcome(inner), table.outcome(inner))
+  }
+}
+
+// The search isn't proved, so its answer is checked by code that is.
+fn checked_search<V: Owned + Key + Copy>(wants: Table<Want<V>>, cost: fn(V) -> Cost) -> Table<V> {
+  claim result.space() == wants.space()
+  claim every key: Text { is_acceptable(wants.outcome(key), result.outcome(key)) }
+  claim every at in 0..result.rules.size { result.decides_a_key(at) }
+
+  var palette = Palette<V>.new()
+  demands = wants.rules.map(rule => palette.demand(rule.value, cost))
+  marks = tree.cheapest(wants.index, demands, palette.prices)
+  rules = marks.map(mark => Rule<V> { prefix: mark.prefix, value: palette.value(mark.value) })
+
+  table = Table.new(wants.space(), rules) catch _ { panic("the search made a bad rule") }
+  wrong = differences(wants, table, (want, outcome) => is_acceptable(want, outcome))
+  if not wrong.is_empty() { panic("the search gave a key the wrong outcome") }
+  if not table.unused_rules().is_empty() { panic("the search left a rule that decides no key") }
+  table
 }

@@ -1,0 +1,63 @@
+import ../fewest { Want }
+import ../prefix { KeySpace, Rule, Table }
+import ./prefix_model { rule }
+
+fn minimized(space: KeySpace, wants: List<Rule<Want<Int>>>) -> List<Rule<Int>> {
+  prefix.minimize(Table.new(space, wants)).rules
+}
+
+fn exactly(start: Str, value: Int) -> Rule<Want<Int>> { rule(start, Want.exactly(value)) }
+
+test "a blanket rule replaces most of its parts, and its exception comes first" {
+  wants = [exactly("00", 1), exactly("01", 1), exactly("10", 2), exactly("11", 1)]
+  expect minimized(prefix.codes("01", 8), wants) == [rule("10", 2), rule("", 1)]
+}
+
+test "codes are split around a hole" {
+  wants = [exactly("", 1), rule("ba", Want<Int>.no_match)]
+  expect minimized(prefix.codes("abc", 3), wants)
+    == [rule("bb", 1), rule("bc", 1), rule("a", 1), rule("c", 1)]
+}
+
+test "text and paths can't be split around a hole" {
+  wants = [exactly("a", 1), rule("a/b", Want<Int>.anything), rule("a/b/c", Want<Int>.no_match)]
+  expect minimized(each(:text, :paths('/')), wants) fails :hole("a", "a/b/c")
+}
+
+test "a blanket spreads over unlisted keys only if they don't matter" {
+  wants: List<Rule<Want<Int>>> = [exactly("src/ab", 1), exactly("src/ac", 1)]
+  expect minimized(:text, wants) == [rule("src/ab", 1), rule("src/ac", 1)]
+  relaxed = wants + [rule("", Want<Int>.anything)]
+  expect minimized(:text, relaxed) == [rule("src/a", 1)]
+  expect minimized(:paths('/'), relaxed) == [rule("src/", 1)]
+}
+
+test "a name that only starts like a folder doesn't break up that folder" {
+  wants = [exactly("src", 1), exactly("src.old", 2), exactly("src/a", 1)]
+  expect minimized(:paths('/'), wants) == [rule("src.old", 2), rule("src", 1)]
+}
+
+test "a prefix never ends inside a character" {
+  wants = [exactly("aé", 1), exactly("aè", 1), rule("", Want<Int>.anything)]
+  expect minimized(:text, wants) == [rule("a", 1)]
+}
+
+test "the dearest value becomes the blanket" {
+  wants = Table.new(prefix.codes("abc", 1), [exactly("a", 1), exactly("b", 1), exactly("c", 2)])
+  expect prefix.minimize(wants).rules == [rule("c", 2), rule("", 1)]
+
+  wide = Table.new(prefix.codes("abcde", 1), [exactly("", 1), exactly("a", 2), exactly("b", 2)])
+  dear_two = prefix.minimize(wide, value => if value == 2 { 9 } else { 1 })
+  expect dear_two.rules == [rule("c", 1), rule("d", 1), rule("e", 1), rule("", 2)]
+}
+
+test "nothing wanted takes no rules, and a code may be empty" {
+  expect minimized(each(:text, prefix.codes("01", 2)), []) == []
+  expect minimized(prefix.codes("01", 0), [exactly("", 1)]) == [rule("", 1)]
+}
+
+test "an empty choice is impossible, unless longer prefixes hide it" {
+  wants: List<Rule<Want<Int>>> = [rule("", :one_of([])), exactly("0", 1)]
+  expect minimized(prefix.codes("01", 2), wants) fails :no_outcome("10")
+  expect minimized(prefix.codes("01", 2), wants + [exactly("1", 1)]) == [rule("", 1)]
+}
