@@ -1,0 +1,93 @@
+// Checks that no prefix table is cheaper than the one that minimize returns.
+
+import random
+import ../fewest { Cost, Want }
+import ../prefix { Rule, Table }
+import ./prefix_model { World, rule, worlds }
+import ./random_wants { Score, allows, plus, random_costs, random_want, score_of }
+
+// Tries no rule and every value on every prefix and key of a world, whether it's listed or not.
+type Exhaustive {
+  children: Map<Text, List<Text>>,
+  wants: Map<Text, Want<Int>?>,  // For each key.
+  costs: List<Cost>,
+  known: Map<(Text, Int?), Score?> = Map(),
+}
+
+fn Exhaustive.new(world: World, wants: [Rule<Want<Int>>], costs: [Cost]) -> Exhaustive {
+  texts = Set.of(world.prefixes() + world.keys())
+  var children = Map.of(texts.keys(), text => (text, List<Text>()))
+  for text in texts {
+    for size in reverse 0..text.size {
+      above = text.slice(0, size) else continue
+      if world.is_under(text, above) {
+        children[above].push(text)
+        break
+      }
+    }
+  }
+
+  Exhaustive {
+    children,
+    wants: Map.of(world.keys(), key => (key, world.resolve(wants, key))),
+    costs,
+  }
+}
+
+// The best score for the rules at and under a prefix, if those above give it `inherited`.
+fn Exhaustive.best(edit self, start: Str, inherited: Int?) -> Score? {
+  if @known.get((Text(start), inherited)) is some(score) { return score }
+
+  var scores = List<Score>()
+  if @best_below(start, inherited) is some(below) { scores.push(below) }
+  for value in 0..@costs.size {
+    if @best_below(start, value) is some(below) { scores.push(plus(below, (@costs[value], 1))) }
+  }
+
+  @known[(Text(start), inherited)] = scores.min()
+  scores.min()
+}
+
+fn Exhaustive.best_below(edit self, start: Str, outcome: Int?) -> Score? {
+  if @wants.get(start) is some(want) and not allows(want, outcome) { return none }
+
+  var total: Score = (0, 0)
+  for child in copy @children[start] { total = plus(total, try @best(child, outcome)) }
+  total
+}
+
+test "no table is cheaper, and minimize only fails if there's none" (seed: u32) {
+  set_time_limit(120s)
+  var rng = random.new(seed)
+  for world in worlds() {
+    value_count = rng.between(2, 4)
+    costs = random_costs(edit rng, value_count)
+    wants = world.random_prefixes(edit rng, 24).map(start => {
+      rule(
+        start,
+        if rng.chance(0.01) {
+          Want<Int>.one_of([])
+        } else {
+          random_want(edit rng, value_count, 0.04)
+        },
+      )
+    })
+
+    var plain = Exhaustive.new(world, wants, costs)
+    best = plain.best("", none)
+    table = prefix.minimize(
+      Table.new(world.space, wants),
+      value => costs[value],
+    ) catch prefix.Impossible(_) {
+      expect best is none
+      continue
+    }
+
+    expect score_of(table.rules.map(each => each.value), costs) == best
+    for key in world.keys() {
+      outcome = world.resolve(table.rules, key)
+      expect allows(world.resolve(wants, key), outcome)
+      expect table.rules.first_where(each => world.is_under(key, each.prefix))?.value == outcome
+    }
+  }
+}
