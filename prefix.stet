@@ -283,6 +283,17 @@ pub fn minimize<V: Owned + Key + Copy>(
   checked_search(wants, cost)
 }
 
+// Returns the cheapest table that resolves every key as this one does.
+pub fn shrink<V: Owned + Key + Copy>(table: Table<V>, cost: fn(V) -> Cost = one_each) -> Table<V> {
+  claim result.space() == table.space()
+  claim every key: Text { result.outcome(key) == table.outcome(key) }
+  claim every at in 0..result.rules.size { result.decides_a_key(at) }
+
+  rules =
+    table.rules.map(rule => Rule<Want<V>> { prefix: rule.prefix, value: :exactly(rule.value) })
+  checked_search(Table { rules, index: table.index }, cost)
+}
+
 // Returns why the want at a position can't be met, if it can't.
 fn obstacle<V: Owned + Copy + Equal>(wants: Table<Want<V>>, at: Int) -> Impossible? {
   proved require 0 <= at < wants.rules.size

@@ -1,6 +1,7 @@
+import random
 import ../fewest { Want }
 import ../prefix { KeySpace, Rule, Table }
-import ./prefix_model { rule }
+import ./prefix_model { rule, worlds }
 
 fn minimized(space: KeySpace, wants: List<Rule<Want<Int>>>) -> List<Rule<Int>> {
   prefix.minimize(Table.new(space, wants)).rules
@@ -60,4 +61,25 @@ test "an empty choice is impossible, unless longer prefixes hide it" {
   wants: List<Rule<Want<Int>>> = [rule("", :one_of([])), exactly("0", 1)]
   expect minimized(prefix.codes("01", 2), wants) fails :no_outcome("10")
   expect minimized(prefix.codes("01", 2), wants + [exactly("1", 1)]) == [rule("", 1)]
+}
+
+test "shrink drops repeats and rules that only say what's inherited, at a lower cost" {
+  table = Table.new(:text, [rule("a", 5), rule("ab", 5), rule("abc", 7), rule("abc", 7)])
+  shrunk = prefix.shrink(table)
+  expect shrunk.rules == [rule("abc", 7), rule("a", 5)]
+  expect table.cost(value => u32(value)) == 24 and shrunk.cost(value => u32(value)) == 12
+}
+
+test "shrink changes no outcome, and each rule that it keeps is needed" (seed: u32) {
+  var rng = random.new(seed)
+  for world in worlds() {
+    given = world.random_rules(edit rng)
+    rules = prefix.shrink(Table.new(world.space, given), value => u32(value)).rules
+    keys = world.keys()
+    expect keys.all(key => world.resolve(rules, key) == world.resolve(given, key))
+    for kept in rules {
+      others = rules.filter(each => each != kept)
+      expect keys.any(key => world.resolve(others, key) != world.resolve(rules, key))
+    }
+  }
 }
