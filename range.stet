@@ -63,6 +63,22 @@ fn Table.value_in<V: Owned + Copy>(self, span: Int) -> V? {
   @rules[try @spans[span].label].value
 }
 
+// Returns the same table without exceptions: the longest runs of keys that have one value, lowest
+// first.
+pub fn Table.runs<V: Owned + Copy + Equal>(self) -> List<Rule<V>> {
+  var runs = List<Rule<V>>()
+  for at, span in @spans {
+    value = @value_in(at) else continue
+    if edit runs.last() is some(last) and last.high + 1 == span.low and last.value == value {
+      last.high = span.high
+    } else {
+      runs.push(Rule { low: span.low, high: span.high, value })
+    }
+  }
+
+  runs
+}
+
 // Adds up what the rules cost.
 pub fn Table.cost(self, cost: fn(V) -> Cost) -> Int { @rules.sum(rule => Int(cost(rule.value))) }
 

@@ -21,3 +21,8 @@ test "lookup agrees with reading the rules from the top" (strokes: List<Stroke<C
   table = table_of(strokes)
   for key in -1..=8 { expect table.lookup(key) == first_match(table.rules, key) }
 }
+
+test "runs are as long as they can be, and stop at gaps" {
+  table = Table.new([rule(5, 5, 1), rule(0, 7, 2), rule(8, 9, 2), rule(11, 12, 2)])
+  expect table.runs() == [rule(0, 4, 2), rule(5, 5, 1), rule(6, 9, 2), rule(11, 12, 2)]
+}

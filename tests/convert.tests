@@ -1,0 +1,53 @@
+import random
+import ../convert { to_prefixes, to_ranges }
+import ../prefix
+import ../range
+import ./prefix_model { World }
+import ./range_model { Color, Stroke, first_match, table_of }
+
+test "a range that takes six plain prefixes takes three with exceptions" {
+  ports = range.Table.new([range_model.rule(1, 14, 1), range.otherwise(0)])
+  plain = to_prefixes(ports, prefix.codes("01", 4))
+  expect plain.rules.filter(rule => rule.value == 1).map(rule => rule.prefix)
+    == ["0001", "001", "01", "10", "110", "1110"]
+  expect prefix.shrink(plain).rules.map(rule => rule.prefix) == ["0000", "1111", ""]
+}
+
+test "a code has what its number does" (strokes: List<Stroke<Color>>) {
+  ranges = table_of(strokes)
+  bits = to_prefixes(ranges, prefix.codes("01", 3))
+  for number in 0..8 {
+    expect bits.lookup(number.to_radix(2, 3)) == first_match(ranges.rules, number)
+  }
+
+  expect range.compare(to_ranges(bits), ranges) == []
+}
+
+test "a number has what its code does" (seed: u32) {
+  var rng = random.new(seed)
+  world = World { space: prefix.codes("cab", 3), symbols: ["c", "a", "b"], depth: 3 }
+  codes = prefix.Table.new(world.space, world.random_rules(edit rng))
+  ranges = to_ranges(codes)
+  for number in 0..27 {
+    code = [number / 9, number / 3 % 3, number % 3].map(digit => world.symbols[digit]).join("")
+    expect ranges.lookup(number) == world.resolve(codes.rules, code)
+  }
+
+  expect ranges.lookup(-1) is none and ranges.lookup(27) is none
+  expect prefix.compare(to_prefixes(ranges, world.space), codes) == []
+}
+
+test "codes may reach the highest Int, but no further" {
+  ranges = range.Table.new([range_model.rule(each(0, 1), Int.max_value(), 1)])
+  expect range.compare(to_ranges(to_prefixes(ranges, prefix.codes("01", 63))), ranges) == []
+  expect to_prefixes(ranges, prefix.codes("01", 64)) fails :too_many_codes
+}
+
+test "keys that the other style doesn't have are refused" {
+  digits = prefix.codes("0123456789", 2)
+  expect to_prefixes(range.Table.new([range_model.rule(5, 100, 1)]), digits) fails :no_such_code(
+    100
+  )
+  expect to_prefixes(range.Table.new([range_model.rule(-1, 5, 1)]), digits) fails :no_such_code(-1)
+  expect to_ranges(prefix.Table<Int>.new(:text, [])) fails :not_codes
+}
