@@ -1,0 +1,88 @@
+// Runs long tables through each search, and prints how long they take. Each table is a small one
+// that's been written out at length, so the search has to get back to that size or better.
+
+import random { Rng }
+import ../prefix { KeySpace }
+import ../range
+
+data NotShrunk { name: Text }
+
+fn main() {
+  var rng = random.new(1)
+  bits = prefix.codes("01", 32)
+  shrink_prefixes(edit rng, "routes", bits, 1_000_000, ["0", "1"], 24)
+  shrink_prefixes(
+    edit rng,
+    "paths",
+    :paths('/'),
+    500_000,
+    ["src/", "src.old/", "docs/", "a/", "b/"],
+    10,
+  )
+  shrink_prefixes(edit rng, "texts", :text, 500_000, ["a", "b", "é", "è", "0", "1"], 30)
+  shrink_ranges(edit rng, "layered ranges", 20_000, 200)
+  shrink_ranges(edit rng, "random ranges", 5_000, 5_000)
+}
+
+// Lists `count` long prefixes, with the values that a thousand shorter ones give them.
+fn shrink_prefixes(
+  edit rng: Rng,
+  name: Str,
+  space: KeySpace,
+  count: Size,
+  symbols: [Str],
+  length: Size,
+) {
+  var short = Map<Text, Int>.of_pairs([("", 0)])
+  while short.size < 1000 { short[spell(edit rng, symbols, length / 2)] = rng.below(500) }
+
+  var rules = short.map((start, value) => prefix.Rule<Int> { prefix: start, value })
+  while rules.size < count {
+    outer = rules[rng.below(short.size)]
+    if outer.prefix.is_empty() { continue }
+    longer = outer.prefix + spell(edit rng, symbols, length - length / 2)
+    rules.push(prefix.Rule { prefix: longer, value: outer.value })
+  }
+
+  start = Clock.monotonic()
+  table = prefix.Table.new(space, rules)
+  shrunk = prefix.shrink(table)
+  report(name, count, shrunk.rules.size, start)
+  if shrunk.rules.size > short.size or not prefix.compare(table, shrunk).is_empty() {
+    fail NotShrunk { name }
+  }
+}
+
+fn spell(edit rng: Rng, symbols: [Str], length: Size) -> Text {
+  var text = ""
+  for _ in 0..length { text.add(symbols[rng.below(symbols.size)]) }
+  text
+}
+
+// Lists the runs that result when half of `count` narrow rules lie on some broad ones, with 20
+// values.
+fn shrink_ranges(edit rng: Rng, name: Str, count: Size, broad_count: Size) {
+  var layers = List<range.Rule<Int>>()
+  for at in 0..(count - broad_count) / 2 {
+    layers.push(range.Rule { low: at * 100, high: at * 100 + 9, value: rng.below(20) })
+  }
+
+  width = count * 50 / broad_count
+  for at in 0..broad_count {
+    layers.push(range.Rule { low: at * width, high: (at + 1) * width - 1, value: rng.below(20) })
+  }
+
+  runs = range.Table.new(layers).runs()
+
+  start = Clock.monotonic()
+  table = range.Table.new(runs)
+  shrunk = range.shrink(table)
+  report(name, runs.size, shrunk.rules.size, start)
+  if shrunk.rules.size > layers.size or not range.compare(table, shrunk).is_empty() {
+    fail NotShrunk { name }
+  }
+}
+
+fn report(name: Str, before: Int, after: Int, start: MonotonicTime) {
+  Console.print("{name}: {before} rules became {after} in {(Clock.monotonic() - start).ms()} ms")
+}
