@@ -12,3 +12,14 @@
 4. Every rule in the table that I get decides some key.
 5. I'm only told that there's no such table when there really is none.
 6. Comparing two tables shows every key on which they differ, and no other.
+
+## Other rules
+- Of the tables that cost the least, the one returned has the fewest rules, so no rule in it can be dropped, even one that costs 0.
+- The same input always gives the same table.
+- A range rule that's returned starts and ends at keys that the user cares about, and comes after its exceptions.
+- Prefix rules are returned longest first, so they also work where the first match wins.
+- A range whose `low` is above its `high` is refused. So is a prefix that no code starts with, or one that's given two different values. A plain repeat is accepted.
+- In a table of codes, a text that isn't one of the codes has no match, even under the empty prefix.
+- Keys are compared byte for byte. Case isn't folded, and paths aren't normalized.
+- Prefix tables with different key spaces aren't compared, even if their alphabets differ only in order.
+- A conversion is refused if a code's number wouldn't fit in an Int, or if a range other than `range.otherwise` reaches past the codes.

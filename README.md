@@ -1,2 +1,95 @@
 # fewest
-Finds the cheapest table of prefix or range rules that gives every key an acceptable value, using broad rules with narrower exceptions on top.
+A Stet package that finds the cheapest table of prefix or range rules that gives every key an acceptable value, using broad rules with narrower exceptions on top. It can also compare any two tables.
+
+Add it to your project with `stet add PATH/TO/THIS/FOLDER local/fewest`.
+
+```stet
+import local/fewest { Want }
+import local/fewest/prefix
+import local/fewest/range
+
+fn main() {
+  // Say what each region of keys may resolve to. Keys that you leave out must have no match.
+  wants = range.Table<Want<Text>>.new([
+    range.Rule { low: 100, high: 149, value: :exactly("road") },
+    range.Rule { low: 150, high: 159, value: :exactly("air") },
+    range.Rule { low: 160, high: 199, value: :one_of(["rail", "road"]) },
+  ])
+
+  // Prints "150-159 air" and "100-199 road".
+  table = range.minimize(wants, carrier => if carrier == "air" { 5 } else { 1 })
+  for rule in table.rules { Console.print("{rule.low}-{rule.high} {rule.value}") }
+
+  // Or shorten a table that you already have.
+  routes = prefix.Table<Text>.new(prefix.codes("01", 32), [
+    prefix.Rule { prefix: "100", value: "east" },
+    prefix.Rule { prefix: "101", value: "east" },
+    prefix.Rule { prefix: "110", value: "west" },
+    prefix.Rule { prefix: "111", value: "east" },
+  ])
+
+  // Prints "110 west" and "1 east".
+  for rule in prefix.shrink(routes).rules { Console.print("{rule.prefix} {rule.value}") }
+}
+```
+demo/main.stet is a longer example.
+
+## The two styles
+In **`range`**, keys are Ints, a rule covers `low` to `high` inclusive, and the first rule that covers a key decides it. That goes for a table of wants too, so list narrow regions before broad ones.
+
+In **`prefix`**, keys are texts, and the longest prefix that covers a key decides it. A table has one of three key spaces:
+
+| Key space | Keys | A prefix covers |
+|-|-|-|
+| `:text` | Any text | Every key that starts with it |
+| `:paths('/')` | Any text | Whole names: `src` covers `src` and `src/a` but not `src2`, and `src/` covers only what's inside |
+| `prefix.codes("0123456789", 5)` | Texts of that length (up to 1,024) in that ASCII alphabet | Every code that starts with it |
+
+Codes shrink furthest, since ten rules for `120` to `129` say the same as one for `12`. For any text they don't, because `12` and `12x` are keys too.
+
+## Wants and costs
+A want is `:exactly(v)`, `:one_of([…])`, `:no_match`, `:no_match_or([…])` or `:anything`. If the keys that you left out don't matter, end with `range.otherwise(:anything)`, or give the empty prefix `:anything`.
+
+Values can be of any type that can be a Map's key. A cost is a function from a rule's value to a u32, and is 1 if you leave it out.
+
+## Calls
+Both modules have these.
+
+| Call | What it does |
+|-|-|
+| `Table.new(…)` | Makes a table, or says which rule is malformed. |
+| `minimize(wants, cost)` | Returns the cheapest table that meets the wants, or fails with `Impossible`. |
+| `shrink(table, cost)` | Returns the cheapest table that resolves every key the same way. |
+| `compare(left, right)` | Returns the regions where two tables differ, with what each gives there. |
+| `violations(wants, table)` | Returns the regions where a table doesn't give what's wanted. |
+| `table.lookup(key)` | Returns the key's value, or none. |
+| `table.rules`, `table.cost(cost)` | The rules, and their total cost. |
+| `table.unused_rules()` | Returns the positions of the rules that decide no key. |
+
+Wants are impossible if a key has `:one_of([])`. With text or paths, they're also impossible if a key that must have no match is under one that must have a match, since no rule can say "no match".
+
+A range table's `runs()` writes it out with no exceptions. `convert.to_ranges` and `convert.to_prefixes` translate between codes and the numbers that they spell, so you can give regions in one style and minimize in the other, or compare a table of each.
+
+## How long it takes
+The prefix search takes time in proportion to the prefixes' total size, apart from sorting. A million random IPv4 routes take about 8 seconds and 1 GB.
+
+The range search is between quadratic and cubic in the number of regions that lie side by side with no unmatched key between them. 20,000 regions that are mostly a blanket and its exceptions take about 2 seconds. With 20 values at random, which was the slowest kind tried, 5,000 take half a second and 20,000 take a minute and a half.
+
+## What's proved and what's tested
+**Proved,** in both styles and for every key:
+- `lookup` gives the value of the first range, or the longest prefix, that covers the key.
+- `compare` and `violations` report a key exactly when it differs or is wrong, and with the values that it really has.
+- `unused_rules` lists a rule exactly when it decides no key.
+- If `minimize` says that the wants are impossible, no table of that style meets them.
+
+**Checked on every call,** by that proved code. The searches themselves aren't proved, and a wrong answer from one would be a panic.
+- The table from `minimize` gives every key an acceptable value, and no match where none is wanted.
+- The table from `shrink` resolves every key as the old one does.
+- Every rule in either decides some key.
+
+**Only tested:**
+- That the table has the lowest cost, and that one is found whenever one exists. Range tables are compared with every possible table on six keys, and with a plain recurrence on up to 36. Prefix tables are compared with a search that tries every value on every prefix of five small key spaces.
+- Which texts are keys and which keys a prefix covers. The proofs take these as their definitions.
+- The order of rules and differences, the refusal of malformed prefix rules, `runs`, `cost` and `convert`.
+
+The proofs are checked with Int as the type of the values.
