@@ -51,8 +51,6 @@ pub fn Index.new(take space: KeySpace, take prefixes: List<Text>) -> Index {
 
   var positions = Map<List<u8>, Int>(), has_size = List<Bool>()
   for at, prefix in prefixes {
-    invariant is_indexed(prefixes[..at], positions, has_size)
-
     if not positions.has(prefix.bytes) { positions[prefix.bytes] = at }
     has_size.grow_to(prefix.size + 1, false)
     has_size[prefix.size] = true
@@ -90,10 +88,6 @@ fn Index.find_shorter(self, key: [u8], limit: Int) -> Int? {
   }
 
   for size in reverse 0..min(limit, @has_size.size) {
-    invariant every prefix in @prefixes {
-      if prefix.size < limit and @space.covers(prefix, key) { prefix.size < size }
-    }
-
     if @find_sized(key, size) is some(at) { return at }
   }
 
@@ -228,8 +222,6 @@ proof fn child_covers(index: Index, inside: [List<Text>], outer: Int, inner: Int
   claim any child in inside[outer] { index.space.covers(child, key) }
   decreases index.prefixes[inner].size
 
-  prove index.space.covers(index.prefixes[outer], index.prefixes[inner])
-
   if index.parent(inner) is some(parent) and parent != outer {
     child_covers(index, inside, outer, parent, key)
   }
@@ -240,10 +232,6 @@ pub proof fn same_winner(whole: Index, part: Index, a: Text, b: Text) {
   require whole.space == part.space and every prefix in part.prefixes { whole.prefixes.has(prefix) }
   require whole.winner(a) == whole.winner(b)
   claim part.winner(a) == part.winner(b)
-
-  prove every prefix in whole.prefixes {
-    whole.space.covers(prefix, a) == whole.space.covers(prefix, b)
-  }
 
   prove every prefix in part.prefixes {
     part.space.covers(prefix, a) == part.space.covers(prefix, b)

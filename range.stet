@@ -88,7 +88,6 @@ pub fn Table.unused_rules(self) -> List<Int> {
 
   var is_used = List.filled(@rules.size, false)
   for done, span in @spans {
-    invariant is_used.size == @rules.size
     invariant every at in 0..@rules.size {
       if is_used[at] { @decides_a_key(at) }
     }
