@@ -35,8 +35,10 @@ pub fn Want.accepts<V: Owned + Equal>(self, outcome: V?) -> Bool {
 
 // Whether a rule could cover these keys at all.
 pub fn Want.accepts_some_value<V: Owned + Equal>(self) -> Bool {
-  claim if not result {
-    every value: V { not @accepts(value) }
+  claim result == any value: V { @accepts(value) }
+
+  prove if self is :one_of([first, ..]) | :no_match_or([first, ..]) | :exactly(first) {
+    @accepts(first)
   }
 
   match self {
