@@ -8,9 +8,8 @@ import ./prefix_index { Index }
 import ./search/palette { Palette }
 import ./search/tree
 
-pub type Codes = key_space.Codes
-
 pub type KeySpace = key_space.KeySpace
+pub type Codes = key_space.Codes
 pub type Alphabet = key_space.Alphabet
 pub type CodeLength = key_space.CodeLength
 

@@ -25,7 +25,7 @@ data Plan {
   value: ValueId,
   replaces_no_match: Bool,
   replaces_values: Bool,
-  spared_values: List<ValueId>,
+  kept_values: List<ValueId>,  // The exceptions to `replaces_values`.
 }
 
 const no_match = Demand { values: [], allows_no_match: true }
@@ -119,7 +119,7 @@ fn Bill.settle(edit self, demand: Demand, prices: [Price]) -> Plan? {
     value,
     replaces_no_match,
     replaces_values,
-    spared_values: if replaces_values { @savings.keys() } else { [] },
+    kept_values: if replaces_values { @savings.keys() } else { [] },
   }
 }
 
@@ -132,7 +132,7 @@ fn best_blanket(savings: Map<ValueId, Price>, prices: [Price]) -> (ValueId, Pric
 fn new_value(plan: Plan?, inherited: ValueId?) -> ValueId? {
   rule = try plan
   is_worth_it = if inherited is some(value) {
-    rule.replaces_values and not rule.spared_values.has(value)
+    rule.replaces_values and not rule.kept_values.has(value)
   } else {
     rule.replaces_no_match
   }
