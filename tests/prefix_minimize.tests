@@ -52,6 +52,20 @@ test "the dearest value becomes the blanket" {
   expect dear_two.rules == [rule("c", 1), rule("d", 1), rule("e", 1), rule("", 2)]
 }
 
+test "shrink makes the dearer value the blanket, even if it's only dearer by 1" {
+  table = Table.new(prefix.codes("abcd", 1), [rule("", 1), rule("a", 2), rule("b", 2)])
+  (dear, cheap_cost) = (each(1, 2), each(0, 1000, u32.max_value() - 1))
+  shrunk = prefix.shrink(table, value => if value == dear { cheap_cost + 1 } else { cheap_cost })
+  expect shrunk.rules.map(each => each.value) == [3 - dear, 3 - dear, dear]
+}
+
+test "many free rules are cheaper than one that costs 1" {
+  rules = List.filled_by(2048, key => rule(key.to_radix(2, 11), Want.one_of([-1, key])))
+  wants = Table.new(prefix.codes("01", 11), rules)
+  expect prefix.minimize(wants).rules == [rule("", -1)]
+  expect prefix.minimize(wants, value => if value == -1 { 1 } else { 0 }).rules.size == 2048
+}
+
 test "nothing wanted takes no rules, and a code may be empty" {
   expect minimized(each(:text, prefix.codes("01", 2)), []) == []
   expect minimized(prefix.codes("01", 0), [exactly("", 1)]) == [rule("", 1)]

@@ -4,7 +4,7 @@ import random
 import ../fewest { Cost, Want }
 import ../prefix { Rule, Table }
 import ./prefix_model { World, rule, worlds }
-import ./random_wants { Score, allows, plus, random_costs, random_want, score_of }
+import ./random_wants { Score, allows, large_costs, plus, random_costs, random_want, score_of }
 
 // Tries no rule and every value on every prefix and key of a world, whether it's listed or not.
 type Exhaustive {
@@ -88,6 +88,36 @@ test "no table is cheaper, and minimize only fails if there's none" (seed: u32) 
       outcome = world.resolve(table.rules, key)
       expect allows(world.resolve(wants, key), outcome)
       expect table.rules.first_where(each => world.is_under(key, each.prefix))?.value == outcome
+    }
+  }
+}
+
+test "large costs count in full" (seed: u32) {
+  set_time_limit(120s)
+  var rng = random.new(seed)
+  for world in worlds() {
+    costs = large_costs(edit rng, 4)
+    wants = world.random_prefixes(edit rng, 24)
+      .map(start => { rule(start, random_want(edit rng, 4, 0.0)) })
+
+    table = prefix.minimize(Table.new(world.space, wants), value => costs[value])
+    var plain = Exhaustive.new(world, wants, costs)
+    expect score_of(table.rules.map(each => each.value), costs) == plain.best("", none)
+  }
+}
+
+test "shrink finds the cheapest table by the caller's costs" (seed: u32) {
+  set_time_limit(120s)
+  var rng = random.new(seed)
+  for world in worlds() {
+    given = world.random_rules(edit rng)
+    wants = given.map(each => rule(each.prefix, Want.exactly(each.value)))
+    for costs in [random_costs(edit rng, 3), large_costs(edit rng, 3)] {
+      shrunk = prefix.shrink(Table.new(world.space, given), value => costs[value])
+      var plain = Exhaustive.new(world, wants, costs)
+      score = score_of(shrunk.rules.map(each => each.value), costs)
+      expect score == plain.best("", none)
+      expect shrunk.cost(value => costs[value]) == score.0
     }
   }
 }

@@ -17,6 +17,13 @@ pub fn random_costs(edit rng: Rng, value_count: Size) -> List<Cost> {
   List.filled_by(value_count, _ => Cost(if rng.chance(0.15) { 10 } else { rng.below(4) }))
 }
 
+// Multiples of a unit of any size, give or take a little, so that both their highest and their
+// lowest bits decide which table is cheapest.
+pub fn large_costs(edit rng: Rng, value_count: Size) -> List<Cost> {
+  unit = (1 << rng.between(10, 30)) - 1
+  List.filled_by(value_count, _ => Cost(rng.between(1, 4) * unit + rng.below(4)))
+}
+
 // `gaps` is how likely it is that no match is required.
 pub fn random_want(edit rng: Rng, value_count: Size, gaps: F64) -> Want<Int> {
   if rng.chance(gaps) { return :no_match }

@@ -54,6 +54,19 @@ test "rules that cost nothing or the most are still as few as can be" {
   expect range.minimize(Table.new(in_turn([1, 2, 1, 3, 1])), _ => price).rules.size == 3
 }
 
+test "shrink makes the dearer value the blanket, even if it's only dearer by 1" {
+  table = Table.new([rule(0, 0, 1), rule(1, 1, 2), rule(2, 2, 1), rule(3, 3, 2)])
+  (dear, cheap_cost) = (each(1, 2), each(0, 1000, u32.max_value() - 1))
+  shrunk = range.shrink(table, value => if value == dear { cheap_cost + 1 } else { cheap_cost })
+  expect shrunk.rules.size == 3 and shrunk.rules.count(each => each.value == dear) == 1
+}
+
+test "many free rules are cheaper than one that costs 1" {
+  wants = Table.new(List.filled_by(300, key => rule(key, key, Want.one_of([-1, key]))))
+  expect range.minimize(wants).rules == [rule(0, 299, -1)]
+  expect range.minimize(wants, value => if value == -1 { 1 } else { 0 }).rules.size == 300
+}
+
 test "nothing wanted takes no rules, and every Int takes one" {
   expect minimized([]) == [] and minimized([range.otherwise(:anything)]) == []
   expect minimized([range.otherwise(:exactly(1))]) == [range.otherwise(1)]

@@ -3,7 +3,7 @@
 import random
 import ../fewest { Cost, Want }
 import ../range { Table }
-import ./random_wants { Score, allows, plus, random_costs, random_want, score_of }
+import ./random_wants { Score, allows, large_costs, plus, random_costs, random_want, score_of }
 import ./range_model { first_match, rule }
 
 // Minimizes wants for the keys from 0 up, checks the outcomes, and scores the table.
@@ -96,4 +96,28 @@ test "leaving out links loses nothing, on longer rows" (seed: u32) {
   wants = List.filled_by(rng.between(7, 36), _ => random_want(edit rng, value_count, 0.02))
   var plain = Recurrence { wants, costs }
   expect score_of_minimized(wants, costs) == plain.best(0, wants.size, none)
+}
+
+test "large costs count in full" (seed: u32) {
+  set_time_limit(120s)
+  var rng = random.new(seed)
+  value_count = rng.between(2, 5)
+  costs = large_costs(edit rng, value_count)
+  wants = List.filled_by(rng.between(4, 16), _ => random_want(edit rng, value_count, 0.02))
+  var plain = Recurrence { wants, costs }
+  expect score_of_minimized(wants, costs) == plain.best(0, wants.size, none)
+}
+
+test "shrink finds the cheapest table by the caller's costs" (seed: u32) {
+  set_time_limit(120s)
+  var rng = random.new(seed)
+  values = List.filled_by(rng.between(4, 16), _ => rng.below(4))
+  table = Table.new(List.filled_by(values.size, key => rule(key, key, values[key])))
+  for costs in [random_costs(edit rng, 4), large_costs(edit rng, 4)] {
+    shrunk = range.shrink(table, value => costs[value])
+    var plain = Recurrence { wants: values.map(value => Want.exactly(value)), costs }
+    score = score_of(shrunk.rules.map(each => each.value), costs)
+    expect score == plain.best(0, values.size, none)
+    expect shrunk.cost(value => costs[value]) == score.0
+  }
 }
