@@ -66,8 +66,12 @@ fn Table.value_in<V: Owned + Copy>(self, span: Int) -> V? {
 // Returns the same table without exceptions: the longest runs of keys that have one value, lowest
 // first.
 pub fn Table.runs<V: Owned + Copy + Equal>(self) -> List<Rule<V>> {
+  claim @has_runs(result, Int.max_value())
+
   var runs = List<Rule<V>>()
   for at, span in @spans {
+    invariant if at == 0 { runs.is_empty() } else { @has_runs(runs, @spans[at - 1].high) }
+
     value = @value_in(at) else continue
     if edit runs.last() is some(last) and last.high + 1 == span.low and last.value == value {
       last.high = span.high
@@ -77,6 +81,25 @@ pub fn Table.runs<V: Owned + Copy + Equal>(self) -> List<Rule<V>> {
   }
 
   runs
+}
+
+// The runs say what the table does of every key up to `highest`. They're in order, and two that
+// touch have different values.
+pub spec fn Table.has_runs<V: Owned + Equal>(self, runs: [Rule<V>], highest: Int) -> Bool {
+  (every run in runs {
+    run.low <= run.high <= highest and every key: Int {
+      if run.low <= key <= run.high { @outcome(key) == run.value }
+    }
+  })
+    and (every key: Int {
+      if key <= highest and @outcome(key) is not none {
+        any run in runs { run.low <= key <= run.high }
+      }
+    })
+    and every at in 1..runs.size {
+      runs[at - 1].high < runs[at].low
+        and (runs[at - 1].high + 1 < runs[at].low or runs[at - 1].value != runs[at].value)
+    }
 }
 
 // Adds up what the rules cost.

@@ -26,3 +26,9 @@ test "runs are as long as they can be, and stop at gaps" {
   table = Table.new([rule(5, 5, 1), rule(0, 7, 2), rule(8, 9, 2), rule(11, 12, 2)])
   expect table.runs() == [rule(0, 4, 2), rule(5, 5, 1), rule(6, 9, 2), rule(11, 12, 2)]
 }
+
+test "runs may reach either end of the Ints" {
+  (lowest, highest) = (Int.min_value(), Int.max_value())
+  table = Table.new([rule(highest, highest, 1), rule(0, 0, 2), rule(lowest, highest, 1)])
+  expect table.runs() == [rule(lowest, -1, 1), rule(0, 0, 2), rule(1, highest, 1)]
+}
