@@ -6,6 +6,8 @@
 
 pub module
 
+part proofs/convert
+
 import ./prefix { Codes, KeySpace }
 import ./range
 
@@ -24,16 +26,65 @@ ConvertError is Shown {
   }
 }
 
+// The number that some symbols spell. Claims are written in terms of this.
+pub spec fn number_of(codes: Codes, symbols: [u8]) -> Int {
+  claim 0 <= result < codes.alphabet.size.power(symbols.size)
+
+  last = symbols.last() else return 0
+  digit = codes.alphabet.bytes.find(last) else 0
+  number_of(codes, symbols[..symbols.size - 1]) * codes.alphabet.size + digit
+}
+
+// How many codes start with a prefix of some size. For a size of 0, that is all of them.
+pub spec fn code_count(codes: Codes, size: Int) -> Int {
+  codes.alphabet.size.power(codes.length - size)
+}
+
+// The two tables give the same outcome to every code and its number.
+pub spec fn agree<V: Owned>(prefixes: prefix.Table<V>, ranges: range.Table<V>) -> Bool {
+  :codes(codes) = prefixes.space() else return false
+  every code: List<u8> {
+    every number: Int {
+      if prefixes.space().is_key(code) and number == number_of(codes, code) {
+        identical(prefixes.outcome(code), ranges.outcome(number))
+      }
+    }
+  }
+}
+
+// Whether the keys are codes whose numbers all fit in an Int.
+pub spec fn has_numbers(space: KeySpace) -> Bool {
+  space is :codes(codes) and code_count(codes, 0) - 1 <= Int.max_value()
+}
+
 // Returns a table that gives each code's number what this one gives the code.
 pub fn to_ranges<V: Owned + Copy>(table: prefix.Table<V>) -> range.Table<V> fails ConvertError {
+  claim succeeds == has_numbers(table.space())
+  claim if succeeds { agree(table, result) }
+  claim if succeeds and table.space() is :codes(codes) {
+    every number: Int {
+      0 <= number < code_count(codes, 0) or result.outcome(number) is none
+    }
+  }
+
   numbering = Numbering.new(table.space())
-  longest_first = table.rules.sorted_by(rule => -rule.prefix.size)
-  rules = longest_first.map(rule => {
+  order = longest_first(table.rules)
+  rules = order.map(at => {
+    rule = table.rules[at]
     low = numbering.lowest_under(rule.prefix)
     range.Rule<V> { low, high: low + numbering.spreads[rule.prefix.size], value: rule.value }
   })
 
-  range.Table.new(rules) catch _ { panic("a prefix has no codes") }
+  ranges = range.Table.new(rules) catch _ { panic("a prefix has no codes") }
+  proof same_outcomes(numbering.codes, table, order, ranges)
+  ranges
+}
+
+// Returns the rules' positions, in the order in which they take precedence.
+fn longest_first<V: Owned>(rules: [prefix.Rule<V>]) -> List<Int> {
+  claim is_longest_first(rules, result)
+
+  List.filled_by(rules.size, at => at).sorted_by(at => (-rules[at].prefix.size, at))
 }
 
 // Returns a table that gives each code what this one gives its number. A rule that reaches past the
@@ -63,12 +114,22 @@ pub fn to_prefixes<V: Owned + Copy + Equal>(
 // For each size of prefix, `spreads` has how far its highest code is above its lowest. That's one
 // less than the number of its codes, which for 63 bits wouldn't fit in an Int.
 type Numbering { codes: Codes, spreads: List<Int> }
+  claim @spreads.size == @codes.length + 1
+  claim every size, spread in @spreads { spread == code_count(@codes, size) - 1 }
 
 fn Numbering.new(space: KeySpace) -> Numbering fails ConvertError {
+  claim succeeds == has_numbers(space)
+  claim if succeeds { space == :codes(result.codes) }
+
   :codes(codes) = space else fail :not_codes
   base = i128(codes.alphabet.size)
   var spreads = List.filled(codes.length + 1, 0)
   for size in reverse 0..codes.length {
+    invariant spreads.size == codes.length + 1
+    invariant every done in size..spreads.size { spreads[done] == code_count(codes, done) - 1 }
+
+    prove code_count(codes, size) == code_count(codes, size + 1) * base
+    proof power_grows_with_exponent(codes.alphabet.size, codes.length - size, codes.length)
     spreads[size] = Int.of((i128(spreads[size + 1]) + 1) * base - 1) else fail :too_many_codes
   }
 
@@ -79,8 +140,15 @@ fn Numbering.new(space: KeySpace) -> Numbering fails ConvertError {
 fn Numbering.place_value(self, at: Int) -> Int { @spreads[at + 1] + 1 }
 
 fn Numbering.lowest_under(self, start: Str) -> Int {
+  proved require KeySpace.codes(@codes).is_prefix(start)
+  claim result == lowest(@codes, start)
+
   var number = 0
   for at, symbol in start.bytes {
+    invariant number == lowest(@codes, start.bytes[..at])
+
+    proof one_more_symbol(@codes, start.bytes[..at], symbol)
+    prove start.bytes[..at + 1] == start.bytes[..at] + [symbol]
     digit = @codes.alphabet.bytes.find(symbol) else panic("a table's prefixes are in its alphabet")
     number += digit * @place_value(at)
   }

@@ -1,0 +1,149 @@
+// Lemmas on the numbers that codes spell.
+
+part of convert
+
+// The number of the first code that starts with a prefix.
+spec fn lowest(codes: Codes, start: [u8]) -> Int {
+  claim result >= 0
+
+  number_of(codes, start) * code_count(codes, start.size)
+}
+
+// The number of the last one.
+spec fn highest(codes: Codes, start: [u8]) -> Int {
+  claim if start.size <= codes.length { result < code_count(codes, 0) } by {
+    power_of_sum(codes.alphabet.size, start.size, codes.length - start.size)
+  }
+
+  lowest(codes, start) + code_count(codes, start.size) - 1
+}
+
+spec fn is_spelled(codes: Codes, symbols: [u8]) -> Bool {
+  every symbol in symbols { codes.alphabet.bytes.has(symbol) }
+}
+
+proof fn one_more_symbol(codes: Codes, start: [u8], symbol: u8) {
+  require start.size < codes.length
+  claim lowest(codes, start + [symbol])
+    == lowest(codes, start)
+      + (codes.alphabet.bytes.find(symbol) else 0) * code_count(codes, start.size + 1)
+
+  prove (start + [symbol])[..start.size] == start
+  prove code_count(codes, start.size) == code_count(codes, start.size + 1) * codes.alphabet.size
+}
+
+// A digit that's put on the end of a number doesn't change how it compares with a round one.
+proof fn last_digit(number: Int, digit: Int, base: Int, bound: Int) {
+  require 0 <= digit < base
+  claim (bound * base <= number * base + digit) == (bound <= number)
+}
+
+proof fn numbers_differ(codes: Codes, a: [u8], b: [u8]) {
+  require is_spelled(codes, a), is_spelled(codes, b), a.size == b.size
+  claim (number_of(codes, a) == number_of(codes, b)) == (a == b)
+  decreases a.size
+
+  if a.size > 0 {
+    (front_a, front_b) = (a[..a.size - 1], b[..b.size - 1])
+    numbers_differ(codes, front_a, front_b)
+    digit_a = codes.alphabet.bytes.find(a[a.size - 1]) else 0
+    digit_b = codes.alphabet.bytes.find(b[b.size - 1]) else 0
+    last_digit(number_of(codes, front_a), digit_a, codes.alphabet.size, number_of(codes, front_b))
+    last_digit(number_of(codes, front_b), digit_b, codes.alphabet.size, number_of(codes, front_a))
+  }
+}
+
+proof fn leading_digits(codes: Codes, start: [u8], symbols: [u8]) {
+  require is_spelled(codes, start), is_spelled(codes, symbols), start.size <= symbols.size
+
+  spec scale = codes.alphabet.size.power(symbols.size - start.size)
+  spec leading = number_of(codes, start)
+  claim (symbols[..start.size] == start)
+    == (leading * scale <= number_of(codes, symbols) < (leading + 1) * scale)
+
+  decreases symbols.size
+
+  if symbols.size == start.size {
+    numbers_differ(codes, start, symbols)
+  } else {
+    front = symbols[..symbols.size - 1]
+    leading_digits(codes, start, front)
+    base = codes.alphabet.size
+    front_scale = base.power(front.size - start.size)
+    digit = codes.alphabet.bytes.find(symbols[front.size]) else 0
+    prove scale == front_scale * base
+    prove front[..start.size] == symbols[..start.size]
+    last_digit(number_of(codes, front), digit, base, leading * front_scale)
+    last_digit(number_of(codes, front), digit, base, (leading + 1) * front_scale)
+  }
+}
+
+// The codes that start with a prefix are those in one range of numbers.
+proof fn prefix_is_range(codes: Codes, start: Str, code: List<u8>) {
+  require KeySpace.codes(codes).is_prefix(start), KeySpace.codes(codes).is_key(code)
+  claim code.starts_with(start)
+    == (lowest(codes, start) <= number_of(codes, code) <= highest(codes, start))
+
+  leading_digits(codes, start, code)
+}
+
+spec fn is_longest_first<V: Owned>(rules: [prefix.Rule<V>], order: [Int]) -> Bool {
+  (every at in order { 0 <= at < rules.size })
+    and (every at in 0..rules.size { order.has(at) })
+    and every j in 0..order.size {
+      every i in 0..j {
+        rules[order[i]].prefix.size > rules[order[j]].prefix.size
+          or (rules[order[i]].prefix.size == rules[order[j]].prefix.size and order[i] <= order[j])
+      }
+    }
+}
+
+// With a range for each prefix, longest first, the first range that holds a code's number is that
+// of its longest prefix.
+proof fn same_outcomes<V: Owned>(
+  codes: Codes,
+  table: prefix.Table<V>,
+  order: [Int],
+  ranges: range.Table<V>,
+) {
+  require table.space() == :codes(codes), is_longest_first(table.rules, order)
+  require ranges.rules.size == order.size
+  require every at, rule in ranges.rules {
+    rule.low == lowest(codes, table.rules[order[at]].prefix)
+      and rule.high == highest(codes, table.rules[order[at]].prefix)
+      and identical(rule.value, table.rules[order[at]].value)
+  }
+
+  claim agree(table, ranges)
+  claim every number: Int {
+    0 <= number < code_count(codes, 0) or ranges.outcome(number) is none
+  }
+
+  prove every rule in table.rules { table.space().is_prefix(rule.prefix) }
+  prove every code: List<u8> {
+    every number: Int {
+      if table.space().is_key(code) and number == number_of(codes, code) {
+        identical(table.outcome(code), ranges.outcome(number))
+      }
+    }
+  } by {
+    prove every at, rule in ranges.rules {
+      code.starts_with(table.rules[order[at]].prefix) == (rule.low <= number <= rule.high)
+    } by {
+      prefix_is_range(codes, table.rules[order[at]].prefix, code)
+    }
+
+    if ranges.decider(number) is some(at) {
+      prove table.space().covers(table.rules[order[at]].prefix, code)
+    }
+
+    if table.decider(code) is some(winner) {
+      prove 0 <= winner < table.rules.size and order.has(winner)
+      place = order.find(winner) else 0
+      prove ranges.rules[place].low <= number <= ranges.rules[place].high
+      at = ranges.decider(number) else 0
+      prove ranges.decider(number) == at and at <= place
+      prove order[at] == winner
+    }
+  }
+}
