@@ -93,22 +93,40 @@ pub fn to_prefixes<V: Owned + Copy + Equal>(
   table: range.Table<V>,
   space: KeySpace,
 ) -> prefix.Table<V> fails ConvertError {
+  claim succeeds == (has_numbers(space) and every rule in table.rules { fits(rule, space) })
+  claim if succeeds { result.space() == space and agree(result, table) }
+
   numbering = Numbering.new(space)
-  highest = numbering.spreads[0]
+  last = numbering.spreads[0]
   for rule in table.rules {
     if rule == range.otherwise(rule.value) { continue }
     if rule.low < 0 { fail :no_such_code(rule.low) }
-    if rule.high > highest { fail :no_such_code(rule.high) }
+    if rule.high > last { fail :no_such_code(rule.high) }
   }
 
+  runs = table.runs()
   var rules = List<prefix.Rule<V>>()
-  for run in table.runs() {
-    for start in numbering.prefixes_between(max(run.low, 0), min(run.high, highest)) {
-      rules.push(prefix.Rule { prefix: start, value: run.value })
+  for done, run in runs {
+    invariant are_sound(numbering.codes, rules, table)
+    invariant every earlier in runs[..done] {
+      every number in max(earlier.low, 0)..min(earlier.high, last) + 1 {
+        any rule in rules { is_under(numbering.codes, rule.prefix, number) }
+      }
     }
+
+    starts = numbering.prefixes_between(max(run.low, 0), min(run.high, last))
+    rules.append(starts.map(start => prefix.Rule<V> { prefix: start, value: run.value }))
   }
 
-  prefix.Table.new(space, rules) catch _ { panic("two runs share a prefix") }
+  prefixes = prefix.Table.new(space, rules) catch _ { panic("two runs share a prefix") }
+  proof same_values(numbering.codes, prefixes, table)
+  prefixes
+}
+
+// Whether a rule starts and ends at codes, or else covers every Int.
+pub spec fn fits<V: Owned>(rule: range.Rule<V>, space: KeySpace) -> Bool {
+  (rule.low == Int.min_value() and rule.high == Int.max_value())
+    or (space is :codes(codes) and 0 <= rule.low and rule.high < code_count(codes, 0))
 }
 
 // For each size of prefix, `spreads` has how far its highest code is above its lowest. That's one
@@ -158,16 +176,21 @@ fn Numbering.lowest_under(self, start: Str) -> Int {
 
 // Returns the fewest prefixes that cover just the codes from `low` to `high`.
 fn Numbering.prefixes_between(self, low: Int, high: Int) -> List<Text> {
+  proved require 0 <= low and high <= @spreads[0]
+  claim every start in result { lies_within(@codes, start, low, high) }
+  claim every number in low..high + 1 {
+    any start in result { is_under(@codes, start, number) }
+  }
+
   var prefixes = List<Text>(), next = low
   while next <= high {
-    // Spell out the next code, until the rest of it is zeros and all that could follow is in range.
-    var start = "", rest = next
-    while rest > 0 or @spreads[start.size] > high - next {
-      place_value = @place_value(start.size)
-      start.push(@codes.alphabet[rest / place_value])
-      rest %= place_value
+    invariant low <= next
+    invariant every start in prefixes { lies_within(@codes, start, low, high) }
+    invariant every number in low..next {
+      any start in prefixes { is_under(@codes, start, number) }
     }
 
+    start = @widest_prefix(next, high)
     last = next + @spreads[start.size]
     prefixes.push(start)
     if last == high { break }
@@ -175,4 +198,29 @@ fn Numbering.prefixes_between(self, low: Int, high: Int) -> List<Text> {
   }
 
   prefixes
+}
+
+// Returns the shortest prefix whose codes start at `first`, and go no further than `limit`.
+fn Numbering.widest_prefix(self, first: Int, limit: Int) -> Text {
+  proved require 0 <= first <= limit <= @spreads[0]
+  claim lies_within(@codes, result, first, limit) and lowest(@codes, result) == first
+
+  // Spell out the code, until the rest of it is zeros and all that could follow is in range.
+  var start = "", rest = first
+  while rest > 0 or @spreads[start.size] > limit - first {
+    invariant KeySpace.codes(@codes).is_prefix(start)
+    invariant lowest(@codes, start) + rest == first and 0 <= rest <= @spreads[start.size]
+    decreases @codes.length - start.size
+
+    prove start.size < @codes.length
+    place_value = @place_value(start.size)
+    prove @spreads[start.size] + 1 == place_value * @codes.alphabet.size
+    symbol = @codes.alphabet[rest / place_value]
+    prove @codes.alphabet.bytes.find(symbol) == rest / place_value
+    proof one_more_symbol(@codes, start, symbol)
+    start.push(symbol)
+    rest %= place_value
+  }
+
+  start
 }

@@ -147,3 +147,76 @@ proof fn same_outcomes<V: Owned>(
     }
   }
 }
+
+spec fn is_under(codes: Codes, start: [u8], number: Int) -> Bool {
+  lowest(codes, start) <= number <= highest(codes, start)
+}
+
+spec fn lies_within(codes: Codes, start: Text, low: Int, high: Int) -> Bool {
+  KeySpace.codes(codes).is_prefix(start)
+    and low <= lowest(codes, start)
+    and highest(codes, start) <= high
+}
+
+// Each rule has the value that the ranges give all of its codes.
+spec fn are_sound<V: Owned + Equal>(
+  codes: Codes,
+  rules: [prefix.Rule<V>],
+  ranges: range.Table<V>,
+) -> Bool {
+  every rule in rules {
+    every number: Int {
+      if is_under(codes, rule.prefix, number) { ranges.outcome(number) == rule.value }
+    }
+  }
+}
+
+proof fn same_values<V: Owned + Equal>(
+  codes: Codes,
+  prefixes: prefix.Table<V>,
+  ranges: range.Table<V>,
+) {
+  require prefixes.space() == :codes(codes), are_sound(codes, prefixes.rules, ranges)
+  require every number: Int {
+    if 0 <= number < code_count(codes, 0) and ranges.outcome(number) is not none {
+      any rule in prefixes.rules { is_under(codes, rule.prefix, number) }
+    }
+  }
+
+  claim agree(prefixes, ranges)
+
+  prove every code: List<u8> {
+    every number: Int {
+      if prefixes.space().is_key(code) and number == number_of(codes, code) {
+        identical(prefixes.outcome(code), ranges.outcome(number))
+      }
+    }
+  } by {
+    prove every rule in prefixes.rules {
+      prefixes.space().covers(rule.prefix, code) == is_under(codes, rule.prefix, number)
+    } by {
+      prefix_is_range(codes, rule.prefix, code)
+    }
+  }
+}
+
+// Every number below the count of the codes is spelled by one of them, so `agree` leaves none out.
+pub proof fn every_number_has_a_code(codes: Codes, number: Int) {
+  require 0 <= number < code_count(codes, 0)
+  claim any code: List<u8> {
+    KeySpace.codes(codes).is_key(code) and number_of(codes, code) == number
+  }
+
+  code = spelling(codes, number, codes.length)
+  prove KeySpace.codes(codes).is_key(code) and number_of(codes, code) == number
+}
+
+spec fn spelling(codes: Codes, number: Int, size: Int) -> [u8] {
+  claim if size >= 0 { result.size == size and is_spelled(codes, result) }
+  claim if 0 <= number < codes.alphabet.size.power(size) { number_of(codes, result) == number }
+  decreases size
+
+  if size <= 0 { return [] }
+  base = codes.alphabet.size
+  spelling(codes, number / base, size - 1) + [codes.alphabet.bytes[number.floor_mod(base)]]
+}

@@ -3,6 +3,7 @@ import ../convert { to_prefixes, to_ranges }
 import ../prefix
 import ../range
 import ./prefix_model { World }
+import ./random_wants { allows, random_want }
 import ./range_model { Color, Stroke, first_match, table_of }
 
 test "a range that takes six plain prefixes takes three with exceptions" {
@@ -50,4 +51,39 @@ test "keys that the other style doesn't have are refused" {
   )
   expect to_prefixes(range.Table.new([range_model.rule(-1, 5, 1)]), digits) fails :no_such_code(-1)
   expect to_ranges(prefix.Table<Int>.new(:text, [])) fails :not_codes
+}
+
+// Spells a number by dividing it, which the conversions don't do.
+fn spelled(number: Int, alphabet: Str, length: Size) -> Text {
+  var code = "", rest = number
+  for _ in 0..length {
+    code = "{Char(alphabet[rest % alphabet.size])}{code}"
+    rest /= alphabet.size
+  }
+
+  code
+}
+
+test "wants keep their meaning at the edges of long ranges, there and back" (seed: u32) {
+  set_time_limit(120s)
+  var rng = random.new(seed)
+  for (alphabet, length) in [("01", 62), ("9876543210", 18), ("0123456789abcdef", 8)] {
+    count = alphabet.size.pow(length)
+    wants = List.filled_by(4, _ => {
+      low = rng.below(count)
+      width = rng.below(min(count - low, alphabet.size.pow(rng.between(0, length))))
+      range_model.rule(low, low + width, random_want(edit rng, 3, 0.2))
+    })
+
+    codes = to_prefixes(range.Table.new(wants), prefix.codes(alphabet, length))
+    minimized = to_ranges(prefix.minimize(codes))
+    for number in wants.flat_map(want => [want.low - 1, want.low, want.high, want.high + 1]) {
+      expect allows(first_match(wants, number), first_match(minimized.rules, number))
+      if 0 <= number < count {
+        expect codes.lookup(spelled(number, alphabet, length)) == first_match(wants, number)
+      }
+    }
+
+    expect range.compare(to_ranges(codes), range.Table.new(wants)) == []
+  }
 }
