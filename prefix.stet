@@ -2,6 +2,8 @@
 
 pub module
 
+part proofs/prefix_possible
+
 import ./fewest { Cost, Want, is_acceptable, one_each }
 import ./key_space
 import ./prefix_index { Index }
@@ -43,6 +45,10 @@ BadRule is Shown {
 pub fn Table.new<V: Owned + Equal>(take space: KeySpace, take rules: List<Rule<V>>) -> Table<V>
     fails BadRule {
   claim if succeeds { result.space() == old space and result.rules == old rules }
+  claim succeeds == every a in old rules {
+    (old space).is_prefix(a.prefix)
+      and every b in old rules { a.prefix != b.prefix or a.value == b.value }
+  }
 
   if rules.first_where(rule => not space.is_prefix(rule.prefix)) is some(rule) {
     fail :no_such_keys(rule.prefix)
@@ -260,6 +266,7 @@ pub fn minimize<V: Owned + Key + Copy>(
   wants: Table<Want<V>>,
   cost: fn(V) -> Cost = one_each,
 ) -> Table<V> fails Impossible {
+  claim succeeds == can_be_met(wants)
   claim if succeeds { result.space() == wants.space() }
   claim if succeeds {
     every key: Text { is_acceptable(wants.outcome(key), result.outcome(key)) }
@@ -276,10 +283,28 @@ pub fn minimize<V: Owned + Key + Copy>(
   }
 
   for at in 0..wants.rules.size {
+    invariant every earlier in 0..at { is_clear(wants, earlier) }
+
     if obstacle(wants, at) is some(why) { fail why }
   }
 
+  proof nothing_is_missed(wants)
   checked_search(wants, cost)
+}
+
+// Any rule that matches a key also matches the keys that it covers, so if the key must have a match
+// they all have to accept some value. `plain_table_meets` shows that nothing else can be in the
+// way.
+pub spec fn can_be_met<V: Owned + Equal>(wants: Table<Want<V>>) -> Bool {
+  every outer: Text {
+    every inner: Text {
+      if not is_acceptable(wants.outcome(outer), none)
+          and wants.space().is_key(inner)
+          and wants.space().covers(outer, inner) {
+        wants.outcome(inner) is some(want) and want.accepts_some_value()
+      }
+    }
+  }
 }
 
 // Returns the cheapest table that resolves every key as this one does.
@@ -290,12 +315,15 @@ pub fn shrink<V: Owned + Key + Copy>(table: Table<V>, cost: fn(V) -> Cost = one_
 
   rules =
     table.rules.map(rule => Rule<Want<V>> { prefix: rule.prefix, value: :exactly(rule.value) })
-  checked_search(Table { rules, index: table.index }, cost)
+  wants = Table { rules, index: table.index }
+  proof nothing_is_missed(wants)
+  checked_search(wants, cost)
 }
 
 // Returns why the want at a position can't be met, if it can't.
 fn obstacle<V: Owned + Copy + Equal>(wants: Table<Want<V>>, at: Int) -> Impossible? {
   proved require 0 <= at < wants.rules.size
+  claim if result is none { is_clear(wants, at) } else { not can_be_met(wants) }
   claim if result is some(why) {
     every table: Table<V> {
       if table.space() == wants.space() { why.rules_out(wants, table) }
@@ -312,6 +340,13 @@ fn obstacle<V: Owned + Copy + Equal>(wants: Table<Want<V>>, at: Int) -> Impossib
   while wants.index.parent(inner) is some(outer) {
     invariant 0 <= inner < wants.rules.size
       and wants.space().covers(wants.index.prefixes[inner], key)
+    invariant wants.space() is :codes(_) or key == wants.index.prefixes[at]
+    invariant every passed in wants.index.prefixes {
+      if wants.space().covers(passed, key) and passed.size >= wants.index.prefixes[inner].size {
+        is_acceptable(wants.outcome(passed), none)
+      }
+    }
+
     decreases wants.index.prefixes[inner].size
 
     prefix = wants.index.prefixes[outer]
@@ -337,6 +372,7 @@ pub spec fn Impossible.rules_out<V: Owned + Equal>(
 
 // The search isn't proved, so its answer is checked by code that is.
 fn checked_search<V: Owned + Key + Copy>(wants: Table<Want<V>>, cost: fn(V) -> Cost) -> Table<V> {
+  proved require can_be_met(wants)
   claim result.space() == wants.space()
   claim every key: Text { is_acceptable(wants.outcome(key), result.outcome(key)) }
   claim every at in 0..result.rules.size { result.decides_a_key(at) }

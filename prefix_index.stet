@@ -114,6 +114,7 @@ pub fn Index.is_repeat(self, at: Int) -> Bool { @positions.get(@prefixes[at].byt
 pub fn Index.own_key(self, at: Int) -> Text? {
   proved require 0 <= at < @prefixes.size
   claim if result is some(key) { @space.is_key(key) and @winner(key) == at }
+  claim if result is some(key) { @space is :codes(_) or key == @prefixes[at] }
   claim if result is none {
     every key: Text {
       if @space.is_key(key) { @winner(key) != at }

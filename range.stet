@@ -246,6 +246,7 @@ pub fn minimize<V: Owned + Key + Copy>(
   wants: Table<Want<V>>,
   cost: fn(V) -> Cost = one_each,
 ) -> Table<V> fails Impossible {
+  claim succeeds == can_be_met(wants)
   claim if succeeds {
     every key: Int { is_acceptable(wants.outcome(key), result.outcome(key)) }
   }
@@ -259,10 +260,26 @@ pub fn minimize<V: Owned + Key + Copy>(
   }
 
   for at, span in wants.spans {
-    if wants.value_in(at) is some(:one_of([])) { fail Impossible { key: span.low } }
+    invariant every key: Int {
+      if at > 0 and key <= wants.spans[at - 1].high { has_an_outcome(wants.outcome(key)) }
+    }
+
+    if wants.value_in(at) is some(:one_of([])) {
+      prove not has_an_outcome(wants.outcome(span.low))
+      fail Impossible { key: span.low }
+    }
   }
 
   checked_search(wants, cost)
+}
+
+// Each key can have a rule of its own, so it's enough that each accepts some outcome.
+pub spec fn can_be_met<V: Owned + Equal>(wants: Table<Want<V>>) -> Bool {
+  every key: Int { has_an_outcome(wants.outcome(key)) }
+}
+
+pub spec fn has_an_outcome<V: Owned + Equal>(want: Want<V>?) -> Bool {
+  if want is some(given) { given.accepts(none) or given.accepts_some_value() }
 }
 
 // Returns the cheapest table that resolves every key as this one does.
@@ -281,6 +298,7 @@ pub fn shrink<V: Owned + Key + Copy>(table: Table<V>, cost: fn(V) -> Cost = one_
 
 // The search isn't proved, so its answer is checked by code that is.
 fn checked_search<V: Owned + Key + Copy>(wants: Table<Want<V>>, cost: fn(V) -> Cost) -> Table<V> {
+  proved require can_be_met(wants)
   claim every key: Int { is_acceptable(wants.outcome(key), result.outcome(key)) }
   claim every at in 0..result.rules.size { result.decides_a_key(at) }
 

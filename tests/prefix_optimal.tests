@@ -121,3 +121,28 @@ test "shrink finds the cheapest table by the caller's costs" (seed: u32) {
     }
   }
 }
+
+test "every way of nesting four wants is either met or reported as impossible" {
+  set_time_limit(120s)
+  world = each(
+    World { space: :text, symbols: ["a"], depth: 3 },
+    World { space: :paths('/'), symbols: ["a", "/"], depth: 3 },
+    World { space: prefix.codes("a/", 3), symbols: ["a", "/"], depth: 3 },
+  )
+
+  starts = if world.space is :text { ["", "a", "aa", "aaa"] } else { ["", "a", "a/", "a/a"] }
+  kinds: List<Want<Int>> = [:exactly(0), :one_of([]), :no_match, :no_match_or([1]), :anything]
+  for choices in 0..6.pow(4) {
+    var wants = List<Rule<Want<Int>>>()
+    for at, start in starts {
+      if kinds.get(choices / 6.pow(at) % 6) is some(want) { wants.push(rule(start, want)) }
+    }
+
+    var plain = Exhaustive.new(world, wants, [1, 1])
+    if plain.best("", none) is some(best) {
+      expect prefix.minimize(Table.new(world.space, wants)).rules.size == best.1
+    } else {
+      expect prefix.minimize(Table.new(world.space, wants)) fails prefix.Impossible(_)
+    }
+  }
+}
