@@ -317,6 +317,8 @@ fn cheapest_rules<V: Owned + Key + Copy>(
 ) -> List<Rule<V>> {
   var palette = Palette<V>.new(), pieces = List<Piece>()
   for at, span in wants.spans {
+    invariant every piece in pieces { piece.demand.has_no_repeats() }
+
     demand = palette.demand(wants.value_in(at), cost)
     if demand.allows_any_value { continue }
     if edit pieces.last() is some(last) and last.demand == demand {
@@ -326,17 +328,9 @@ fn cheapest_rules<V: Owned + Key + Copy>(
     }
   }
 
-  // No rule can cross a piece that accepts no value, so the rows between those are independent.
-  var rules = List<Rule<V>>()
-  for row in pieces.split_where(piece => piece.demand.values.is_empty()) {
-    for stroke in line.cheapest(row.map(piece => piece.demand), palette.prices) {
-      rules.push(Rule {
-        low: row[stroke.first].low,
-        high: row[stroke.last].high,
-        value: palette.value(stroke.value),
-      })
-    }
-  }
-
-  rules
+  line.cheapest(pieces.map(piece => piece.demand), palette.prices).map(stroke => Rule<V> {
+    low: pieces[stroke.first].low,
+    high: pieces[stroke.last].high,
+    value: palette.value(stroke.value),
+  })
 }

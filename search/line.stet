@@ -9,7 +9,9 @@
 // the prices for the current end, and the links that a best chain might use. For n choices and k
 // links, that takes n * (n + k) steps and n + k memory.
 
-import ./palette { Demand, Price, ValueId }
+part proofs/line_recurrence
+
+import ./palette { Demand, Price, RulePrice, ValueId, price_of }
 
 // A rule over the pieces from `first` to `last`, inclusive.
 pub data Stroke { first: Int, last: Int, value: ValueId }
@@ -21,25 +23,51 @@ data Stretch { start: Int, end: Int }
 data Link { choice: Int, gap: Price }
 
 // One value that one piece accepts. `previous` is the nearest earlier choice of the same value.
-data Choice { piece: Int, value: ValueId, previous: Int?, links: List<Link> }
+data Choice { piece: Int, value: ValueId, previous: Int? }
 
 type Search {
-  prices: [Price],
+  demands: [Demand],
+  prices: [RulePrice],
   choices: List<Choice>,
   // A piece's choices are those from its own entry up to the next piece's.
   first_choice: List<Int>,
+  // For each choice, the links from it, nearest first.
+  links: List<List<Link>>,
   // For each piece, the price of covering it and all the others before the current end.
   cover: List<Price>,
   // For each choice, the price of the pieces between it and the current end, once its rule is paid
   // for.
   remainder: List<Price>,
 }
+  claim is_row(@demands)
+  claim lists_choices(@demands, @choices, @first_choice)
+  claim chains_values(@choices)
+  claim @links.size == @choices.size and @remainder.size == @choices.size
+  claim @cover.size == @demands.size + 1
 
 // Returns the cheapest rules that meet the demands, with each exception before its broader rule.
-// Every demand has to list at least one value.
-pub fn cheapest(demands: [Demand], prices: [Price]) -> List<Stroke> {
+pub fn cheapest(demands: [Demand], prices: [RulePrice]) -> List<Stroke> {
+  proved require every demand in demands { demand.has_no_repeats() }
+
+  // No rule can cross a piece that accepts no value, so the rows between those are independent.
+  var strokes = List<Stroke>(), start = 0
+  for end in 0..demands.size + 1 {
+    if end < demands.size and not demands[end].values.is_empty() { continue }
+    for stroke in cheapest_in_row(demands[start..end], prices) {
+      strokes.push(Stroke { ..stroke, first: start + stroke.first, last: start + stroke.last })
+    }
+
+    start = end + 1
+  }
+
+  strokes
+}
+
+fn cheapest_in_row(demands: [Demand], prices: [RulePrice]) -> List<Stroke> {
+  proved require is_row(demands)
+
   var search = Search.new(demands, prices)
-  var stretches = search.stretches_to_cover(demands), strokes = List<Stroke>()
+  var stretches = search.stretches_to_cover(), strokes = List<Stroke>()
   while stretches.pop() is some(stretch) {
     search.price_stretches(stretch)
     var piece = stretch.start
@@ -54,28 +82,54 @@ pub fn cheapest(demands: [Demand], prices: [Price]) -> List<Stroke> {
   strokes
 }
 
-fn Search.new(demands: [Demand], prices: [Price]) -> Search {
+fn Search.new(demands: [Demand], prices: [RulePrice]) -> Search {
+  proved require is_row(demands)
+  claim result.demands == demands and result.prices == prices
+  claim result.has_links(0) and result.is_priced(0, 0)
+
   var choices = List<Choice>(), first_choice: List<Int> = [0], latest = Map<ValueId, Int>()
   for piece, demand in demands {
-    for value in demand.values {
+    invariant lists_choices(demands[..piece], choices, first_choice)
+    invariant chains_values(choices) and has_latest(latest, choices)
+
+    spec before = choices
+    for done, value in demand.values {
+      invariant choices.size == before.size + done and choices[..before.size] == before
+      invariant every at in before.size..choices.size {
+        choices[at].piece == piece and choices[at].value == demand.values[at - before.size]
+      }
+
+      invariant chains_values(choices) and has_latest(latest, choices)
+
       previous = latest.put(value, choices.size)
-      choices.push(Choice { piece, value, previous, links: [] })
+      choices.push(Choice { piece, value, previous })
     }
 
     first_choice.push(choices.size)
   }
 
-  cover = List.filled(demands.size + 1, Price(0))
-  Search { prices, remainder: List.filled(choices.size, Price(0)), choices, first_choice, cover }
+  Search {
+    demands,
+    prices,
+    links: List.filled(choices.size, List<Link>()),
+    cover: List.filled(demands.size + 1, Price(0)),
+    remainder: List.filled(choices.size, Price(0)),
+    choices,
+    first_choice,
+  }
 }
 
 // Finds every link, and decides which pieces are better left with no match. Returns the stretches
 // between those.
-fn Search.stretches_to_cover(edit self, demands: [Demand]) -> List<Stretch> {
+fn Search.stretches_to_cover(edit self) -> List<Stretch> {
+  proved require @has_links(0) and @is_priced(0, 0)
+
   // For each end, the lowest price of the pieces before it, and where the last covered stretch
   // starts.
   var totals: List<Price> = [0], starts: List<Int> = [0]
-  for piece in 0..demands.size {
+  for piece in 0..@demands.size {
+    invariant @has_links(@first_choice[piece]) and @is_priced(0, piece)
+
     @link_to(piece)
     end = piece + 1
     @price_stretches(Stretch { start: 0, end })
@@ -83,7 +137,7 @@ fn Search.stretches_to_cover(edit self, demands: [Demand]) -> List<Stretch> {
     var best = @cover[0], best_start = 0
     for start in 1..=end {
       // Only a piece that's left unmatched can come just before a covered stretch.
-      if demands[start - 1].allows_no_match and totals[start - 1] + @cover[start] <= best {
+      if @demands[start - 1].allows_no_match and totals[start - 1] + @cover[start] <= best {
         best = totals[start - 1] + @cover[start]
         best_start = start
       }
@@ -93,7 +147,7 @@ fn Search.stretches_to_cover(edit self, demands: [Demand]) -> List<Stretch> {
     starts.push(best_start)
   }
 
-  var stretches = List<Stretch>(), end = demands.size
+  var stretches = List<Stretch>(), end = @demands.size
   while end > 0 {
     stretches.push(Stretch { start: starts[end], end })
     end = starts[end] - 1
@@ -104,44 +158,122 @@ fn Search.stretches_to_cover(edit self, demands: [Demand]) -> List<Stretch> {
 
 // Makes the stretch's end the current one, and prices the pieces and choices within the stretch.
 fn Search.price_stretches(edit self, stretch: Stretch) {
-  end_choice = @first_choice[stretch.end]
+  require 0 <= stretch.start <= stretch.end <= @demands.size
+  claim if (old self).has_links(@first_choice[stretch.end]) {
+    @is_priced(stretch.start, stretch.end)
+  }
+
+  spec is_linked = @has_links(@first_choice[stretch.end])
   @cover[stretch.end] = 0
   for piece in reverse stretch.start..stretch.end {
+    invariant if is_linked { @is_priced(piece, stretch.end) }
+
     var best = Price.max_value()
     for at in @first_choice[piece]..@first_choice[piece + 1] {
-      var remainder = @cover[piece + 1]
-      for link in @choices[at].links {
-        if link.choice >= end_choice { break }
-        remainder = min(remainder, link.gap + @remainder[link.choice])
+      invariant if is_linked { @is_priced(piece + 1, stretch.end) }
+      invariant every done in @first_choice[piece]..at {
+        best <= price_of(@prices, @choices[done].value) + @remainder[done]
+          and if is_linked { @remainder[done] == @plain_remainder(done, stretch.end) }
       }
 
+      invariant if at == @first_choice[piece] {
+        best == Price.max_value()
+      } else {
+        any done in @first_choice[piece]..at {
+          best == price_of(@prices, @choices[done].value) + @remainder[done]
+        }
+      }
+
+      remainder = @best_remainder(at, piece, stretch.end)
       @remainder[at] = remainder
       best = min(best, @prices[@choices[at].value] + remainder)
     }
 
+    proof if is_linked { cheapest_choice(self, piece, stretch.end, best) }
     @cover[piece] = best
   }
+}
+
+// Prices what follows a choice at some piece, given the prices of the later pieces and choices.
+fn Search.best_remainder(self, at: Int, piece: Int, end: Int) -> Price {
+  proved require 0 <= piece < end <= @demands.size
+  proved require @first_choice[piece] <= at < @first_choice[piece + 1]
+  claim if @has_links(@first_choice[end]) and @is_priced(piece + 1, end) {
+    result == @plain_remainder(at, end)
+  }
+
+  spec is_ready = @has_links(@first_choice[end]) and @is_priced(piece + 1, end)
+  prove @choices[at].piece == piece
+  proof best_next_is_least(@demands, @prices, piece, @choices[at].value, end, end - 1)
+  end_choice = @first_choice[end]
+  var best = @cover[piece + 1]
+  for done, link in @links[at] {
+    invariant if is_ready { @is_least(best, at, done, end) }
+
+    if link.choice >= end_choice { break }
+    proof if is_ready { one_link(self, at, link, end) }
+    best = min(best, link.gap + @remainder[link.choice])
+  }
+
+  proof if is_ready { links_suffice(self, best, at, end) }
+  best
 }
 
 // Links earlier choices to those of the piece at the current end. A link is left out if the chain
 // could get there as cheaply by way of a piece in between, which keeps the links few.
 fn Search.link_to(edit self, piece: Int) {
+  proved require 0 <= piece < @demands.size
+  proved require @has_links(@first_choice[piece]) and @is_priced(0, piece)
+  claim @has_links(@first_choice[piece + 1])
+
   for target in @first_choice[piece]..@first_choice[piece + 1] {
+    invariant @has_links(target)
+
     var earlier = @choices[target].previous
     while earlier is some(at) {
-      if @best_link(at, piece) is none {
-        gap = @cover[@choices[at].piece + 1]
-        @choices[at].links.push(Link { choice: target, gap })
-      }
+      invariant @is_linking(earlier, target)
 
+      @link_if_needed(at, target)
       earlier = @choices[at].previous
     }
   }
 }
 
+fn Search.link_if_needed(edit self, at: Int, target: Int) {
+  proved require @is_linking(at, target) and @is_priced(0, @choices[target].piece)
+  claim @is_linking(@choices[at].previous, target)
+
+  prove @choices[at].piece < @choices[target].piece
+  if @best_link(at, @choices[target].piece) is none {
+    gap = @cover[@choices[at].piece + 1]
+    @links[at].push(Link { choice: target, gap })
+    prove @plain_remainder(target, @choices[target].piece) == 0
+    prove @links[at].has(Link { choice: target, gap })
+  }
+
+  proof best_next_is_least(
+    @demands,
+    @prices,
+    @choices[at].piece,
+    @choices[at].value,
+    @choices[target].piece,
+    @choices[target].piece - 1,
+  )
+  prove @reaches(at, target)
+  prove every other in 0..@choices.size {
+    every link in (old @links)[other] { @links[other].has(link) }
+  }
+}
+
 // Returns the choice that a cheapest chain goes on to, or none if it has to stop at this one.
 fn Search.best_link(self, at: Int, end: Int) -> Int? {
-  for link in @choices[at].links {
+  claim if result is some(next) {
+    next < @first_choice[end] and any link in @links[at] {
+      link.choice == next and link.gap + @remainder[next] == @remainder[at]
+    }
+  }
+
+  for link in @links[at] {
     if link.choice >= @first_choice[end] { break }
     if link.gap + @remainder[link.choice] == @remainder[at] { return link.choice }
   }

@@ -9,12 +9,24 @@ pub type ValueId = Int
 // the same cost the shortest thus has the lowest price, which keeps out needless rules that cost 0.
 pub type Price = i128
 
+// The price of one rule.
+pub type RulePrice = Price where it > 0
+
+// A value that isn't in the palette is taken to be free, which can only favor a table that has it.
+pub spec fn price_of(prices: [RulePrice], value: ValueId) -> Int { prices.get(value) else 0 }
+
 const price_per_cost: Price = 1 << 48
 
-// A Want, in terms of ids. `values` is sorted and has no repeats.
+// A Want, in terms of ids.
 pub data Demand { values: List<ValueId>, allows_no_match: Bool, allows_any_value: Bool = false }
 
-pub type Palette<V: Owned + Key> { ids: Map<V, ValueId>, pub readonly prices: List<Price> }
+pub spec fn Demand.has_no_repeats(self) -> Bool {
+  every j in 0..@values.size {
+    every i in 0..j { @values[i] < @values[j] }
+  }
+}
+
+pub type Palette<V: Owned + Key> { ids: Map<V, ValueId>, pub readonly prices: List<RulePrice> }
 
 pub fn Palette.new() -> Palette<V> { Palette { ids: Map(), prices: [] } }
 
@@ -26,6 +38,8 @@ pub fn Palette.demand<V: Owned + Key + Copy>(
   want: Want<V>?,
   cost: fn(V) -> Cost,
 ) -> Demand {
+  claim result.has_no_repeats()
+
   match want else :no_match {
     :exactly(value) => Demand { values: [@id(value, cost)], allows_no_match: false }
     :one_of(values) => Demand { values: @sorted_ids(values, cost), allows_no_match: false }

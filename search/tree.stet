@@ -5,7 +5,7 @@
 // subtree has no use for share one price, so the work doesn't grow with the number of values.
 
 import ../prefix_index { Index }
-import ./palette { Demand, Price, ValueId }
+import ./palette { Demand, Price, RulePrice, ValueId }
 import ./trie
 
 // A rule, with an id for its value.
@@ -33,7 +33,7 @@ const anything = Demand { values: [], allows_no_match: true, allows_any_value: t
 
 // Returns the cheapest rules that meet a demand for each of the index's prefixes, longest first.
 // There has to be some table that meets them.
-pub fn cheapest(index: Index, demands: [Demand], prices: [Price]) -> List<Mark> {
+pub fn cheapest(index: Index, demands: [Demand], prices: [RulePrice]) -> List<Mark> {
   nodes = trie.nodes(index.space, index.prefixes)
   var plans = List<Plan?>.filled(nodes.size, none)
   var spare_plans = List<Plan?>.filled(nodes.size, none)
@@ -93,7 +93,7 @@ fn Bill.add(edit self, other: Bill, times: Int) {
 
 // Turns the bill for a node's children into the node's own, given what its own key demands. Returns
 // none if a rule on the node could never help.
-fn Bill.settle(edit self, demand: Demand, prices: [Price]) -> Plan? {
+fn Bill.settle(edit self, demand: Demand, prices: [RulePrice]) -> Plan? {
   if not demand.allows_any_value {
     @savings = Map.of(demand.values, value => (value, @savings.get(value) else 0))
     if demand.values.is_empty() { @matched = none }
@@ -124,7 +124,7 @@ fn Bill.settle(edit self, demand: Demand, prices: [Price]) -> Plan? {
 }
 
 // Returns the value whose rule has the lowest price once its saving is taken off, and that price.
-fn best_blanket(savings: Map<ValueId, Price>, prices: [Price]) -> (ValueId, Price)? {
+fn best_blanket(savings: Map<ValueId, Price>, prices: [RulePrice]) -> (ValueId, Price)? {
   savings.map((value, saving) => (value, prices[value] - saving)).min_by(blanket => blanket.1)
 }
 
