@@ -9,9 +9,10 @@
 // the prices for the current end, and the links that a best chain might use. For n choices and k
 // links, that takes n * (n + k) steps and n + k memory.
 
-part proofs/line_recurrence
+part proofs/line_floor, proofs/line_recurrence
 
 import ./palette { Demand, Price, RulePrice, ValueId, price_of }
+import ./spending { spent, spent_apart, spent_on_one }
 
 // A rule over the pieces from `first` to `last`, inclusive.
 pub data Stroke { first: Int, last: Int, value: ValueId }
@@ -45,29 +46,73 @@ type Search {
   claim @links.size == @choices.size and @remainder.size == @choices.size
   claim @cover.size == @demands.size + 1
 
+// Any first-match table, as the pieces see it: the value of each of its rules, and the position of
+// the rule that decides each piece.
+pub spec data Painting { values: List<ValueId>, winners: List<Int?> }
+
+pub spec fn Painting.meets(self, demands: [Demand]) -> Bool {
+  @winners.size == demands.size
+    and (every piece, winner in @winners {
+      if winner is some(rule) {
+        0 <= rule < @values.size and demands[piece].values.has(@values[rule])
+      } else {
+        demands[piece].allows_no_match
+      }
+    })
+    // A rule covers all that lies between two of its pieces, so only an earlier one can show there.
+    and every last in 0..@winners.size {
+      every first in 0..last {
+        if @winners[first] is some(rule) and @winners[last] == rule {
+          every piece in first..last { @winners[piece] is some(above) and above <= rule }
+        }
+      }
+    }
+}
+
 // Returns the cheapest rules that meet the demands, with each exception before its broader rule.
 pub fn cheapest(demands: [Demand], prices: [RulePrice]) -> List<Stroke> {
   proved require every demand in demands { demand.has_no_repeats() }
+  claim every rival: Painting {
+    if rival.meets(demands) {
+      result.sum(stroke => price_of(prices, stroke.value))
+        <= rival.values.sum(value => price_of(prices, value))
+    }
+  }
 
   // No rule can cross a piece that accepts no value, so the rows between those are independent.
-  var strokes = List<Stroke>(), start = 0
+  var strokes = List<Stroke>(), floor = Price(0), start = 0
   for end in 0..demands.size + 1 {
+    invariant 0 <= start <= end and is_floor_before(demands, prices, floor, start - 1)
+    invariant start == 0 or start > demands.size or demands[start - 1].values.is_empty()
+    invariant end <= demands.size or start == end
+
     if end < demands.size and not demands[end].values.is_empty() { continue }
-    for stroke in cheapest_in_row(demands[start..end], prices) {
+    (row, row_floor) = cheapest_in_row(demands[start..end], prices)
+    for stroke in row {
       strokes.push(Stroke { ..stroke, first: start + stroke.first, last: start + stroke.last })
     }
 
+    proof one_more_row(demands, prices, start, end, floor, row_floor)
+    floor += row_floor
     start = end + 1
+  }
+
+  // The floor is proved, but the way back from it to the rules isn't.
+  if strokes.sum(stroke => Price(prices[stroke.value])) != floor {
+    panic("the search's rules don't have the lowest price")
   }
 
   strokes
 }
 
-fn cheapest_in_row(demands: [Demand], prices: [RulePrice]) -> List<Stroke> {
+// Returns the cheapest rules for a row, and a price that no table goes below.
+fn cheapest_in_row(demands: [Demand], prices: [RulePrice]) -> (List<Stroke>, Price) {
   proved require is_row(demands)
+  claim is_floor_before(demands, prices, result.1, demands.size)
 
   var search = Search.new(demands, prices)
-  var stretches = search.stretches_to_cover(), strokes = List<Stroke>()
+  (outermost, floor) = search.stretches_to_cover()
+  var stretches = outermost, strokes = List<Stroke>()
   while stretches.pop() is some(stretch) {
     search.price_stretches(stretch)
     var piece = stretch.start
@@ -79,7 +124,7 @@ fn cheapest_in_row(demands: [Demand], prices: [RulePrice]) -> List<Stroke> {
   }
 
   strokes.sort_by_int(stroke => stroke.last)
-  strokes
+  (strokes, floor)
 }
 
 fn Search.new(demands: [Demand], prices: [RulePrice]) -> Search {
@@ -120,22 +165,26 @@ fn Search.new(demands: [Demand], prices: [RulePrice]) -> Search {
 }
 
 // Finds every link, and decides which pieces are better left with no match. Returns the stretches
-// between those.
-fn Search.stretches_to_cover(edit self) -> List<Stretch> {
+// between those, and their price.
+fn Search.stretches_to_cover(edit self) -> (List<Stretch>, Price) {
   proved require @has_links(0) and @is_priced(0, 0)
+  claim is_floor_before(@demands, @prices, result.1, @demands.size)
 
   // For each end, the lowest price of the pieces before it, and where the last covered stretch
   // starts.
   var totals: List<Price> = [0], starts: List<Int> = [0]
   for piece in 0..@demands.size {
     invariant @has_links(@first_choice[piece]) and @is_priced(0, piece)
+    invariant totals.size == piece + 1 and are_floors(@demands, @prices, totals)
 
     @link_to(piece)
     end = piece + 1
     @price_stretches(Stretch { start: 0, end })
 
     var best = @cover[0], best_start = 0
-    for start in 1..=end {
+    for start in 1..end + 1 {
+      invariant is_least_total(@demands, @prices, totals, best, end, start)
+
       // Only a piece that's left unmatched can come just before a covered stretch.
       if @demands[start - 1].allows_no_match and totals[start - 1] + @cover[start] <= best {
         best = totals[start - 1] + @cover[start]
@@ -143,6 +192,7 @@ fn Search.stretches_to_cover(edit self) -> List<Stretch> {
       }
     }
 
+    proof one_more_total(@demands, @prices, totals, best)
     totals.push(best)
     starts.push(best_start)
   }
@@ -153,7 +203,7 @@ fn Search.stretches_to_cover(edit self) -> List<Stretch> {
     end = starts[end] - 1
   }
 
-  stretches
+  (stretches, totals[@demands.size])
 }
 
 // Makes the stretch's end the current one, and prices the pieces and choices within the stretch.
