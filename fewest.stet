@@ -62,3 +62,11 @@ pub type Cost = u32
 
 // The default cost, which makes the cheapest table the one with the fewest rules.
 pub fn one_each<V: Owned>(_value: V) -> Cost { 1 }
+
+// Given the values of two tables' rules, whether the first costs less, or else costs the same and
+// has no more rules.
+pub spec fn is_as_cheap<V: Owned>(values: [V], rival: [V], cost: fn(V) -> Cost) -> Bool {
+  total = values.sum(value => Int(cost(value)))
+  rival_total = rival.sum(value => Int(cost(value)))
+  total < rival_total or (total == rival_total and values.size <= rival.size)
+}

@@ -378,8 +378,8 @@ fn checked_search<V: Owned + Key + Copy>(wants: Table<Want<V>>, cost: fn(V) -> C
   claim every at in 0..result.rules.size { result.decides_a_key(at) }
 
   var palette = Palette<V>.new()
-  demands = wants.rules.map(rule => palette.demand(rule.value, cost))
-  marks = tree.cheapest(wants.index, demands, palette.prices)
+  demands = wants.rules.map(rule => palette.demand(rule.value))
+  marks = tree.cheapest(wants.index, demands, palette.prices(cost))
   rules = marks.map(mark => Rule<V> { prefix: mark.prefix, value: palette.value(mark.value) })
 
   table = Table.new(wants.space(), rules) catch _ { panic("the search made a bad rule") }

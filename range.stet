@@ -2,9 +2,11 @@
 
 pub module
 
-import ./fewest { Cost, Want, is_acceptable, one_each }
-import ./search/line
-import ./search/palette { Demand, Palette }
+part proofs/range_cheapest
+
+import ./fewest { Cost, Want, is_acceptable, is_as_cheap, one_each }
+import ./search/line { Painting, Stroke }
+import ./search/palette { Demand, Palette, RulePrice, lower_price_is_cheaper, price_of }
 import ./spans { Span, Winner }
 
 // Gives a value to the keys from `low` to `high`, inclusive.
@@ -103,7 +105,13 @@ pub spec fn Table.has_runs<V: Owned + Equal>(self, runs: [Rule<V>], highest: Int
 }
 
 // Adds up what the rules cost.
-pub fn Table.cost(self, cost: fn(V) -> Cost) -> Int { @rules.sum(rule => Int(cost(rule.value))) }
+pub fn Table.cost(self, cost: fn(V) -> Cost) -> Int {
+  claim result == @values().sum(value => Int(cost(value)))
+
+  @rules.sum(rule => Int(cost(rule.value)))
+}
+
+pub spec fn Table.values(self) -> [V] { @rules.map(rule => rule.value) }
 
 // Returns the positions of the rules that decide no key, because earlier rules hide all of theirs.
 pub fn Table.unused_rules(self) -> List<Int> {
@@ -247,8 +255,11 @@ pub fn minimize<V: Owned + Key + Copy>(
   cost: fn(V) -> Cost = one_each,
 ) -> Table<V> fails Impossible {
   claim succeeds == can_be_met(wants)
+  claim if succeeds { meets(wants, result) }
   claim if succeeds {
-    every key: Int { is_acceptable(wants.outcome(key), result.outcome(key)) }
+    every rival: Table<V> {
+      if meets(wants, rival) { is_as_cheap(result.values(), rival.values(), cost) }
+    }
   }
 
   claim if succeeds {
@@ -273,6 +284,11 @@ pub fn minimize<V: Owned + Key + Copy>(
   checked_search(wants, cost)
 }
 
+// The table gives every key an acceptable outcome.
+pub spec fn meets<V: Owned + Equal>(wants: Table<Want<V>>, table: Table<V>) -> Bool {
+  every key: Int { is_acceptable(wants.outcome(key), table.outcome(key)) }
+}
+
 // Each key can have a rule of its own, so it's enough that each accepts some outcome.
 pub spec fn can_be_met<V: Owned + Equal>(wants: Table<Want<V>>) -> Bool {
   every key: Int { has_an_outcome(wants.outcome(key)) }
@@ -286,6 +302,11 @@ pub spec fn has_an_outcome<V: Owned + Equal>(want: Want<V>?) -> Bool {
 pub fn shrink<V: Owned + Key + Copy>(table: Table<V>, cost: fn(V) -> Cost = one_each) -> Table<V> {
   claim every key: Int { result.outcome(key) == table.outcome(key) }
   claim every at in 0..result.rules.size { result.decides_a_key(at) }
+  claim every rival: Table<V> {
+    if every key: Int { rival.outcome(key) == table.outcome(key) } {
+      is_as_cheap(result.values(), rival.values(), cost)
+    }
+  }
 
   rules = table.rules.map(rule => Rule<Want<V>> {
     low: rule.low,
@@ -296,11 +317,14 @@ pub fn shrink<V: Owned + Key + Copy>(table: Table<V>, cost: fn(V) -> Cost = one_
   checked_search(Table { rules, spans: table.spans }, cost)
 }
 
-// The search isn't proved, so its answer is checked by code that is.
+// Nothing proves that the search puts its rules in the right places, so proved code checks that.
 fn checked_search<V: Owned + Key + Copy>(wants: Table<Want<V>>, cost: fn(V) -> Cost) -> Table<V> {
   proved require can_be_met(wants)
-  claim every key: Int { is_acceptable(wants.outcome(key), result.outcome(key)) }
+  claim meets(wants, result)
   claim every at in 0..result.rules.size { result.decides_a_key(at) }
+  claim every rival: Table<V> {
+    if meets(wants, rival) { is_as_cheap(result.values(), rival.values(), cost) }
+  }
 
   table = Table.new(cheapest_rules(wants, cost)) catch _ { panic("the search reversed a range") }
   if not violations(wants, table).is_empty() { panic("the search gave a key the wrong outcome") }
@@ -315,11 +339,51 @@ fn cheapest_rules<V: Owned + Key + Copy>(
   wants: Table<Want<V>>,
   cost: fn(V) -> Cost,
 ) -> List<Rule<V>> {
+  claim every rival: Table<V> {
+    if meets(wants, rival) {
+      is_as_cheap(result.map(rule => rule.value), rival.values(), cost)
+    }
+  }
+
+  (palette, pieces) = cut_into_pieces(wants)
+  prices = palette.prices(cost)
+  demands = pieces.map(piece => piece.demand)
+  strokes = line.cheapest(demands, prices)
+  rules = strokes.map(stroke => Rule<V> {
+    low: pieces[stroke.first].low,
+    high: pieces[stroke.last].high,
+    value: palette.value(stroke.value),
+  })
+
+  prove every rival: Table<V> {
+    if meets(wants, rival) {
+      is_as_cheap(rules.map(rule => rule.value), rival.values(), cost)
+    }
+  } by {
+    rival_paints(wants, palette, pieces, rival)
+    ids = strokes.map(stroke => stroke.value)
+    lower_price_is_cheaper(
+      palette,
+      prices,
+      ids,
+      rules.map(rule => rule.value),
+      rival.values(),
+      cost,
+    )
+  }
+
+  rules
+}
+
+fn cut_into_pieces<V: Owned + Key + Copy>(wants: Table<Want<V>>) -> (Palette<V>, List<Piece>) {
+  claim are_pieces_of(wants, result.0, result.1)
+
   var palette = Palette<V>.new(), pieces = List<Piece>()
   for at, span in wants.spans {
-    invariant every piece in pieces { piece.demand.has_no_repeats() }
+    invariant are_pieces_of(wants, palette, pieces)
+    invariant every piece in pieces { at > 0 and piece.low <= wants.spans[at - 1].high }
 
-    demand = palette.demand(wants.value_in(at), cost)
+    demand = palette.demand(wants.value_in(at))
     if demand.allows_any_value { continue }
     if edit pieces.last() is some(last) and last.demand == demand {
       last.high = span.high
@@ -328,9 +392,5 @@ fn cheapest_rules<V: Owned + Key + Copy>(
     }
   }
 
-  line.cheapest(pieces.map(piece => piece.demand), palette.prices).map(stroke => Rule<V> {
-    low: pieces[stroke.first].low,
-    high: pieces[stroke.last].high,
-    value: palette.value(stroke.value),
-  })
+  (palette, pieces)
 }
