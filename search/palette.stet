@@ -19,6 +19,11 @@ const price_per_cost: Price = 1 << 48
 
 // A Want, in terms of ids.
 pub data Demand { values: List<ValueId>, allows_no_match: Bool, allows_any_value: Bool = false }
+  where allows_no_match or not allows_any_value
+
+pub spec fn Demand.accepts(self, outcome: ValueId?) -> Bool {
+  if outcome is some(value) { @allows_any_value or @values.has(value) } else { @allows_no_match }
+}
 
 pub spec fn Demand.has_no_repeats(self) -> Bool {
   every j in 0..@values.size {

@@ -5,28 +5,12 @@
 // subtree has no use for share one price, so the work doesn't grow with the number of values.
 
 import ../prefix_index { Index }
+import ./bill { Bill, Plan, new_value }
 import ./palette { Demand, Price, RulePrice, ValueId }
 import ./trie
 
 // A rule, with an id for its value.
 pub data Mark { prefix: Text, value: ValueId }
-
-// What the rules inside some subtrees come to, for each outcome that may be handed down.
-data Bill {
-  unmatched: Price = 0,
-  // The price under a value that isn't in `savings`, or none if some key must have no match.
-  matched: Price? = 0,
-  // How much less than `matched` the price is under each value that helps.
-  savings: Map<ValueId, Price> = Map(),
-}
-
-// The rule that a node may get, and the outcomes from above that it's worth replacing.
-data Plan {
-  value: ValueId,
-  replaces_no_match: Bool,
-  replaces_values: Bool,
-  kept_values: List<ValueId>,  // The exceptions to `replaces_values`.
-}
 
 const no_match = Demand { values: [], allows_no_match: true }
 const anything = Demand { values: [], allows_no_match: true, allows_any_value: true }
@@ -41,6 +25,8 @@ pub fn cheapest(index: Index, demands: [Demand], prices: [RulePrice]) -> List<Ma
   // For each depth, the sum of the finished subtrees there whose parent is still to come.
   var bills = List<Bill>()
   for at, node in reverse nodes {
+    invariant every each in bills { each.is_sensible() }
+
     bills.grow_to(node.depth + 2, Bill {})
     var bill = replace(edit bills[node.depth + 1], Bill {})
     demand = if index.find(node.prefix) is some(listed) { demands[listed] } else { no_match }
@@ -78,64 +64,4 @@ pub fn cheapest(index: Index, demands: [Demand], prices: [RulePrice]) -> List<Ma
 
   marks.sort_by(mark => (-mark.prefix.size, mark.prefix[..]))
   marks
-}
-
-fn Bill.add(edit self, other: Bill, times: Int) {
-  @unmatched += other.unmatched * Price(times)
-  @matched = if (@matched, other.matched) is (some(sum), some(price)) {
-    sum + price * Price(times)
-  } else {
-    none
-  }
-
-  for value, saving in other.savings { @savings.get_or_insert(value, 0) += saving * Price(times) }
-}
-
-// Turns the bill for a node's children into the node's own, given what its own key demands. Returns
-// none if a rule on the node could never help.
-fn Bill.settle(edit self, demand: Demand, prices: [RulePrice]) -> Plan? {
-  if not demand.allows_any_value {
-    @savings = Map.of(demand.values, value => (value, @savings.get(value) else 0))
-    if demand.values.is_empty() { @matched = none }
-  }
-
-  below = @matched else {
-    @savings = Map()
-    return none
-  }
-
-  (value, net_price) = try best_blanket(@savings, prices)
-  with_rule = below + net_price
-  replaces_no_match = with_rule < @unmatched or not demand.allows_no_match
-  replaces_values = with_rule < below or not demand.allows_any_value
-  if replaces_no_match { @unmatched = with_rule }
-  if replaces_values {
-    @matched = with_rule
-    for _, edit saving in @savings { saving += net_price }
-    @savings.retain((_, saving) => saving > 0)
-  }
-
-  Plan {
-    value,
-    replaces_no_match,
-    replaces_values,
-    kept_values: if replaces_values { @savings.keys() } else { [] },
-  }
-}
-
-// Returns the value whose rule has the lowest price once its saving is taken off, and that price.
-fn best_blanket(savings: Map<ValueId, Price>, prices: [RulePrice]) -> (ValueId, Price)? {
-  savings.map((value, saving) => (value, prices[value] - saving)).min_by(blanket => blanket.1)
-}
-
-// Returns the value of the rule that a node gets, if it gets one, under an outcome from above.
-fn new_value(plan: Plan?, inherited: ValueId?) -> ValueId? {
-  rule = try plan
-  is_worth_it = if inherited is some(value) {
-    rule.replaces_values and not rule.kept_values.has(value)
-  } else {
-    rule.replaces_no_match
-  }
-
-  if is_worth_it { rule.value } else { none }
 }
