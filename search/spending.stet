@@ -47,3 +47,26 @@ pub proof fn spent_apart(
   unfold spent(prices, values, whole)
   if values.size > 0 { spent_apart(prices, values[..values.size - 1], whole, a, b) }
 }
+
+pub proof fn spent_on_one_more(
+  prices: [RulePrice],
+  values: [ValueId],
+  before: [Int?],
+  after: [Int?],
+  added: Int?,
+) {
+  require every rule in 0..values.size {
+    if before.has(rule) { after.has(rule) }
+  }
+
+  require if added is some(rule) {
+    0 <= rule < values.size and after.has(rule) and not before.has(rule)
+  }
+
+  claim spent(prices, values, before)
+      + (if added is some(rule) { price_of(prices, values[rule]) } else { 0 })
+    <= spent(prices, values, after)
+
+  spent_apart(prices, values, after, before, [added])
+  if added is some(rule) { spent_on_one(prices, values, [added], rule) }
+}
