@@ -2,13 +2,13 @@
 
 pub module
 
-part proofs/prefix_possible
+part proofs/prefix_cheapest, proofs/prefix_possible
 
-import ./fewest { Cost, Want, is_acceptable, one_each }
+import ./fewest { Cost, Want, is_acceptable, is_as_cheap, one_each }
 import ./key_space
 import ./prefix_index { Index }
-import ./search/palette { Palette }
-import ./search/tree
+import ./search/palette { Demand, Palette, lower_price_is_cheaper }
+import ./search/tree { Marking }
 
 pub type KeySpace = key_space.KeySpace
 pub type Codes = key_space.Codes
@@ -87,7 +87,13 @@ pub fn Table.lookup<V: Owned + Copy>(self, key: Str) -> V? {
 }
 
 // Adds up what the rules cost.
-pub fn Table.cost(self, cost: fn(V) -> Cost) -> Int { @rules.sum(rule => Int(cost(rule.value))) }
+pub fn Table.cost(self, cost: fn(V) -> Cost) -> Int {
+  claim result == @values().sum(value => Int(cost(value)))
+
+  @rules.sum(rule => Int(cost(rule.value)))
+}
+
+pub spec fn Table.values(self) -> [V] { @rules.map(rule => rule.value) }
 
 // Returns the positions of the rules that decide no key: repeats, and in a table of codes, those
 // whose codes are all covered by longer prefixes.
@@ -267,9 +273,11 @@ pub fn minimize<V: Owned + Key + Copy>(
   cost: fn(V) -> Cost = one_each,
 ) -> Table<V> fails Impossible {
   claim succeeds == can_be_met(wants)
-  claim if succeeds { result.space() == wants.space() }
+  claim if succeeds { meets(wants, result) }
   claim if succeeds {
-    every key: Text { is_acceptable(wants.outcome(key), result.outcome(key)) }
+    every rival: Table<V> {
+      if meets(wants, rival) { is_as_cheap(result.values(), rival.values(), cost) }
+    }
   }
 
   claim if succeeds {
@@ -292,6 +300,12 @@ pub fn minimize<V: Owned + Key + Copy>(
   checked_search(wants, cost)
 }
 
+// The table has the same keys as the wants, and gives each an acceptable outcome.
+pub spec fn meets<V: Owned + Equal>(wants: Table<Want<V>>, table: Table<V>) -> Bool {
+  table.space() == wants.space()
+    and every key: Text { is_acceptable(wants.outcome(key), table.outcome(key)) }
+}
+
 // Any rule that matches a key also matches the keys that it covers, so if the key must have a match
 // they all have to accept some value. `plain_table_meets` shows that nothing else can be in the
 // way.
@@ -312,6 +326,12 @@ pub fn shrink<V: Owned + Key + Copy>(table: Table<V>, cost: fn(V) -> Cost = one_
   claim result.space() == table.space()
   claim every key: Text { result.outcome(key) == table.outcome(key) }
   claim every at in 0..result.rules.size { result.decides_a_key(at) }
+  claim every rival: Table<V> {
+    if rival.space() == table.space()
+        and every key: Text { rival.outcome(key) == table.outcome(key) } {
+      is_as_cheap(result.values(), rival.values(), cost)
+    }
+  }
 
   rules =
     table.rules.map(rule => Rule<Want<V>> { prefix: rule.prefix, value: :exactly(rule.value) })
@@ -370,21 +390,60 @@ pub spec fn Impossible.rules_out<V: Owned + Equal>(
   }
 }
 
-// The search isn't proved, so its answer is checked by code that is.
+// Nothing proves that the search puts its rules in the right places, so proved code checks that.
 fn checked_search<V: Owned + Key + Copy>(wants: Table<Want<V>>, cost: fn(V) -> Cost) -> Table<V> {
   proved require can_be_met(wants)
-  claim result.space() == wants.space()
-  claim every key: Text { is_acceptable(wants.outcome(key), result.outcome(key)) }
+  claim meets(wants, result)
   claim every at in 0..result.rules.size { result.decides_a_key(at) }
+  claim every rival: Table<V> {
+    if meets(wants, rival) { is_as_cheap(result.values(), rival.values(), cost) }
+  }
 
-  var palette = Palette<V>.new()
-  demands = wants.rules.map(rule => palette.demand(rule.value))
-  marks = tree.cheapest(wants.index, demands, palette.prices(cost))
-  rules = marks.map(mark => Rule<V> { prefix: mark.prefix, value: palette.value(mark.value) })
-
+  rules = cheapest_rules(wants, cost)
   table = Table.new(wants.space(), rules) catch _ { panic("the search made a bad rule") }
   wrong = differences(wants, table, (want, outcome) => is_acceptable(want, outcome))
   if not wrong.is_empty() { panic("the search gave a key the wrong outcome") }
   if not table.unused_rules().is_empty() { panic("the search left a rule that decides no key") }
   table
+}
+
+fn cheapest_rules<V: Owned + Key + Copy>(
+  wants: Table<Want<V>>,
+  cost: fn(V) -> Cost,
+) -> List<Rule<V>> {
+  claim every rival: Table<V> {
+    if meets(wants, rival) {
+      is_as_cheap(result.map(rule => rule.value), rival.values(), cost)
+    }
+  }
+
+  var palette = Palette<V>.new(), demands = List<Demand>()
+  for done, rule in wants.rules {
+    invariant are_demands_of(wants.rules[..done], palette, demands)
+
+    demands.push(palette.demand(rule.value))
+  }
+
+  prices = palette.prices(cost)
+  marks = tree.cheapest(wants.index, demands, prices)
+  rules = marks.map(mark => Rule<V> { prefix: mark.prefix, value: palette.value(mark.value) })
+
+  prove every rival: Table<V> {
+    if meets(wants, rival) {
+      is_as_cheap(rules.map(rule => rule.value), rival.values(), cost)
+    }
+  } by {
+    rival_marks(wants, palette, demands, rival)
+    ids = marks.map(mark => mark.value)
+    lower_price_is_cheaper(
+      palette,
+      prices,
+      ids,
+      rules.map(rule => rule.value),
+      rival.values(),
+      cost,
+    )
+  }
+
+  rules
 }
