@@ -45,7 +45,7 @@ pub spec fn agree<V: Owned>(prefixes: prefix.Table<V>, ranges: range.Table<V>) -
   :codes(codes) = prefixes.space() else return false
   every code: List<u8> {
     every number: Int {
-      if prefixes.space().is_key(code) and number == number_of(codes, code) {
+      if prefixes.space().has_key(code) and number == number_of(codes, code) {
         identical(prefixes.outcome(code), ranges.outcome(number))
       }
     }
@@ -158,7 +158,7 @@ fn Numbering.new(space: KeySpace) -> Numbering fails ConvertError {
 fn Numbering.place_value(self, at: Int) -> Int { @spreads[at + 1] + 1 }
 
 fn Numbering.lowest_under(self, start: Str) -> Int {
-  proved require KeySpace.codes(@codes).is_prefix(start)
+  proved require KeySpace.codes(@codes).has_prefix(start)
   claim result == lowest(@codes, start)
 
   var number = 0
@@ -208,7 +208,7 @@ fn Numbering.widest_prefix(self, first: Int, limit: Int) -> Text {
   // Spell out the code, until the rest of it is zeros and all that could follow is in range.
   var start = "", rest = first
   while rest > 0 or @spreads[start.size] > limit - first {
-    invariant KeySpace.codes(@codes).is_prefix(start)
+    invariant KeySpace.codes(@codes).has_prefix(start)
     invariant lowest(@codes, start) + rest == first and 0 <= rest <= @spreads[start.size]
     decreases @codes.length - start.size
 

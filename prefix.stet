@@ -46,7 +46,7 @@ pub fn Table.new<V: Owned + Equal>(take space: KeySpace, take rules: List<Rule<V
     fails BadRule {
   claim if succeeds { result.space() == old space and result.rules == old rules }
   claim succeeds == every a in old rules {
-    (old space).is_prefix(a.prefix)
+    (old space).has_prefix(a.prefix)
       and every b in old rules { a.prefix != b.prefix or a.value == b.value }
   }
 
@@ -69,7 +69,7 @@ pub fn Table.space(self) -> read KeySpace { @index.space }
 // The position of the rule with the longest prefix that covers a key. Claims are written in terms
 // of this.
 pub spec fn Table.decider(self, key: [u8]) -> Int? {
-  if @index.space.is_key(key) { @index.winner(key) } else { none }
+  if @index.space.has_key(key) { @index.winner(key) } else { none }
 }
 
 // The value that the rules give a key, if they give it one.
@@ -168,7 +168,7 @@ pub fn violations<V: Owned + Copy + Equal>(
 }
 
 pub spec fn Difference.has(self, space: KeySpace, key: Text) -> Bool {
-  space.is_key(key) and space.covers_except(@prefix, @exceptions, key)
+  space.has_key(key) and space.covers_except(@prefix, @exceptions, key)
 }
 
 pub spec fn includes<L: Owned, R: Owned>(
@@ -313,8 +313,8 @@ pub spec fn can_be_met<V: Owned + Equal>(wants: Table<Want<V>>) -> Bool {
   every outer: Text {
     every inner: Text {
       if not is_acceptable(wants.outcome(outer), none)
-          and wants.space().is_key(inner)
-          and wants.space().covers(outer, inner) {
+          and wants.space().has_key(inner)
+          and wants.space().is_cover_of(outer, inner) {
         wants.outcome(inner) is some(want) and want.accepts_some_value()
       }
     }
@@ -359,10 +359,11 @@ fn obstacle<V: Owned + Copy + Equal>(wants: Table<Want<V>>, at: Int) -> Impossib
   var inner = at
   while wants.index.parent(inner) is some(outer) {
     invariant 0 <= inner < wants.rules.size
-      and wants.space().covers(wants.index.prefixes[inner], key)
+      and wants.space().is_cover_of(wants.index.prefixes[inner], key)
     invariant wants.space() is :codes(_) or key == wants.index.prefixes[at]
     invariant every passed in wants.index.prefixes {
-      if wants.space().covers(passed, key) and passed.size >= wants.index.prefixes[inner].size {
+      if wants.space().is_cover_of(passed, key)
+          and passed.size >= wants.index.prefixes[inner].size {
         is_acceptable(wants.outcome(passed), none)
       }
     }

@@ -11,7 +11,7 @@ pub type Index {
   // sizes.
   has_size: List<Bool>,
 }
-  claim every prefix in @prefixes { @space.is_prefix(prefix) }
+  claim every prefix in @prefixes { @space.has_prefix(prefix) }
   claim is_indexed(@prefixes, @positions, @has_size)
 
 spec fn is_indexed(prefixes: [Text], positions: Map<List<u8>, Int>, has_size: [Bool]) -> Bool {
@@ -31,22 +31,24 @@ pub spec fn longest_match(space: KeySpace, prefixes: [Text], key: [u8]) -> Int? 
   last = prefixes.last() else return none
   best = longest_match(space, prefixes[..prefixes.size - 1], key)
   is_longer = if best is some(at) { last.size > prefixes[at].size } else { true }
-  if space.covers(last, key) and is_longer { prefixes.size - 1 } else { best }
+  if space.is_cover_of(last, key) and is_longer { prefixes.size - 1 } else { best }
 }
 
 pub spec fn is_longest_match(space: KeySpace, prefixes: [Text], key: [u8], winner: Int?) -> Bool {
-  at = winner else return every prefix in prefixes { not space.covers(prefix, key) }
-  0 <= at < prefixes.size and space.covers(prefixes[at], key) and every other, prefix in prefixes {
-    if space.covers(prefix, key) {
-      prefix.size < prefixes[at].size or (prefix.size == prefixes[at].size and at <= other)
+  at = winner else return every prefix in prefixes { not space.is_cover_of(prefix, key) }
+  0 <= at < prefixes.size
+    and space.is_cover_of(prefixes[at], key)
+    and every other, prefix in prefixes {
+      if space.is_cover_of(prefix, key) {
+        prefix.size < prefixes[at].size or (prefix.size == prefixes[at].size and at <= other)
+      }
     }
-  }
 }
 
 pub spec fn Index.winner(self, key: [u8]) -> Int? { longest_match(@space, @prefixes, key) }
 
 pub fn Index.new(take space: KeySpace, take prefixes: List<Text>) -> Index {
-  proved require every prefix in prefixes { space.is_prefix(prefix) }
+  proved require every prefix in prefixes { space.has_prefix(prefix) }
   claim result.space == old space and result.prefixes == old prefixes
 
   var positions = Map<List<u8>, Int>(), has_size = List<Bool>()
@@ -76,11 +78,13 @@ pub fn Index.parent(self, at: Int) -> Int? {
 // As `find`, among the prefixes that are shorter than `limit`.
 fn Index.find_shorter(self, key: [u8], limit: Int) -> Int? {
   claim if result is some(at) {
-    0 <= at < @prefixes.size and @prefixes[at].size < limit and @space.covers(@prefixes[at], key)
+    0 <= at < @prefixes.size
+      and @prefixes[at].size < limit
+      and @space.is_cover_of(@prefixes[at], key)
   }
 
   claim every other, prefix in @prefixes {
-    if prefix.size < limit and @space.covers(prefix, key) {
+    if prefix.size < limit and @space.is_cover_of(prefix, key) {
       result is some(at)
         and (prefix.size < @prefixes[at].size
           or (prefix.size == @prefixes[at].size and at <= other))
@@ -97,11 +101,15 @@ fn Index.find_shorter(self, key: [u8], limit: Int) -> Int? {
 // Returns the position of the prefix of one size that covers a key.
 fn Index.find_sized(self, key: [u8], size: Int) -> Int? {
   claim if result is some(at) {
-    0 <= at < @prefixes.size and @prefixes[at].size == size and @space.covers(@prefixes[at], key)
+    0 <= at < @prefixes.size
+      and @prefixes[at].size == size
+      and @space.is_cover_of(@prefixes[at], key)
   }
 
   claim every other, prefix in @prefixes {
-    if prefix.size == size and @space.covers(prefix, key) { result is some(at) and at <= other }
+    if prefix.size == size and @space.is_cover_of(prefix, key) {
+      result is some(at) and at <= other
+    }
   }
 
   if @has_size.get(size) != true or not @space.can_cut(key, size) { return none }
@@ -113,11 +121,11 @@ pub fn Index.is_repeat(self, at: Int) -> Bool { @positions.get(@prefixes[at].byt
 // Returns a key that the prefix at a position wins, or none if it wins no key.
 pub fn Index.own_key(self, at: Int) -> Text? {
   proved require 0 <= at < @prefixes.size
-  claim if result is some(key) { @space.is_key(key) and @winner(key) == at }
+  claim if result is some(key) { @space.has_key(key) and @winner(key) == at }
   claim if result is some(key) { @space is :codes(_) or key == @prefixes[at] }
   claim if result is none {
     every key: Text {
-      if @space.is_key(key) { @winner(key) != at }
+      if @space.has_key(key) { @winner(key) != at }
     }
   }
 
@@ -128,14 +136,14 @@ pub fn Index.own_key(self, at: Int) -> Text? {
 
 // Returns a code that starts with `start`, and with no listed prefix that's longer.
 fn Index.free_code(self, codes: Codes, start: Str) -> Text? {
-  proved require @space == :codes(codes) and @space.is_prefix(start)
+  proved require @space == :codes(codes) and @space.has_prefix(start)
   claim if result is some(code) {
-    @space.is_key(code) and code.bytes.starts_with(start) and not @is_taken(code, start.size)
+    @space.has_key(code) and code.bytes.starts_with(start) and not @is_taken(code, start.size)
   }
 
   claim if result is none {
     every code: Text {
-      if @space.is_key(code) and code.bytes.starts_with(start) { @is_taken(code, start.size) }
+      if @space.has_key(code) and code.bytes.starts_with(start) { @is_taken(code, start.size) }
     }
   }
 
@@ -144,7 +152,7 @@ fn Index.free_code(self, codes: Codes, start: Str) -> Text? {
   if start.size >= codes.length { return start }
   for done, symbol in codes.alphabet.bytes {
     invariant every code: Text {
-      if @space.is_key(code)
+      if @space.has_key(code)
           and code.bytes.starts_with(start)
           and codes.alphabet.bytes[..done].has(code.bytes[start.size]) {
         @is_taken(code, start.size)
@@ -187,10 +195,10 @@ pub fn Index.exceptions(self) -> List<List<Text>> {
   prove every at in 0..@prefixes.size {
     every key: Text {
       if not @is_repeat(at)
-          and @space.covers(@prefixes[at], key)
+          and @space.is_cover_of(@prefixes[at], key)
           and @winner(key) is some(winner)
           and winner != at {
-        any child in inside[at] { @space.covers(child, key) }
+        any child in inside[at] { @space.is_cover_of(child, key) }
       }
     }
   } by {
@@ -217,10 +225,10 @@ proof fn child_covers(index: Index, inside: [List<Text>], outer: Int, inner: Int
   require index.lists_children(inside, index.prefixes.size)
   require 0 <= outer < index.prefixes.size and 0 <= inner < index.prefixes.size
   require not index.is_repeat(outer) and not index.is_repeat(inner)
-  require index.space.covers(index.prefixes[outer], key)
-    and index.space.covers(index.prefixes[inner], key)
+  require index.space.is_cover_of(index.prefixes[outer], key)
+    and index.space.is_cover_of(index.prefixes[inner], key)
   require index.prefixes[outer].size < index.prefixes[inner].size
-  claim any child in inside[outer] { index.space.covers(child, key) }
+  claim any child in inside[outer] { index.space.is_cover_of(child, key) }
   decreases index.prefixes[inner].size
 
   if index.parent(inner) is some(parent) and parent != outer {
@@ -235,6 +243,6 @@ pub proof fn same_winner(whole: Index, part: Index, a: Text, b: Text) {
   claim part.winner(a) == part.winner(b)
 
   prove every prefix in part.prefixes {
-    part.space.covers(prefix, a) == part.space.covers(prefix, b)
+    part.space.is_cover_of(prefix, a) == part.space.is_cover_of(prefix, b)
   }
 }

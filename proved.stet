@@ -76,7 +76,7 @@ pub fn minimize_as_codes(wants: range.Table<Want<Int>>, codes: prefix.Codes) -> 
   } by {
     convert.every_number_has_a_code(codes, number)
     prove every code: List<u8> {
-      if space.is_key(code) { is_acceptable(converted.outcome(code), table.outcome(code)) }
+      if space.has_key(code) { is_acceptable(converted.outcome(code), table.outcome(code)) }
     } by {
       utf8_ascii(code)
       text: Text = code

@@ -80,7 +80,7 @@ proof fn leading_digits(codes: Codes, start: [u8], symbols: [u8]) {
 
 // The codes that start with a prefix are those in one range of numbers.
 proof fn prefix_is_range(codes: Codes, start: Str, code: List<u8>) {
-  require KeySpace.codes(codes).is_prefix(start), KeySpace.codes(codes).is_key(code)
+  require KeySpace.codes(codes).has_prefix(start), KeySpace.codes(codes).has_key(code)
   claim code.starts_with(start)
     == (lowest(codes, start) <= number_of(codes, code) <= highest(codes, start))
 
@@ -119,10 +119,10 @@ proof fn same_outcomes<V: Owned>(
     0 <= number < code_count(codes, 0) or ranges.outcome(number) is none
   }
 
-  prove every rule in table.rules { table.space().is_prefix(rule.prefix) }
+  prove every rule in table.rules { table.space().has_prefix(rule.prefix) }
   prove every code: List<u8> {
     every number: Int {
-      if table.space().is_key(code) and number == number_of(codes, code) {
+      if table.space().has_key(code) and number == number_of(codes, code) {
         identical(table.outcome(code), ranges.outcome(number))
       }
     }
@@ -134,7 +134,7 @@ proof fn same_outcomes<V: Owned>(
     }
 
     if ranges.decider(number) is some(at) {
-      prove table.space().covers(table.rules[order[at]].prefix, code)
+      prove table.space().is_cover_of(table.rules[order[at]].prefix, code)
     }
 
     if table.decider(code) is some(winner) {
@@ -153,7 +153,7 @@ spec fn is_under(codes: Codes, start: [u8], number: Int) -> Bool {
 }
 
 spec fn lies_within(codes: Codes, start: Text, low: Int, high: Int) -> Bool {
-  KeySpace.codes(codes).is_prefix(start)
+  KeySpace.codes(codes).has_prefix(start)
     and low <= lowest(codes, start)
     and highest(codes, start) <= high
 }
@@ -187,13 +187,13 @@ proof fn same_values<V: Owned + Equal>(
 
   prove every code: List<u8> {
     every number: Int {
-      if prefixes.space().is_key(code) and number == number_of(codes, code) {
+      if prefixes.space().has_key(code) and number == number_of(codes, code) {
         identical(prefixes.outcome(code), ranges.outcome(number))
       }
     }
   } by {
     prove every rule in prefixes.rules {
-      prefixes.space().covers(rule.prefix, code) == is_under(codes, rule.prefix, number)
+      prefixes.space().is_cover_of(rule.prefix, code) == is_under(codes, rule.prefix, number)
     } by {
       prefix_is_range(codes, rule.prefix, code)
     }
@@ -204,11 +204,11 @@ proof fn same_values<V: Owned + Equal>(
 pub proof fn every_number_has_a_code(codes: Codes, number: Int) {
   require 0 <= number < code_count(codes, 0)
   claim any code: List<u8> {
-    KeySpace.codes(codes).is_key(code) and number_of(codes, code) == number
+    KeySpace.codes(codes).has_key(code) and number_of(codes, code) == number
   }
 
   code = spelling(codes, number, codes.length)
-  prove KeySpace.codes(codes).is_key(code) and number_of(codes, code) == number
+  prove KeySpace.codes(codes).has_key(code) and number_of(codes, code) == number
 }
 
 spec fn spelling(codes: Codes, number: Int, size: Int) -> [u8] {

@@ -28,7 +28,7 @@ proof fn rival_marks<V: Owned + Key>(
   claim as_marking(rival, palette).meets(wants.index, demands)
 
   prove every key: Text {
-    if wants.space().is_key(key) {
+    if wants.space().has_key(key) {
       tree.demand_for(wants.index, demands, key)
         .accepts(as_marking(rival, palette).outcome(wants.space(), key))
     }

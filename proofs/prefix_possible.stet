@@ -9,7 +9,7 @@ spec fn is_clear<V: Owned + Equal>(wants: Table<Want<V>>, at: Int) -> Bool {
   rule.value.accepts_some_value()
     or not wants.decides_a_key(at)
     or (rule.value.accepts(none) and every outer in wants.index.prefixes {
-      if wants.space().covers(outer, rule.prefix) { is_acceptable(wants.outcome(outer), none) }
+      if wants.space().is_cover_of(outer, rule.prefix) { is_acceptable(wants.outcome(outer), none) }
     })
 }
 
@@ -20,21 +20,21 @@ proof fn nothing_is_missed<V: Owned + Equal>(wants: Table<Want<V>>) {
   prove every outer: Text {
     every inner: Text {
       if not is_acceptable(wants.outcome(outer), none)
-          and wants.space().is_key(inner)
-          and wants.space().covers(outer, inner) {
+          and wants.space().has_key(inner)
+          and wants.space().is_cover_of(outer, inner) {
         wants.outcome(inner) is some(want) and want.accepts_some_value()
       }
     }
   } by {
     above = wants.decider(outer) else 0
     prove wants.decider(outer) == above
-    prove wants.space().covers(wants.index.prefixes[above], inner)
+    prove wants.space().is_cover_of(wants.index.prefixes[above], inner)
     at = wants.decider(inner) else 0
     prove wants.decider(inner) == at and is_clear(wants, at)
     if wants.space() is :codes(_) {
       prove outer == inner
     } else {
-      prove wants.space().covers(wants.index.prefixes[above], wants.index.prefixes[at])
+      prove wants.space().is_cover_of(wants.index.prefixes[above], wants.index.prefixes[at])
       wins_its_prefix(wants.index, outer, above)
     }
   }
@@ -46,7 +46,7 @@ proof fn wins_its_prefix(index: Index, key: Text, at: Int) {
   claim index.winner(index.prefixes[at]) == at
 
   prove every other in index.prefixes {
-    if index.space.covers(other, index.prefixes[at]) { index.space.covers(other, key) }
+    if index.space.is_cover_of(other, index.prefixes[at]) { index.space.is_cover_of(other, key) }
   }
 }
 
@@ -63,22 +63,24 @@ spec fn plain_rule<V: Owned + Equal>(wants: Table<Want<V>>, start: Text) -> V? {
 
 spec fn is_bound_to_match<V: Owned + Equal>(wants: Table<Want<V>>, key: Text) -> Bool {
   any outer: Text {
-    wants.space().covers(outer, key) and not is_acceptable(wants.outcome(outer), none)
+    wants.space().is_cover_of(outer, key) and not is_acceptable(wants.outcome(outer), none)
   }
 }
 
 // Whether the plain table has a rule that covers a key, with a prefix longer than `size`.
 spec fn has_plain_match<V: Owned + Equal>(wants: Table<Want<V>>, key: Text, size: Int) -> Bool {
   any start: Text {
-    start.size > size and wants.space().covers(start, key) and plain_rule(wants, start) is not none
+    start.size > size
+      and wants.space().is_cover_of(start, key)
+      and plain_rule(wants, start) is not none
   }
 }
 
 // If wants pass `can_be_met`, the plain table gives every key an acceptable outcome.
 pub proof fn plain_table_meets<V: Owned + Equal>(wants: Table<Want<V>>, key: Text, start: Text) {
-  require can_be_met(wants), wants.space().is_key(key)
+  require can_be_met(wants), wants.space().has_key(key)
   claim has_plain_match(wants, key, -1) or is_acceptable(wants.outcome(key), none)
-  claim if wants.space().covers(start, key)
+  claim if wants.space().is_cover_of(start, key)
       and plain_rule(wants, start) is some(value)
       and not has_plain_match(wants, key, start.size) {
     is_acceptable(wants.outcome(key), value)
@@ -86,16 +88,16 @@ pub proof fn plain_table_meets<V: Owned + Equal>(wants: Table<Want<V>>, key: Tex
 
   if wants.space() is :codes(_) {
     prove is_acceptable(wants.outcome(key), none) or plain_rule(wants, key) is not none
-    prove if wants.space().covers(start, key) and wants.space().is_key(start) { start == key }
+    prove if wants.space().is_cover_of(start, key) and wants.space().has_key(start) { start == key }
   } else if wants.decider(key) is some(at) {
     own = wants.index.prefixes[at]
     wins_its_prefix(wants.index, key, at)
-    prove wants.space().covers(own, own)
+    prove wants.space().is_cover_of(own, own)
     prove is_acceptable(wants.outcome(key), none) or plain_rule(wants, own) is not none
-    if wants.space().covers(start, key) and plain_rule(wants, start) is not none {
-      prove wants.space().covers(start, own)
+    if wants.space().is_cover_of(start, key) and plain_rule(wants, start) is not none {
+      prove wants.space().is_cover_of(start, own)
       prove every outer: Text {
-        if wants.space().covers(outer, start) { wants.space().covers(outer, own) }
+        if wants.space().is_cover_of(outer, start) { wants.space().is_cover_of(outer, own) }
       }
 
       prove is_bound_to_match(wants, own)

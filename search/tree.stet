@@ -35,7 +35,7 @@ pub spec fn Marking.outcome(self, space: KeySpace, key: [u8]) -> ValueId? {
 
 pub spec fn Marking.meets(self, index: Index, demands: [Demand]) -> Bool {
   @values.size == @prefixes.size and every key: Text {
-    if index.space.is_key(key) {
+    if index.space.has_key(key) {
       demand_for(index, demands, key).accepts(@outcome(index.space, key))
     }
   }

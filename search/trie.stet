@@ -14,7 +14,7 @@ pub data Node { prefix: Str, depth: Int, parent: ProofOnly<Int>, branches: List<
 
 // Returns the root and the nodes that lead to `prefixes`, each followed by all that are below it.
 pub fn nodes(space: KeySpace, prefixes: [Text]) -> List<Node> {
-  proved require every prefix in prefixes { space.is_prefix(prefix) }
+  proved require every prefix in prefixes { space.has_prefix(prefix) }
   claim is_tree(space, result) and has_codes(space, result, prefixes)
 
   all = node_prefixes(space, prefixes)
@@ -57,7 +57,7 @@ pub spec fn is_tree(space: KeySpace, nodes: [Node]) -> Bool {
         and node.depth == nodes[parent].depth + 1
         and nodes[parent].depth >= 0
         and (every between in parent + 1..at { nodes[between].depth >= node.depth })
-        and space.covers(nodes[parent].prefix, node.prefix)
+        and space.is_cover_of(nodes[parent].prefix, node.prefix)
         and nodes[parent].prefix.size < node.prefix.size
         and nodes[parent].branches.has(node.prefix.bytes[nodes[parent].prefix.size])
         and can_follow(space, nodes[at - 1].prefix, nodes[parent].prefix.size, node.prefix)
@@ -68,7 +68,7 @@ pub spec fn is_tree(space: KeySpace, nodes: [Node]) -> Bool {
 // For codes, every listed prefix has a node, and some code starts with every node.
 pub spec fn has_codes(space: KeySpace, nodes: [Node], prefixes: [Text]) -> Bool {
   if space is :codes(_) {
-    (every node in nodes { space.is_prefix(node.prefix) }) and every prefix in prefixes {
+    (every node in nodes { space.has_prefix(node.prefix) }) and every prefix in prefixes {
       any node in nodes { node.prefix == prefix }
     }
   }
@@ -105,8 +105,8 @@ pub spec fn Node.has_spares(self, space: KeySpace, symbols: [u8]) -> Bool {
 }
 
 fn node_prefixes(space: KeySpace, prefixes: [Text]) -> List<Str> {
-  claim if space is :codes(_) and every prefix in prefixes { space.is_prefix(prefix) } {
-    (every each in result { space.is_prefix(each) }) and every prefix in prefixes {
+  claim if space is :codes(_) and every prefix in prefixes { space.has_prefix(prefix) } {
+    (every each in result { space.has_prefix(each) }) and every prefix in prefixes {
       any each in result { each == prefix }
     }
   }
@@ -130,17 +130,17 @@ fn node_prefixes(space: KeySpace, prefixes: [Text]) -> List<Str> {
 // Returns every prefix of some sorted prefixes of codes.
 fn all_starts(space: KeySpace, listed: [Str]) -> List<Str> {
   claim every prefix in listed { is_listed(result, prefix) }
-  claim if every prefix in listed { space.is_prefix(prefix) } {
-    every start in result { space.is_prefix(start) }
+  claim if every prefix in listed { space.has_prefix(prefix) } {
+    every start in result { space.has_prefix(start) }
   }
 
-  spec are_prefixes = every prefix in listed { space.is_prefix(prefix) }
+  spec are_prefixes = every prefix in listed { space.has_prefix(prefix) }
   var all: List<Str> = [""], previous: Str = ""
   for done, prefix in listed {
     invariant every earlier in listed[..done] { is_listed(all, earlier) }
     invariant every size in 0..previous.size + 1 { is_listed(all, previous.bytes[..size]) }
     invariant if are_prefixes {
-      every start in all { space.is_prefix(start) }
+      every start in all { space.has_prefix(start) }
     }
 
     fork = shared_size(space, previous, prefix)
@@ -149,7 +149,7 @@ fn all_starts(space: KeySpace, listed: [Str]) -> List<Str> {
       invariant every earlier in listed[..done] { is_listed(all, earlier) }
       invariant every shorter in 0..size { is_listed(all, prefix.bytes[..shorter]) }
       invariant if are_prefixes {
-        every start in all { space.is_prefix(start) }
+        every start in all { space.has_prefix(start) }
       }
 
       all.push(prefix[..size])
@@ -169,7 +169,7 @@ fn shared_size(space: KeySpace, a: Str, b: Str) -> Int {
 
   var size = a.bytes.common_prefix(b).size
   prove every start: Text {
-    if space.covers(start, a) and space.covers(start, b) { a.is_boundary(start.size) }
+    if space.is_cover_of(start, a) and space.is_cover_of(start, b) { a.is_boundary(start.size) }
   } by {
     utf8_match(a, start, 0)
   }

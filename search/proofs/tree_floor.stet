@@ -17,8 +17,8 @@ spec fn Search.outcome(self, rival: Marking, at: Int) -> ValueId? {
 }
 
 spec fn Search.is_first_covered(self, start: Text, at: Int) -> Bool {
-  @index.space.covers(start, @prefix(at))
-    and every earlier in 0..at { not @index.space.covers(start, @prefix(earlier)) }
+  @index.space.is_cover_of(start, @prefix(at))
+    and every earlier in 0..at { not @index.space.is_cover_of(start, @prefix(earlier)) }
 }
 
 // The symbol by which a prefix leaves the tree at a node, if it does.
@@ -57,37 +57,37 @@ spec fn Search.charges(self, rival: Marking, at: Int, spares: [u8]) -> Int {
 // A prefix that leaves the tree at a node covers no node, and leaves at no other.
 proof fn exit_is_only_charge(search: Search, start: Text, at: Int, other: Int) {
   require search.exit(start, at) is not none, 0 <= other < search.nodes.size
-  claim not search.index.space.covers(start, search.prefix(other))
+  claim not search.index.space.is_cover_of(start, search.prefix(other))
   claim other == at or search.exit(start, other) is none
 
   (space, here, there) = (search.index.space, search.prefix(at), search.prefix(other))
   trie.nodes_differ(space, search.nodes, at, other)
-  if here.size < there.size and space.covers(here, there) {
+  if here.size < there.size and space.is_cover_of(here, there) {
     trie.has_branch(space, search.nodes, at, other)
   }
 
-  if there.size < here.size and space.covers(there, here) {
+  if there.size < here.size and space.is_cover_of(there, here) {
     trie.has_branch(space, search.nodes, other, at)
   }
 }
 
 // The prefix that wins a key is the one that wins a prefix of that key, unless it's longer.
 proof fn winner_is_inherited(space: KeySpace, prefixes: [Text], outer: [u8], key: [u8]) {
-  require space.covers(outer, key)
+  require space.is_cover_of(outer, key)
 
   spec winner = longest_match(space, prefixes, key)
   claim winner == longest_match(space, prefixes, outer)
     or (winner is some(at) and prefixes[at].size > outer.size)
 
   prove every start in prefixes {
-    space.covers(start, outer) == (space.covers(start, key) and start.size <= outer.size)
+    space.is_cover_of(start, outer) == (space.is_cover_of(start, key) and start.size <= outer.size)
   }
 }
 
 // Some symbols, filled up to a whole code.
 spec fn filled(codes: Codes, start: [u8]) -> [u8] {
-  claim if KeySpace.codes(codes).is_prefix(start) {
-    KeySpace.codes(codes).is_key(result) and result.starts_with(start) and is_utf8(result)
+  claim if KeySpace.codes(codes).has_prefix(start) {
+    KeySpace.codes(codes).has_key(result) and result.starts_with(start) and is_utf8(result)
   }
 
   start + repeated_byte(codes.alphabet.bytes[0], codes.length - start.size)
@@ -132,9 +132,9 @@ proof fn spare_is_paid(
 
   space = search.index.space
   if space is :codes(codes) {
-    prove space.is_prefix(search.prefix(at) + [symbol])
+    prove space.has_prefix(search.prefix(at) + [symbol])
     code: Text = filled(codes, search.prefix(at) + [symbol])
-    prove space.is_key(code) and search.exit(code, at) == symbol
+    prove space.has_key(code) and search.exit(code, at) == symbol
     spare_has_demand(search, at, symbol, code)
     own = rival.outcome(space, code)
     prove demand_for(search.index, search.demands, search.prefix(at)).accepts(own)
@@ -204,7 +204,7 @@ proof fn change_is_paid(search: Search, rival: Marking, at: Int, spares: [u8]) {
 
   if added is some(rule) {
     start = rival.prefixes[rule]
-    prove every earlier in 0..at { not space.covers(start, search.prefix(earlier)) } by {
+    prove every earlier in 0..at { not space.is_cover_of(start, search.prefix(earlier)) } by {
       trie.covers_parent(space, search.nodes, start, earlier, at)
     }
 
@@ -259,7 +259,7 @@ proof fn node_is_paid(
     search.is_spare_bill(at, one_spare) and below.is_sum(children, one_spare, spares.size)
   }
 
-  spec demand = if search.index.space.is_key(search.prefix(at)) {
+  spec demand = if search.index.space.has_key(search.prefix(at)) {
     demand_for(search.index, search.demands, search.prefix(at))
   } else {
     anything

@@ -21,7 +21,7 @@ spec fn precedes(space: KeySpace, a: [u8], b: [u8]) -> Bool {
 // No prefix that's longer than `size` covers both.
 spec fn part_by(space: KeySpace, a: [u8], b: [u8], size: Int) -> Bool {
   every start: Text {
-    if space.covers(start, a) and space.covers(start, b) { start.size <= size }
+    if space.is_cover_of(start, a) and space.is_cover_of(start, b) { start.size <= size }
   }
 }
 
@@ -62,13 +62,13 @@ proof fn order_is_transitive(space: KeySpace, a: [u8], b: [u8], c: [u8]) {
 // What a prefix covers is all together in the order.
 proof fn covers_between(space: KeySpace, start: Text, a: Str, b: Str, c: Str) {
   require precedes(space, a, b), precedes(space, b, c)
-  require space.covers(start, a), space.covers(start, c)
-  claim space.covers(start, b)
+  require space.is_cover_of(start, a), space.is_cover_of(start, c)
+  claim space.is_cover_of(start, b)
 
   prove every i in 0..b.size {
     every j in 0..c.size {
       if is_lower_at(space, a, b, i) and is_lower_at(space, b, c, j) {
-        start.size <= min(i, j) and space.covers(start, b)
+        start.size <= min(i, j) and space.is_cover_of(start, b)
       }
     }
   } by {
@@ -94,7 +94,8 @@ proof fn nodes_are_in_order(space: KeySpace, nodes: [Node], earlier: Int, later:
 // it covers are one subtree.
 pub proof fn covers_parent(space: KeySpace, nodes: [Node], start: Text, earlier: Int, at: Int) {
   require is_tree(space, nodes), 0 <= earlier < at < nodes.size
-  require space.covers(start, nodes[earlier].prefix), space.covers(start, nodes[at].prefix)
+  require space.is_cover_of(start, nodes[earlier].prefix),
+    space.is_cover_of(start, nodes[at].prefix)
   claim start.size <= nodes[nodes[at].parent].prefix.size
 
   (previous, node) = (nodes[at - 1], nodes[at])
@@ -119,7 +120,8 @@ pub proof fn has_branch(space: KeySpace, nodes: [Node], outer: Int, inner: Int) 
 
   spec size = nodes[outer].prefix.size
 
-  require size < nodes[inner].prefix.size, space.covers(nodes[outer].prefix, nodes[inner].prefix)
+  require size < nodes[inner].prefix.size,
+    space.is_cover_of(nodes[outer].prefix, nodes[inner].prefix)
 
   claim nodes[outer].branches.has(nodes[inner].prefix.bytes[size])
 

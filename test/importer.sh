@@ -1,0 +1,39 @@
+#!/bin/sh
+# A program that imports the package proves parts of it again, for its own types and closures. This
+# checks that it can, and that it can build on the package's claims.
+set -e
+
+package=$PWD
+scratch=$(mktemp -d)
+trap 'rm -rf "$scratch"' EXIT
+
+stet new "$scratch/user" tool empty
+cd "$scratch/user"
+stet add "$package" local/fewest
+rm -f src/main.tests
+cat > src/main.stet <<'PROGRAM'
+import local/fewest/prefix
+import local/fewest/range
+
+pub fn route(routes: prefix.Table<Int>, key: Text) -> Int? {
+  claim result == routes.outcome(key)
+
+  prefix.shrink(routes).lookup(key)
+}
+
+// This cost function panics on a value that isn't listed.
+pub fn zone(zones: range.Table<Int>, key: Int, costs: [u32]) -> Int? {
+  claim result == zones.outcome(key)
+
+  range.shrink(zones, value => costs[value]).lookup(key)
+}
+
+fn main() {
+  routes = prefix.Table.new(:text, [prefix.Rule<Int> { prefix: "a", value: 1 }])
+  zones = range.Table.new([range.Rule<Int> { low: 1, high: 2, value: 1 }])
+  Console.print("{route(routes, "ab") else 0} {zone(zones, 2, [5, 7]) else 0}")
+}
+PROGRAM
+
+stet prove --thorough
+test "$(stet run src/main.stet)" = "1 1"
