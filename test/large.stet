@@ -2,6 +2,8 @@
 // that's been written out at length, so the search has to get back to that size or better.
 
 import random { Rng }
+import ../convert
+import ../fewest { Cost, Want }
 import ../prefix { KeySpace }
 import ../range
 
@@ -22,7 +24,30 @@ fn main() {
   shrink_prefixes(edit rng, "texts", :text, 500_000, ["a", "b", "é", "è", "0", "1"], 30)
   shrink_ranges(edit rng, "layered ranges", 20_000, 200)
   shrink_ranges(edit rng, "random ranges", 5_000, 5_000)
+  minimize_both_ways(edit rng, 2_000)
 }
+
+// Minimizes wants for `count` ranges of addresses in each style, with costs of any size. A table of
+// prefixes is also one of ranges, so it can't be the cheaper of the two.
+fn minimize_both_ways(edit rng: Rng, count: Size) {
+  wants = range.Table.new(List.filled_by(count, _ => {
+    low = rng.below(4_000_000_000)
+    values = [rng.below(20), rng.below(20)]
+    value: Want<Int> = if rng.chance(0.05) { :no_match } else { :one_of(values) }
+    range.Rule<Want<Int>> { low, high: low + rng.below(10_000_000), value }
+  }))
+
+  start = Clock.monotonic()
+  ranges = range.minimize(wants, scattered_cost)
+  prefixes = prefix.minimize(convert.to_prefixes(wants, prefix.codes("01", 32)), scattered_cost)
+  report("costly ranges, as prefixes", count, prefixes.rules.size, start)
+  if ranges.cost(scattered_cost) > prefixes.cost(scattered_cost)
+      or not range.violations(wants, convert.to_ranges(prefixes)).is_empty() {
+    fail NotShrunk { name: "costly ranges" }
+  }
+}
+
+fn scattered_cost(value: Int) -> Cost { u32.wrap(value *% 2_654_435_761) }
 
 // Lists `count` long prefixes, with the values that a thousand shorter ones give them.
 fn shrink_prefixes(

@@ -30,7 +30,7 @@ test "a wrong value, a missing match and a match on an unlisted key are all viol
 
 test "tables with different key spaces aren't compared" {
   rules = [rule("0", 1)]
-  other = each(:text, prefix.codes("01", 3), prefix.codes("012", 2))
+  other = each(:text, prefix.codes("01", 3), prefix.codes("012", 2), prefix.codes("10", 2))
   expect prefix.compare(
     Table.new(prefix.codes("01", 2), rules),
     Table.new(other, rules),

@@ -61,3 +61,8 @@ test "the unused rules are those that are best for no key" (seed: u32) {
     expect unused.map(at => rules[at]) == rules.filter(each => not used.has(each))
   }
 }
+
+test "keys are compared byte for byte" {
+  table = Table.new(:paths('/'), [rule("src/a", 1), rule("é", 2)])
+  expect table.lookup(each("SRC/a", "src//a", "./src/a", "É", "e\u{301}")) is none
+}

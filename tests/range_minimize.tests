@@ -1,5 +1,7 @@
+import random
 import ../fewest { Want }
 import ../range { Impossible, Rule, Table }
+import ./random_wants { random_want }
 import ./range_model { Color, Stroke, first_match, rule, table_of }
 
 fn minimized(wants: List<Rule<Want<Int>>>) -> List<Rule<Int>> {
@@ -95,5 +97,18 @@ test "shrink changes no outcome, and each rule that it keeps is needed" (
     var others = copy rules
     _ = others.remove(at)
     expect keys.any(key => first_match(others, key) != first_match(rules, key))
+  }
+}
+
+test "a rule starts and ends at keys that matter, and follows its exceptions" (seed: u32) {
+  var rng = random.new(seed)
+  wants = List.filled_by(20, key => rule(key, key, random_want(edit rng, 3, 0.05)))
+  rules = minimized(wants)
+  for at, given in rules {
+    expect wants[given.low].value != :anything and wants[given.high].value != :anything
+    for earlier in rules[..at] {
+      is_apart = earlier.high < given.low or given.high < earlier.low
+      expect is_apart or (given.low < earlier.low and earlier.high < given.high)
+    }
   }
 }
