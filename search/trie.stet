@@ -82,7 +82,7 @@ fn is_next(space: KeySpace, previous: Str, parent_size: Int, prefix: Str) -> Boo
 
   at = previous.bytes.common_prefix(prefix).size
   rank(space, previous, at) < rank(space, prefix, at)
-    and shared_size(space, previous, prefix) <= parent_size
+    and (at <= parent_size or shared_size(space, previous, prefix) <= parent_size)
     and (space is not :codes(_) or prefix.size == parent_size + 1)
 }
 
