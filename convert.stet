@@ -107,6 +107,7 @@ pub fn to_prefixes<V: Owned + Copy + Equal>(
   runs = table.runs()
   var rules = List<prefix.Rule<V>>()
   for done, run in runs {
+    // No rule reaches outside its run, and no number of a finished run is left out.
     invariant are_sound(numbering.codes, rules, table)
     invariant every earlier in runs[..done] {
       every number in max(earlier.low, 0)..min(earlier.high, last) + 1 {
@@ -143,10 +144,8 @@ fn Numbering.new(space: KeySpace) -> Numbering fails ConvertError {
   base = i128(codes.alphabet.size)
   var spreads = List.filled(codes.length + 1, 0)
   for size in reverse 0..codes.length {
-    invariant spreads.size == codes.length + 1
     invariant every done in size..spreads.size { spreads[done] == code_count(codes, done) - 1 }
 
-    prove code_count(codes, size) == code_count(codes, size + 1) * base
     proof power_grows_with_exponent(codes.alphabet.size, codes.length - size, codes.length)
     spreads[size] = Int.of((i128(spreads[size + 1]) + 1) * base - 1) else fail :too_many_codes
   }
@@ -163,10 +162,7 @@ fn Numbering.lowest_under(self, start: Str) -> Int {
 
   var number = 0
   for at, symbol in start.bytes {
-    invariant number == lowest(@codes, start.bytes[..at])
-
     proof one_more_symbol(@codes, start.bytes[..at], symbol)
-    prove start.bytes[..at + 1] == start.bytes[..at] + [symbol]
     digit = @codes.alphabet.bytes.find(symbol) else panic("a table's prefixes are in its alphabet")
     number += digit * @place_value(at)
   }
@@ -185,10 +181,6 @@ fn Numbering.prefixes_between(self, low: Int, high: Int) -> List<Text> {
   var prefixes = List<Text>(), next = low
   while next <= high {
     invariant low <= next
-    invariant every start in prefixes { lies_within(@codes, start, low, high) }
-    invariant every number in low..next {
-      any start in prefixes { is_under(@codes, start, number) }
-    }
 
     start = @widest_prefix(next, high)
     last = next + @spreads[start.size]
@@ -208,16 +200,12 @@ fn Numbering.widest_prefix(self, first: Int, limit: Int) -> Text {
   // Spell out the code, until the rest of it is zeros and all that could follow is in range.
   var start = "", rest = first
   while rest > 0 or @spreads[start.size] > limit - first {
-    invariant KeySpace.codes(@codes).has_prefix(start)
     invariant lowest(@codes, start) + rest == first and 0 <= rest <= @spreads[start.size]
     decreases @codes.length - start.size
 
-    prove start.size < @codes.length
     place_value = @place_value(start.size)
     prove @spreads[start.size] + 1 == place_value * @codes.alphabet.size
     symbol = @codes.alphabet[rest / place_value]
-    prove @codes.alphabet.bytes.find(symbol) == rest / place_value
-    proof one_more_symbol(@codes, start, symbol)
     start.push(symbol)
     rest %= place_value
   }

@@ -291,6 +291,7 @@ pub fn minimize<V: Owned + Key + Copy>(
   }
 
   for at in 0..wants.rules.size {
+    // No want is passed over, so the search is never given one that it can't meet.
     invariant every earlier in 0..at { is_clear(wants, earlier) }
 
     if obstacle(wants, at) is some(why) { fail why }
@@ -360,7 +361,6 @@ fn obstacle<V: Owned + Copy + Equal>(wants: Table<Want<V>>, at: Int) -> Impossib
   while wants.index.parent(inner) is some(outer) {
     invariant 0 <= inner < wants.rules.size
       and wants.space().is_cover_of(wants.index.prefixes[inner], key)
-    invariant wants.space() is :codes(_) or key == wants.index.prefixes[at]
     invariant every passed in wants.index.prefixes {
       if wants.space().is_cover_of(passed, key)
           and passed.size >= wants.index.prefixes[inner].size {

@@ -78,7 +78,6 @@ pub fn minimize_as_codes(wants: range.Table<Want<Int>>, codes: prefix.Codes) -> 
     prove every code: List<u8> {
       if space.has_key(code) { is_acceptable(converted.outcome(code), table.outcome(code)) }
     } by {
-      utf8_ascii(code)
       text: Text = code
       prove is_acceptable(converted.outcome(text), table.outcome(text))
     }

@@ -28,7 +28,6 @@ proof fn one_more_symbol(codes: Codes, start: [u8], symbol: u8) {
     == lowest(codes, start)
       + (codes.alphabet.bytes.find(symbol) else 0) * code_count(codes, start.size + 1)
 
-  prove (start + [symbol])[..start.size] == start
   prove code_count(codes, start.size) == code_count(codes, start.size + 1) * codes.alphabet.size
 }
 
@@ -36,21 +35,6 @@ proof fn one_more_symbol(codes: Codes, start: [u8], symbol: u8) {
 proof fn last_digit(number: Int, digit: Int, base: Int, bound: Int) {
   require 0 <= digit < base
   claim (bound * base <= number * base + digit) == (bound <= number)
-}
-
-proof fn numbers_differ(codes: Codes, a: [u8], b: [u8]) {
-  require is_spelled(codes, a), is_spelled(codes, b), a.size == b.size
-  claim (number_of(codes, a) == number_of(codes, b)) == (a == b)
-  decreases a.size
-
-  if a.size > 0 {
-    (front_a, front_b) = (a[..a.size - 1], b[..b.size - 1])
-    numbers_differ(codes, front_a, front_b)
-    digit_a = codes.alphabet.bytes.find(a[a.size - 1]) else 0
-    digit_b = codes.alphabet.bytes.find(b[b.size - 1]) else 0
-    last_digit(number_of(codes, front_a), digit_a, codes.alphabet.size, number_of(codes, front_b))
-    last_digit(number_of(codes, front_b), digit_b, codes.alphabet.size, number_of(codes, front_a))
-  }
 }
 
 proof fn leading_digits(codes: Codes, start: [u8], symbols: [u8]) {
@@ -63,18 +47,13 @@ proof fn leading_digits(codes: Codes, start: [u8], symbols: [u8]) {
 
   decreases symbols.size
 
-  if symbols.size == start.size {
-    numbers_differ(codes, start, symbols)
-  } else {
+  if symbols.size > start.size {
     front = symbols[..symbols.size - 1]
     leading_digits(codes, start, front)
     base = codes.alphabet.size
     front_scale = base.power(front.size - start.size)
     digit = codes.alphabet.bytes.find(symbols[front.size]) else 0
-    prove scale == front_scale * base
-    prove front[..start.size] == symbols[..start.size]
     last_digit(number_of(codes, front), digit, base, leading * front_scale)
-    last_digit(number_of(codes, front), digit, base, (leading + 1) * front_scale)
   }
 }
 
@@ -119,7 +98,6 @@ proof fn same_outcomes<V: Owned>(
     0 <= number < code_count(codes, 0) or ranges.outcome(number) is none
   }
 
-  prove every rule in table.rules { table.space().has_prefix(rule.prefix) }
   prove every code: List<u8> {
     every number: Int {
       if table.space().has_key(code) and number == number_of(codes, code) {
@@ -133,17 +111,8 @@ proof fn same_outcomes<V: Owned>(
       prefix_is_range(codes, table.rules[order[at]].prefix, code)
     }
 
-    if ranges.decider(number) is some(at) {
-      prove table.space().is_cover_of(table.rules[order[at]].prefix, code)
-    }
-
     if table.decider(code) is some(winner) {
       prove 0 <= winner < table.rules.size and order.has(winner)
-      place = order.find(winner) else 0
-      prove ranges.rules[place].low <= number <= ranges.rules[place].high
-      at = ranges.decider(number) else 0
-      prove ranges.decider(number) == at and at <= place
-      prove order[at] == winner
     }
   }
 }

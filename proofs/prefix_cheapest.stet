@@ -26,13 +26,4 @@ proof fn rival_marks<V: Owned + Key>(
 ) {
   require are_demands_of(wants.rules, palette, demands), meets(wants, rival)
   claim as_marking(rival, palette).meets(wants.index, demands)
-
-  prove every key: Text {
-    if wants.space().has_key(key) {
-      tree.demand_for(wants.index, demands, key)
-        .accepts(as_marking(rival, palette).outcome(wants.space(), key))
-    }
-  } by {
-    prove is_acceptable(wants.outcome(key), rival.outcome(key))
-  }
 }

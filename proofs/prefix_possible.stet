@@ -44,10 +44,6 @@ proof fn nothing_is_missed<V: Owned + Equal>(wants: Table<Want<V>>) {
 proof fn wins_its_prefix(index: Index, key: Text, at: Int) {
   require index.winner(key) == at
   claim index.winner(index.prefixes[at]) == at
-
-  prove every other in index.prefixes {
-    if index.space.is_cover_of(other, index.prefixes[at]) { index.space.is_cover_of(other, key) }
-  }
 }
 
 // A long but plain table for some wants, given as the value of the rule on each prefix. It has
@@ -86,16 +82,11 @@ pub proof fn plain_table_meets<V: Owned + Equal>(wants: Table<Want<V>>, key: Tex
     is_acceptable(wants.outcome(key), value)
   }
 
-  if wants.space() is :codes(_) {
-    prove is_acceptable(wants.outcome(key), none) or plain_rule(wants, key) is not none
-    prove if wants.space().is_cover_of(start, key) and wants.space().has_key(start) { start == key }
-  } else if wants.decider(key) is some(at) {
+  if wants.space() is not :codes(_) and wants.decider(key) is some(at) {
     own = wants.index.prefixes[at]
     wins_its_prefix(wants.index, key, at)
-    prove wants.space().is_cover_of(own, own)
     prove is_acceptable(wants.outcome(key), none) or plain_rule(wants, own) is not none
     if wants.space().is_cover_of(start, key) and plain_rule(wants, start) is not none {
-      prove wants.space().is_cover_of(start, own)
       prove every outer: Text {
         if wants.space().is_cover_of(outer, start) { wants.space().is_cover_of(outer, own) }
       }

@@ -35,8 +35,4 @@ proof fn rival_paints<V: Owned + Key>(
 ) {
   require are_pieces_of(wants, palette, pieces), meets(wants, rival)
   claim as_painting(rival, palette, pieces).meets(pieces.map(piece => piece.demand))
-
-  prove every piece in pieces {
-    is_acceptable(wants.outcome(piece.low), rival.outcome(piece.low))
-  }
 }

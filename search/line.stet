@@ -84,7 +84,6 @@ pub fn cheapest(demands: [Demand], prices: [RulePrice]) -> List<Stroke> {
   for end in 0..demands.size + 1 {
     invariant 0 <= start <= end and is_floor_before(demands, prices, floor, start - 1)
     invariant start == 0 or start > demands.size or demands[start - 1].values.is_empty()
-    invariant end <= demands.size or start == end
 
     if end < demands.size and not demands[end].values.is_empty() { continue }
     (row, row_floor) = cheapest_in_row(demands[start..end], prices)
@@ -134,7 +133,6 @@ fn Search.new(demands: [Demand], prices: [RulePrice]) -> Search {
 
   var choices = List<Choice>(), first_choice: List<Int> = [0], latest = Map<ValueId, Int>()
   for piece, demand in demands {
-    invariant lists_choices(demands[..piece], choices, first_choice)
     invariant chains_values(choices) and has_latest(latest, choices)
 
     spec before = choices
@@ -174,6 +172,7 @@ fn Search.stretches_to_cover(edit self) -> (List<Stretch>, Price) {
   // starts.
   var totals: List<Price> = [0], starts: List<Int> = [0]
   for piece in 0..@demands.size {
+    // The links and prices are right for the current end, and no table beats any of the totals.
     invariant @has_links(@first_choice[piece]) and @is_priced(0, piece)
     invariant totals.size == piece + 1 and are_floors(@demands, @prices, totals)
 
@@ -253,7 +252,6 @@ fn Search.best_remainder(self, at: Int, piece: Int, end: Int) -> Price {
   }
 
   spec is_ready = @has_links(@first_choice[end]) and @is_priced(piece + 1, end)
-  prove @choices[at].piece == piece
   proof best_next_is_least(@demands, @prices, piece, @choices[at].value, end, end - 1)
   end_choice = @first_choice[end]
   var best = @cover[piece + 1]
@@ -261,7 +259,6 @@ fn Search.best_remainder(self, at: Int, piece: Int, end: Int) -> Price {
     invariant if is_ready { @is_least(best, at, done, end) }
 
     if link.choice >= end_choice { break }
-    proof if is_ready { one_link(self, at, link, end) }
     best = min(best, link.gap + @remainder[link.choice])
   }
 
@@ -281,8 +278,6 @@ fn Search.link_to(edit self, piece: Int) {
 
     var earlier = @choices[target].previous
     while earlier is some(at) {
-      invariant @is_linking(earlier, target)
-
       @link_if_needed(at, target)
       earlier = @choices[at].previous
     }
@@ -293,12 +288,9 @@ fn Search.link_if_needed(edit self, at: Int, target: Int) {
   proved require @is_linking(at, target) and @is_priced(0, @choices[target].piece)
   claim @is_linking(@choices[at].previous, target)
 
-  prove @choices[at].piece < @choices[target].piece
   if @best_link(at, @choices[target].piece) is none {
     gap = @cover[@choices[at].piece + 1]
     @links[at].push(Link { choice: target, gap })
-    prove @plain_remainder(target, @choices[target].piece) == 0
-    prove @links[at].has(Link { choice: target, gap })
   }
 
   proof best_next_is_least(
@@ -310,9 +302,6 @@ fn Search.link_if_needed(edit self, at: Int, target: Int) {
     @choices[target].piece - 1,
   )
   prove @reaches(at, target)
-  prove every other in 0..@choices.size {
-    every link in (old @links)[other] { @links[other].has(link) }
-  }
 }
 
 // Returns the choice that a cheapest chain goes on to, or none if it has to stop at this one.

@@ -91,9 +91,8 @@ fn Palette.sorted_ids<V: Owned + Key + Copy>(edit self, values: [V]) -> List<Val
   claim Demand { values: result, allows_no_match: false }.has_no_repeats()
 
   var ids = List<ValueId>()
-  for done, value in values {
+  for value in values {
     invariant @extends(old self)
-    invariant every earlier in values[..done] { @ids.has(earlier) and ids.has(@id_of(earlier)) }
 
     ids.push(@id(value))
   }

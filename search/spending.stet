@@ -21,7 +21,6 @@ pub proof fn spent_on_one(prices: [RulePrice], values: [ValueId], winners: [Int?
   claim price_of(prices, values[rule]) <= spent(prices, values, winners)
   decreases values.size
 
-  unfold spent(prices, values, winners)
   if rule < values.size - 1 {
     spent_on_one(prices, values[..values.size - 1], winners, rule)
   }
@@ -42,9 +41,6 @@ pub proof fn spent_apart(
   claim spent(prices, values, a) + spent(prices, values, b) <= spent(prices, values, whole)
   decreases values.size
 
-  unfold spent(prices, values, a)
-  unfold spent(prices, values, b)
-  unfold spent(prices, values, whole)
   if values.size > 0 { spent_apart(prices, values[..values.size - 1], whole, a, b) }
 }
 
@@ -68,5 +64,4 @@ pub proof fn spent_on_one_more(
     <= spent(prices, values, after)
 
   spent_apart(prices, values, after, before, [added])
-  if added is some(rule) { spent_on_one(prices, values, [added], rule) }
 }

@@ -24,8 +24,6 @@ pub fn nodes(space: KeySpace, prefixes: [Text]) -> List<Node> {
     invariant is_tree(space, nodes) and is_path(nodes, path)
 
     while path.last() is some(above) and not space.covers(nodes[above].prefix, prefix) {
-      invariant is_path(nodes, path)
-
       _ = path.pop()
     }
 
@@ -136,26 +134,19 @@ fn all_starts(space: KeySpace, listed: [Str]) -> List<Str> {
 
   spec are_prefixes = every prefix in listed { space.has_prefix(prefix) }
   var all: List<Str> = [""], previous: Str = ""
-  for done, prefix in listed {
-    invariant every earlier in listed[..done] { is_listed(all, earlier) }
+  for prefix in listed {
     invariant every size in 0..previous.size + 1 { is_listed(all, previous.bytes[..size]) }
     invariant if are_prefixes {
       every start in all { space.has_prefix(start) }
     }
 
     fork = shared_size(space, previous, prefix)
-    prove every size in 0..fork + 1 { prefix.bytes[..size] == previous.bytes[..size] }
     for size in fork + 1..prefix.size + 1 {
-      invariant every earlier in listed[..done] { is_listed(all, earlier) }
       invariant every shorter in 0..size { is_listed(all, prefix.bytes[..shorter]) }
-      invariant if are_prefixes {
-        every start in all { space.has_prefix(start) }
-      }
 
       all.push(prefix[..size])
     }
 
-    prove prefix.bytes[..prefix.size] == prefix.bytes
     previous = prefix
   }
 
@@ -170,14 +161,9 @@ fn shared_size(space: KeySpace, a: Str, b: Str) -> Int {
   var size = a.bytes.common_prefix(b).size
   prove every start: Text {
     if space.is_cover_of(start, a) and space.is_cover_of(start, b) { a.is_boundary(start.size) }
-  } by {
-    utf8_match(a, start, 0)
   }
 
   while not (a.is_boundary(size) and space.can_cut(a, size) and space.can_cut(b, size)) {
-    invariant 0 <= size <= min(a.size, b.size) and a.bytes[..size] == b.bytes[..size]
-    invariant part_by(space, a, b, size)
-
     size -= 1
   }
 

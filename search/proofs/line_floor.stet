@@ -29,9 +29,6 @@ proof fn stretches_apart(
 
   claim rival.spent_on(prices, left.0, left.1) + rival.spent_on(prices, right.0, right.1)
     <= rival.spent_on(prices, whole.0, whole.1)
-
-  (a, b) = (rival.winners[left.0..left.1], rival.winners[right.0..right.1])
-  spent_apart(prices, rival.values, rival.winners[whole.0..whole.1], a, b)
 }
 
 proof fn cover_is_floor(
@@ -47,7 +44,6 @@ proof fn cover_is_floor(
 
   if start < end {
     rule = rival.winners[start] else 0
-    prove demands[start].values.has(rival.values[rule])
     best_value_is_least(demands, prices, start, end, demands[start].values.size - 1)
     chain_is_floor(demands, prices, rival, rule, start, end)
   }
@@ -74,12 +70,11 @@ proof fn chain_is_floor(
   best_next_is_least(demands, prices, piece, value, end, end - 1)
   if rival.winners[piece + 1..end].find(rule) is some(skipped) {
     next = piece + 1 + skipped
-    prove rival.winners[next] == rule and demands[next].values.has(value)
-    prove every i in piece + 1..next { rival.winners[i] is some(above) and above < rule }
     cover_is_floor(demands, prices, rival, piece + 1, next)
     chain_is_floor(demands, prices, rival, rule, next, end)
     stretches_apart(rival, prices, (piece, end), (piece + 1, next), (next, end))
   } else {
+    // The rule shows nowhere else, so other rules cover the rest.
     cover_is_floor(demands, prices, rival, piece + 1, end)
     spent_on_one(prices, rival.values, rival.winners[piece..piece + 1], rule)
     stretches_apart(rival, prices, (piece, end), (piece, piece + 1), (piece + 1, end))
@@ -126,11 +121,10 @@ proof fn one_more_total(demands: [Demand], prices: [RulePrice], totals: [Price],
     if rival.meets(demands) { price <= rival.spent_on(prices, 0, end) }
   } by {
     if rival.winners[..end].find_last_where(winner => winner is none) is some(gap) {
-      prove rival.winners[gap] is none and totals[gap] <= rival.spent_on(prices, 0, gap)
-      prove price <= totals[gap] + plain_cover(demands, prices, gap + 1, end)
       cover_is_floor(demands, prices, rival, gap + 1, end)
       stretches_apart(rival, prices, (0, end), (0, gap), (gap + 1, end))
     } else {
+      // The rival leaves no piece unmatched.
       cover_is_floor(demands, prices, rival, 0, end)
     }
   }

@@ -86,7 +86,6 @@ proof fn best_value_is_least(
 
   decreases last
 
-  unfold best_value(demands, prices, start, end, last)
   if last > 0 { best_value_is_least(demands, prices, start, end, last - 1) }
 }
 
@@ -119,7 +118,6 @@ proof fn best_next_is_least(
 
   decreases last
 
-  unfold best_next(demands, prices, piece, value, end, last)
   if last > piece {
     best_next_is_least(demands, prices, piece, value, end, last - 1)
   }
@@ -144,7 +142,6 @@ proof fn by_way_of(
 
   if piece < middle {
     best_next_is_least(demands, prices, piece, value, middle, middle - 1)
-    best_next_is_least(demands, prices, piece, value, end, end - 1)
     prove every next in piece + 1..middle {
       plain_remainder(demands, prices, next, value, end)
         <= plain_remainder(demands, prices, next, value, middle)
@@ -269,16 +266,6 @@ spec fn Search.is_least(self, price: Int, at: Int, link_count: Int, end: Int) ->
     }
 }
 
-proof fn one_link(search: Search, at: Int, link: Link, end: Int) {
-  require 0 <= at < search.choices.size, search.choices[at].piece < end <= search.demands.size
-  require search.has_true_links(search.first_choice[end]), search.links[at].has(link)
-  claim search.choices[at].piece < search.choices[link.choice].piece < end
-  claim search.plain_remainder(at, end) <= link.gap + search.plain_remainder(link.choice, end)
-
-  choice = search.choices[at]
-  best_next_is_least(search.demands, search.prices, choice.piece, choice.value, end, end - 1)
-}
-
 // No link that was left out would have given a lower price.
 proof fn links_suffice(search: Search, price: Int, at: Int, end: Int) {
   require 0 <= at < search.choices.size, search.choices[at].piece < end <= search.demands.size
@@ -296,7 +283,6 @@ proof fn links_suffice(search: Search, price: Int, at: Int, end: Int) {
     }
   } by {
     target = search.first_choice[next] + (demands[next].values.find(choice.value) else 0)
-    prove search.choices[target].piece == next and search.choices[target].value == choice.value
     prove search.reaches(at, target)
     prove every link in search.links[at] {
       if search.choices[link.choice].piece <= next {
@@ -325,6 +311,5 @@ proof fn cheapest_choice(search: Search, piece: Int, end: Int, best: Int) {
   claim best == plain_cover(search.demands, search.prices, piece, end)
 
   best_value_is_least(search.demands, search.prices, piece, end, limit - first - 1)
-  prove every at in first..limit { search.choices[at].piece == piece }
   prove every i, value in search.demands[piece].values { search.choices[first + i].value == value }
 }

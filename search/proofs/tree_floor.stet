@@ -78,10 +78,6 @@ proof fn winner_is_inherited(space: KeySpace, prefixes: [Text], outer: [u8], key
   spec winner = longest_match(space, prefixes, key)
   claim winner == longest_match(space, prefixes, outer)
     or (winner is some(at) and prefixes[at].size > outer.size)
-
-  prove every start in prefixes {
-    space.is_cover_of(start, outer) == (space.is_cover_of(start, key) and start.size <= outer.size)
-  }
 }
 
 // Some symbols, filled up to a whole code.
@@ -99,10 +95,8 @@ proof fn spare_has_demand(search: Search, at: Int, symbol: u8, code: Text) {
   claim search.index.winner(code) == search.index.winner(search.prefix(at))
 
   (space, prefixes) = (search.index.space, search.index.prefixes)
-  winner_is_inherited(space, prefixes, search.prefix(at), code)
   if search.index.winner(code) is some(listed) and prefixes[listed].size > search.prefix(at).size {
     inner = search.nodes.find_where(node => node.prefix == prefixes[listed]) else 0
-    prove search.nodes[inner].prefix == prefixes[listed]
     trie.has_branch(space, search.nodes, at, inner)
   }
 }
@@ -146,7 +140,6 @@ proof fn spare_is_paid(
     added = if own == inherited { none } else { longest_match(space, rival.prefixes, code) }
     if added is some(rule) {
       start = rival.prefixes[rule]
-      prove search.exit(start, at) == symbol
       prove every other in at + 1..search.nodes.size {
         not search.is_first_covered(start, other) and search.exit(start, other) is none
       } by {
@@ -173,11 +166,8 @@ proof fn spares_are_paid(search: Search, rival: Marking, at: Int, spares: [u8], 
 
   if spares.last() is some(last) {
     front = spares[..spares.size - 1]
-    prove front + [last] == spares
     spares_are_paid(search, rival, at, front, bill)
     spare_is_paid(search, rival, at, front, last, bill)
-  } else {
-    prove spares == []
   }
 }
 
@@ -208,16 +198,9 @@ proof fn change_is_paid(search: Search, rival: Marking, at: Int, spares: [u8]) {
       trie.covers_parent(space, search.nodes, start, earlier, at)
     }
 
-    prove search.is_first_covered(start, at)
     prove every other in at..search.nodes.size { search.exit(start, other) is none } by {
       exit_is_only_charge(search, start, other, at)
     }
-
-    prove not search.is_charged(start, at, spares) and search.is_charged(start, at - 1, [])
-  }
-
-  prove every start in rival.prefixes {
-    if search.is_charged(start, at, spares) { search.is_charged(start, at - 1, []) }
   }
 
   before = search.charged(rival.prefixes, at, spares)
@@ -269,22 +252,9 @@ proof fn node_is_paid(
 
   claim search.is_paid(rival, at, children, bill)
 
-  (inherited, own) = (search.outcome(rival, search.nodes[at].parent), search.outcome(rival, at))
-  key: Text = search.nodes[at].prefix
-  prove own == rival.outcome(search.index.space, key) and demand.accepts(own)
-  if spares.size > 0 {
-    spares_are_paid(search, rival, at, spares, one_spare)
-  } else {
-    prove spares == []
-  }
+  if spares.size > 0 { spares_are_paid(search, rival, at, spares, one_spare) }
 
   change_is_paid(search, rival, at, spares)
-  if children.allows(own) {
-    prove below.allows(own)
-      and below.under(own) - children.under(own)
-        <= search.charges(rival, at, spares) - search.charges(rival, at, [])
-    prove bill.under(inherited) <= below.under(own) + price_of_change(search.prices, inherited, own)
-  }
 }
 
 // The parent of the nodes at some depth that come next from `at` on, or -1 if there's none.
@@ -354,11 +324,7 @@ proof fn owed_changes(
 
   decreases after.size - start
 
-  if start < after.size {
-    owed_changes(search, rival, at, before, after, start + 1)
-    prove above(search.nodes, at + 1, start)
-      == if start == depth + 1 { at } else { above(search.nodes, at, start) }
-  }
+  if start < after.size { owed_changes(search, rival, at, before, after, start + 1) }
 }
 
 proof fn bills_are_paid(
@@ -383,13 +349,7 @@ proof fn bills_are_paid(
 
   parent: Int = search.nodes[at].parent
   prove above(search.nodes, at, depth) == parent
-  prove every other in 0..after.size {
-    above(search.nodes, at + 1, other)
-      == if other == depth + 1 { at } else { above(search.nodes, at, other) }
-  }
 
-  prove children.allows(search.outcome(rival, at))
-    and siblings.allows(search.outcome(rival, parent))
   owed_changes(search, rival, at, before, after, 0)
 }
 

@@ -46,35 +46,11 @@ spec fn is_path(nodes: [Node], path: [Int]) -> Bool {
   }
 }
 
-proof fn order_is_transitive(space: KeySpace, a: [u8], b: [u8], c: [u8]) {
-  require precedes(space, a, b), precedes(space, b, c)
-  claim precedes(space, a, c)
-
-  prove every i in 0..b.size {
-    every j in 0..c.size {
-      if is_lower_at(space, a, b, i) and is_lower_at(space, b, c, j) {
-        is_lower_at(space, a, c, min(i, j))
-      }
-    }
-  }
-}
-
 // What a prefix covers is all together in the order.
 proof fn covers_between(space: KeySpace, start: Text, a: Str, b: Str, c: Str) {
   require precedes(space, a, b), precedes(space, b, c)
   require space.is_cover_of(start, a), space.is_cover_of(start, c)
   claim space.is_cover_of(start, b)
-
-  prove every i in 0..b.size {
-    every j in 0..c.size {
-      if is_lower_at(space, a, b, i) and is_lower_at(space, b, c, j) {
-        start.size <= min(i, j) and space.is_cover_of(start, b)
-      }
-    }
-  } by {
-    prove is_lower_at(space, a, c, min(i, j))
-    prove start.size <= min(i, j)
-  }
 }
 
 proof fn nodes_are_in_order(space: KeySpace, nodes: [Node], earlier: Int, later: Int) {
@@ -84,10 +60,7 @@ proof fn nodes_are_in_order(space: KeySpace, nodes: [Node], earlier: Int, later:
 
   (previous, node) = (nodes[later - 1], nodes[later])
   unfold can_follow(space, previous.prefix, nodes[node.parent].prefix.size, node.prefix)
-  if earlier < later - 1 {
-    nodes_are_in_order(space, nodes, earlier, later - 1)
-    order_is_transitive(space, nodes[earlier].prefix, previous.prefix, node.prefix)
-  }
+  if earlier < later - 1 { nodes_are_in_order(space, nodes, earlier, later - 1) }
 }
 
 // A prefix that covers a node and an earlier one also covers the node's parent. So the nodes that
@@ -102,6 +75,8 @@ pub proof fn covers_parent(space: KeySpace, nodes: [Node], start: Text, earlier:
   unfold can_follow(space, previous.prefix, nodes[node.parent].prefix.size, node.prefix)
   if earlier < at - 1 {
     nodes_are_in_order(space, nodes, earlier, at - 1)
+
+    // So it also covers the node just before, which is the one that was checked.
     covers_between(space, start, nodes[earlier].prefix, previous.prefix, node.prefix)
   }
 }
@@ -131,12 +106,6 @@ pub proof fn has_branch(space: KeySpace, nodes: [Node], outer: Int, inner: Int) 
     nodes_are_in_order(space, nodes, 0, outer)
   } else {
     parent: Int = nodes[inner].parent
-    unfold can_follow(
-      space,
-      nodes[inner - 1].prefix,
-      nodes[parent].prefix.size,
-      nodes[inner].prefix,
-    )
     if size < nodes[parent].prefix.size {
       has_branch(space, nodes, outer, parent)
     } else {
