@@ -14,6 +14,11 @@ test "a range that takes six plain prefixes takes three with exceptions" {
   expect prefix.shrink(plain).rules.map(rule => rule.prefix) == ["0000", "1111", ""]
 }
 
+test "a range that's all of a prefix's codes takes just that prefix" {
+  zone = range.Table.new([range_model.rule(12000, 12999, 1)])
+  expect to_prefixes(zone, prefix.codes("0123456789", 5)).rules == [prefix_model.rule("12", 1)]
+}
+
 test "a code has what its number does" (strokes: List<Stroke<Color>>) {
   ranges = table_of(strokes)
   bits = to_prefixes(ranges, prefix.codes("01", 3))

@@ -43,6 +43,7 @@ test "a key is in one difference if the tables disagree on it, and otherwise in 
     (left, right) = (world.random_rules(edit rng), world.random_rules(edit rng))
     found = prefix.compare(Table.new(world.space, left), Table.new(world.space, right))
     expect found.is_sorted_by(each => each.prefix[..])
+    expect found.all(each => each.exceptions.is_sorted())
     for key in world.keys() {
       holders = found.filter(
         each => world.is_under(key, each.prefix)
