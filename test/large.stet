@@ -1,5 +1,6 @@
-// Runs long tables through each search, and prints how long they take. Each table is a small one
-// that's been written out at length, so the search has to get back to that size or better.
+// Runs long tables through each search, and prints how long they take. Each that's shrunk is a
+// small one that's been written out at length, so the search has to get back to that size or
+// better.
 
 import random { Rng }
 import ../convert
