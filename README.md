@@ -50,7 +50,7 @@ Codes shrink furthest, since ten rules for `120` to `129` say the same as one fo
 ## Wants and costs
 A want is `:exactly(v)`, `:one_of([…])`, `:no_match`, `:no_match_or([…])` or `:anything`. If the keys that you left out don't matter, end with `range.otherwise(:anything)`, or give the empty prefix `:anything`.
 
-Values can be of any type that can be a Map's key. A cost is a function from a rule's value to a u32, and is 1 if you leave it out.
+To be minimized or shrunk, values have to be of a type that can be a Map's key. The other calls only need `==`, so they take floats too. A cost is a function from a rule's value to a u32, and is 1 if you leave it out.
 
 ## Calls
 Both modules have these.

@@ -99,7 +99,7 @@ pub fn to_prefixes<V: Owned + Copy + Equal>(
   numbering = Numbering.new(space)
   last = numbering.spreads[0]
   for rule in table.rules {
-    if rule == range.otherwise(rule.value) { continue }
+    if rule.low == Int.min_value() and rule.high == Int.max_value() { continue }
     if rule.low < 0 { fail :no_such_code(rule.low) }
     if rule.high > last { fail :no_such_code(rule.high) }
   }

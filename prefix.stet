@@ -44,10 +44,13 @@ BadRule is Shown {
 // The order of the rules doesn't matter.
 pub fn Table.new<V: Owned + Equal>(take space: KeySpace, take rules: List<Rule<V>>) -> Table<V>
     fails BadRule {
-  claim if succeeds { result.space() == old space and result.rules == old rules }
-  claim succeeds == every a in old rules {
+  claim if succeeds {
+    result.space() == old space and identical(result.rules, old rules)
+  }
+
+  claim succeeds == every i, a in old rules {
     (old space).has_prefix(a.prefix)
-      and every b in old rules { a.prefix != b.prefix or a.value == b.value }
+      and every j, b in old rules { i == j or a.prefix != b.prefix or a.value == b.value }
   }
 
   if rules.first_where(rule => not space.is_prefix(rule.prefix)) is some(rule) {
@@ -55,8 +58,9 @@ pub fn Table.new<V: Owned + Equal>(take space: KeySpace, take rules: List<Rule<V
   }
 
   index = Index.new(space, rules.map(rule => rule.prefix))
-  for rule in rules {
-    if index.find(rule.prefix) is some(first) and rules[first].value != rule.value {
+  for at, rule in rules {
+    // A rule isn't compared with itself, since a NaN would differ.
+    if index.find(rule.prefix) is some(first) and first != at and rules[first].value != rule.value {
       fail :two_values(rule.prefix)
     }
   }
