@@ -3,6 +3,7 @@
 // better.
 
 import random { Rng }
+import tasks
 import ../convert
 import ../fewest { Cost, Want }
 import ../prefix { KeySpace }
@@ -26,6 +27,28 @@ fn main() {
   shrink_ranges(edit rng, "layered ranges", 20_000, 200)
   shrink_ranges(edit rng, "random ranges", 5_000, 5_000)
   minimize_both_ways(edit rng, 2_000)
+  minimize_under_choice(edit rng, "routes under a choice", bits)
+  minimize_under_choice(edit rng, "texts under a choice", :text)
+  minimize_under_choice(edit rng, "paths under a choice", :paths('0'))
+}
+
+// Minimizes many narrow wants inside one that accepts many values. That takes about a second, and
+// work for each value at each node of the tree would take minutes.
+fn minimize_under_choice(edit rng: Rng, name: Str, space: KeySpace) {
+  var wants = Map<Text, Want<Int>>()
+  wants[""] = :one_of(List.filled_by(10_000, value => value))
+  while wants.size < 100_000 {
+    wants[spell(edit rng, ["0", "1"], 24)] = :exactly(rng.below(20_000))
+  }
+
+  start = Clock.monotonic()
+  rules = wants.map((region, value) => prefix.Rule<Want<Int>> { prefix: region, value })
+  size = tasks.isolated(tasks.Limits { cpu: :total(20s), memory: 512 << 20 }, () => {
+    prefix.minimize(prefix.Table.new(space, rules), scattered_cost).rules.size
+  })
+
+  report(name, wants.size, size, start)
+  if size > wants.size { fail NotShrunk { name } }
 }
 
 // Minimizes wants for `count` ranges of addresses in each style, with costs of any size. A table of
