@@ -2,13 +2,14 @@
 //
 // Going up, it prices each subtree for every outcome that the rules above might hand down. Going
 // down, it puts a rule on each node where that beats what's handed down. All the values that a
-// subtree has no use for share one price, so the work doesn't grow with the number of values.
+// subtree has no use for share one price, and so do those that it only inherits a demand for, so
+// the work at a node doesn't grow with the number of values.
 
 part proofs/tree_floor
 
 import ../key_space { Codes, KeySpace }
 import ../prefix_index { Index, longest_match }
-import ./bill { Bill, Plan, new_value, price_of_change }
+import ./bill { Bill, Menu, Plan, new_value, price_of_change }
 import ./palette { Demand, Price, RulePrice, ValueId, price_of }
 import ./spending { spent, spent_on_one_more }
 import ./trie { Node }
@@ -49,6 +50,7 @@ pub spec fn demand_for(index: Index, demands: [Demand], key: [u8]) -> Demand {
 // There has to be some table that meets them.
 pub fn cheapest(index: Index, demands: [Demand], prices: [RulePrice]) -> List<Mark> {
   proved require demands.size == index.prefixes.size
+  proved require every demand in demands { demand.has_no_repeats() }
   claim every rival: Marking {
     if rival.meets(index, demands) {
       result.sum(mark => price_of(prices, mark.value))
@@ -57,8 +59,9 @@ pub fn cheapest(index: Index, demands: [Demand], prices: [RulePrice]) -> List<Ma
   }
 
   search = Search { index, nodes: trie.nodes(index.space, index.prefixes), demands, prices }
-  plans = search.plans()
-  marks = search.marks(plans)
+  menu = Menu.new(demands, prices)
+  plans = search.plans(menu)
+  marks = search.marks(menu, plans)
 
   // The floor is proved, but the way back from it to the rules isn't.
   if marks.sum(mark => Price(prices[mark.value])) != plans.floor {
@@ -69,7 +72,8 @@ pub fn cheapest(index: Index, demands: [Demand], prices: [RulePrice]) -> List<Ma
 }
 
 // Goes up the tree.
-fn Search.plans(self) -> Plans {
+fn Search.plans(self, menu: Menu) -> Plans {
+  proved require menu.demands == @demands and menu.prices == @prices
   claim every rival: Marking {
     if rival.meets(@index, @demands) {
       result.floor <= rival.values.sum(value => price_of(@prices, value))
@@ -88,7 +92,8 @@ fn Search.plans(self) -> Plans {
     spec before = bills
     bills.grow_to(node.depth + 2, Bill {})
     var bill = replace(edit bills[node.depth + 1], Bill {})
-    demand = if @index.find(node.prefix) is some(listed) { @demands[listed] } else { no_match }
+    group = @index.find(node.prefix)
+    demand = if group is some(listed) { @demands[listed] } else { no_match }
 
     // The spare prefixes have no nodes of their own, since they're all alike.
     spares = node.spare_symbols(@index.space)
@@ -96,16 +101,22 @@ fn Search.plans(self) -> Plans {
     spec var one_spare = bill
     if spares.size > 0 {
       var spare = Bill {}
-      spare_plans[at] = spare.settle(demand, @prices)
-      bill.add(spare, spares.size)
+      spare_plans[at] = spare.settle(menu, demand, group)
+      bill.add(menu, spare, spares.size)
       spec one_spare = spare
     }
 
     spec below = bill
     own_demand = if @index.space.is_key(node.prefix) { demand } else { anything }
-    plans[at] = bill.settle(own_demand, @prices)
+    plans[at] = bill.settle(menu, own_demand, group)
+
+    // A group ends at its own prefix, so the bills that are added up never have different ones.
+    if group is some(listed) and @index.prefixes[listed].size == node.prefix.size {
+      bill.regroup(menu, none)
+    }
+
     spec siblings = bills[node.depth]
-    bills[node.depth].add(bill, 1)
+    bills[node.depth].add(menu, bill, 1)
 
     prove @are_paid_by_all(bills, at) by {
       prove every rival: Marking {
@@ -129,18 +140,18 @@ fn Search.plans(self) -> Plans {
 }
 
 // Goes down the tree.
-fn Search.marks(self, plans: Plans) -> List<Mark> {
+fn Search.marks(self, menu: Menu, plans: Plans) -> List<Mark> {
   // For each depth, the outcome that's handed down to it.
   var marks = List<Mark>(), outcomes: List<ValueId?> = [none]
   for at, node in @nodes {
     outcomes.truncate(node.depth + 1)
     var outcome = outcomes[node.depth]
-    if new_value(plans.own[at], outcome) is some(value) {
+    if new_value(menu, plans.own[at], outcome) is some(value) {
       marks.push(Mark { prefix: node.prefix, value })
       outcome = value
     }
 
-    if new_value(plans.spare[at], outcome) is some(value) {
+    if new_value(menu, plans.spare[at], outcome) is some(value) {
       for symbol in node.spare_symbols(@index.space) {
         marks.push(Mark { prefix: "{node.prefix}{Char(symbol)}", value })
       }

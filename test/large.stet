@@ -43,12 +43,16 @@ fn minimize_under_choice(edit rng: Rng, name: Str, space: KeySpace) {
 
   start = Clock.monotonic()
   rules = wants.map((region, value) => prefix.Rule<Want<Int>> { prefix: region, value })
-  size = tasks.isolated(tasks.Limits { cpu: :total(20s), memory: 512 << 20 }, () => {
-    prefix.minimize(prefix.Table.new(space, rules), scattered_cost).rules.size
+  table = tasks.isolated(tasks.Limits { cpu: :total(20s), memory: 512 << 20 }, () => {
+    prefix.minimize(prefix.Table.new(space, rules), scattered_cost)
   })
 
-  report(name, wants.size, size, start)
-  if size > wants.size { fail NotShrunk { name } }
+  report(name, wants.size, table.rules.size, start)
+
+  // A rule for each want would do, and the broad one's can be for 0, which is free.
+  plain_cost =
+    rules.sum(rule => if rule.value is :exactly(value) { Int(scattered_cost(value)) } else { 0 })
+  if table.cost(scattered_cost) > plain_cost { fail NotShrunk { name } }
 }
 
 // Minimizes wants for `count` ranges of addresses in each style, with costs of any size. A table of

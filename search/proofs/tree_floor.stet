@@ -103,7 +103,7 @@ proof fn spare_has_demand(search: Search, at: Int, symbol: u8, code: Text) {
 
 // `bill` is that of a spare prefix of a node.
 spec fn Search.is_spare_bill(self, at: Int, bill: Bill) -> Bool {
-  bill.is_best_for(Bill {}, demand_for(@index, @demands, @prefix(at)), @prices)
+  bill.is_best_for(@demands, Bill {}, demand_for(@index, @demands, @prefix(at)), @prices)
 }
 
 // A rival pays for a spare prefix by the rule that decides one of its codes.
@@ -121,7 +121,7 @@ proof fn spare_is_paid(
 
   spec inherited = search.outcome(rival, at)
   claim bill.allows(inherited)
-  claim search.charges(rival, at, done) + bill.under(inherited)
+  claim search.charges(rival, at, done) + bill.under(search.demands, inherited)
     <= search.charges(rival, at, done + [symbol])
 
   space = search.index.space
@@ -135,7 +135,7 @@ proof fn spare_is_paid(
     winner_is_inherited(space, rival.prefixes, search.prefix(at), code)
     prove inherited is none or own is not none
     prove bill.allows(inherited)
-      and bill.under(inherited) <= price_of_change(search.prices, inherited, own)
+      and bill.under(search.demands, inherited) <= price_of_change(search.prices, inherited, own)
 
     added = if own == inherited { none } else { longest_match(space, rival.prefixes, code) }
     if added is some(rule) {
@@ -159,7 +159,7 @@ proof fn spares_are_paid(search: Search, rival: Marking, at: Int, spares: [u8], 
 
   spec inherited = search.outcome(rival, at)
   claim spares.size == 0 or bill.allows(inherited)
-  claim search.charges(rival, at, []) + spares.size * bill.under(inherited)
+  claim search.charges(rival, at, []) + spares.size * bill.under(search.demands, inherited)
     <= search.charges(rival, at, spares)
 
   decreases spares.size
@@ -219,7 +219,7 @@ spec fn Search.is_paid(self, rival: Marking, at: Int, children: Bill, bill: Bill
   (inherited, own) = (@outcome(rival, node.parent), @outcome(rival, at))
   if children.allows(own) {
     bill.allows(inherited)
-      and bill.under(inherited) - children.under(own)
+      and bill.under(@demands, inherited) - children.under(@demands, own)
         <= @charges(rival, at - 1, []) - @charges(rival, at, [])
   }
 }
@@ -239,7 +239,8 @@ proof fn node_is_paid(
   require if spares.size == 0 {
     identical(below, children)
   } else {
-    search.is_spare_bill(at, one_spare) and below.is_sum(children, one_spare, spares.size)
+    search.is_spare_bill(at, one_spare)
+      and below.is_sum(search.demands, children, one_spare, spares.size)
   }
 
   spec demand = if search.index.space.has_key(search.prefix(at)) {
@@ -248,7 +249,7 @@ proof fn node_is_paid(
     anything
   }
 
-  require bill.is_best_for(below, demand, search.prices)
+  require bill.is_best_for(search.demands, below, demand, search.prices)
 
   claim search.is_paid(rival, at, children, bill)
 
@@ -277,7 +278,7 @@ spec fn Search.owed(self, rival: Marking, bills: [Bill], at: Int, depth: Int) ->
   decreases bills.size - depth
 
   if not (0 <= depth < bills.size) { return 0 }
-  bills[depth].under(@handed_down(rival, at, depth)) + @owed(rival, bills, at, depth + 1)
+  bills[depth].under(@demands, @handed_down(rival, at, depth)) + @owed(rival, bills, at, depth + 1)
 }
 
 // The bills for the nodes from `at` on come to no more than what's charged to those nodes.
@@ -315,8 +316,10 @@ proof fn owed_changes(
   require is_moved_up(before, after, depth)
 
   spec inherited = search.handed_down(rival, at, depth)
-  spec added = after[depth].under(inherited) - (before.get(depth) else Bill {}).under(inherited)
-  spec cleared = (before.get(depth + 1) else Bill {}).under(search.outcome(rival, at))
+  spec added = after[depth].under(search.demands, inherited)
+    - (before.get(depth) else Bill {}).under(search.demands, inherited)
+  spec cleared =
+    (before.get(depth + 1) else Bill {}).under(search.demands, search.outcome(rival, at))
   claim search.owed(rival, after, at, start)
     == search.owed(rival, before, at + 1, start)
       + (if start <= depth { added } else { 0 })
@@ -341,7 +344,7 @@ proof fn bills_are_paid(
 
   spec depth = search.nodes[at].depth
 
-  require is_moved_up(before, after, depth), after[depth].is_sum(siblings, bill, 1)
+  require is_moved_up(before, after, depth), after[depth].is_sum(search.demands, siblings, bill, 1)
   require identical(children, before.get(depth + 1) else Bill {})
   require identical(siblings, before.get(depth) else Bill {})
 
