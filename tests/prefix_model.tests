@@ -17,6 +17,17 @@ pub fn worlds() -> List<World> {
   ]
 }
 
+// Deeper ones, and ones with the lowest and highest ASCII, long characters or another separator.
+pub fn odd_worlds() -> List<World> {
+  [
+    World { space: prefix.codes("10", 5), symbols: ["0", "1"], depth: 5 },
+    World { space: prefix.codes("\u{7f}\u{0}/", 3), symbols: ["\u{0}", "/", "\u{7f}"], depth: 3 },
+    World { space: :text, symbols: ["\u{0}", "😀", "😁"], depth: 3 },
+    World { space: :paths('/'), symbols: ["é", "è", "/"], depth: 3 },
+    World { space: :paths('~'), symbols: ["\u{0}", "~"], depth: 5 },
+  ]
+}
+
 fn World.texts(self, max_symbols: Int) -> List<Text> {
   if max_symbols == 0 { return [""] }
   [Text("")] + @texts(max_symbols - 1).flat_map(rest => @symbols.map(symbol => symbol + rest))
@@ -49,8 +60,8 @@ pub fn World.random_rules(self, edit rng: Rng) -> List<Rule<Int>> {
 }
 
 pub fn World.is_under(self, key: Str, start: Str) -> Bool {
-  if @space is :paths(_) and start != "" and not start.ends_with("/") {
-    key == start or key.starts_with("{start}/")
+  if @space is :paths(separator) and start != "" and start.bytes.last() != separator {
+    key == start or key.starts_with("{start}{Char(separator)}")
   } else {
     key.starts_with(start)
   }

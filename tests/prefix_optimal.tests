@@ -3,7 +3,7 @@
 import random
 import ../fewest { Cost, Want }
 import ../prefix { Rule, Table }
-import ./prefix_model { World, rule, worlds }
+import ./prefix_model { World, odd_worlds, rule, worlds }
 import ./random_wants { Score, allows, large_costs, plus, random_costs, random_want, score_of }
 
 // Tries no rule and every value on every prefix and key of a world, whether it's listed or not.
@@ -103,6 +103,31 @@ test "large costs count in full" (seed: u32) {
     table = prefix.minimize(Table.new(world.space, wants), value => costs[value])
     var plain = Exhaustive.new(world, wants, costs)
     expect score_of(table.rules.map(each => each.value), costs) == plain.best("", none)
+  }
+}
+
+test "no table is cheaper when broad wants list many values, in odd key spaces" (seed: u32) {
+  set_time_limit(120s)
+  var rng = random.new(seed)
+  for world in odd_worlds() {
+    costs = random_costs(edit rng, 6)
+    wants = world.random_prefixes(edit rng, 24).map(start => {
+      values = List.filled_by(rng.between(1, 6), _ => rng.below(6))
+      want: Want<Int> = match rng.below(2 + start.char_count()) {
+        0 => :one_of(values)
+        1 => :no_match_or(values)
+        else => random_want(edit rng, 6, 0.0)
+      }
+
+      rule(start, want)
+    })
+
+    rules = prefix.minimize(Table.new(world.space, wants), value => costs[value]).rules
+    var plain = Exhaustive.new(world, wants, costs)
+    expect score_of(rules.map(each => each.value), costs) == plain.best("", none)
+    for key in world.keys() {
+      expect allows(world.resolve(wants, key), world.resolve(rules, key))
+    }
   }
 }
 
