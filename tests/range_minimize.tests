@@ -1,5 +1,5 @@
 import random
-import ../fewest { Want }
+import ../fewest { Want, one_each }
 import ../range { Impossible, Rule, Table }
 import ./random_wants { random_want }
 import ./range_model { Color, Stroke, first_match, rule, table_of }
@@ -84,6 +84,7 @@ test "shrink drops hidden rules and joins the rest, at a lower cost" {
   shrunk = range.shrink(table)
   expect shrunk.rules == [rule(4, 4, 7), rule(0, 9, 5)]
   expect table.cost(value => u32(value)) == 26 and shrunk.cost(value => u32(value)) == 12
+  expect table.cost(one_each) == 4 and shrunk.cost(one_each) == 2
 }
 
 test "shrink changes no outcome, and each rule that it keeps is needed" (
