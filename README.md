@@ -79,10 +79,11 @@ The range search is between quadratic and cubic in the number of regions that li
 **Proved,** in both styles and for every key:
 - `lookup` gives the value of the first range, or the longest prefix, that covers the key.
 - `compare` and `violations` report a key exactly when it differs or is wrong, and with the values that it really has.
-- `unused_rules` lists a rule exactly when it decides no key, and `cost` adds up every rule.
+- `unused_rules` lists a rule exactly when it decides no key, and lists nothing else. `cost` adds up every rule.
 - `Table.new` refuses just the rules that are malformed.
 - If `minimize` says that the wants are impossible, no table of that style meets them. It says so for all the wants that "Wants and costs" calls impossible, before it starts to search. Any others can be met: for prefixes the proof gives a plain table that does it, and for ranges a rule for each key would.
 - Each search works out a floor, and no table that meets the wants costs less than that, or costs the same with fewer rules. That's by the caller's costs, in full, for `shrink` too.
+- The prefix rules from `minimize` and `shrink` come longest first.
 - `runs` gives every key what the table does, and its runs are in order and as long as they can be.
 - A conversion gives each code and its number the same value, or no match for both, and `to_ranges` matches no number past the codes. It's refused only for the reasons in NOTES.md, or if the keys aren't codes. So wants that are converted, minimized and converted back are still met for every code's number.
 
@@ -95,7 +96,7 @@ The range search is between quadratic and cubic in the number of regions that li
 
 **Only tested:**
 - That those checks always pass, so that a table is returned whenever one exists, and that a conversion never panics. Range tables are compared with every possible table on six keys, and with a plain recurrence on up to 36. Prefix tables are compared with a search that tries every value on every prefix of five small key spaces. Both get small costs, and costs up to the largest u32. Conversions get codes of up to 63 bits.
-- The order of rules and differences, where a range rule starts and ends, how few prefixes a conversion takes, and which reason is given for refusing a rule or a conversion.
+- The order of differences and of unused rules, that none is listed twice, that range rules nest, where a range rule starts and ends, how few prefixes a conversion takes, and which reason is given for refusing a rule or a conversion.
 
 **Where the proofs stop.** They take which texts are keys, and which keys a prefix covers, from the definitions at the end of key_space.stet. They're checked with Int as the type of the values, and for any cost function that depends only on the value and never panics. A program that imports the package can build on these claims, as test/importer.sh does.
 

@@ -102,12 +102,14 @@ pub spec fn Table.values(self) -> [V] { @rules.map(rule => rule.value) }
 // Returns the positions of the rules that decide no key: repeats, and in a table of codes, those
 // whose codes are all covered by longer prefixes.
 pub fn Table.unused_rules(self) -> List<Int> {
-  claim every at in 0..@rules.size { result.has(at) == not @decides_a_key(at) }
+  claim every at: Int {
+    result.has(at) == (0 <= at < @rules.size and not @decides_a_key(at))
+  }
 
   var unused = List<Int>()
   for at in 0..@rules.size {
-    invariant every other in 0..@rules.size {
-      unused.has(other) == (other < at and not @decides_a_key(other))
+    invariant every other: Int {
+      unused.has(other) == (0 <= other < at and not @decides_a_key(other))
     }
 
     if @index.own_key(at) is none { unused.push(at) }
@@ -277,7 +279,7 @@ pub fn minimize<V: Owned + Key + Copy>(
   cost: fn(V) -> Cost = one_each,
 ) -> Table<V> fails Impossible {
   claim succeeds == can_be_met(wants)
-  claim if succeeds { meets(wants, result) }
+  claim if succeeds { meets(wants, result) and is_longest_first(result.rules) }
   claim if succeeds {
     every rival: Table<V> {
       if meets(wants, rival) { is_as_cheap(result.values(), rival.values(), cost) }
@@ -311,6 +313,13 @@ pub spec fn meets<V: Owned + Equal>(wants: Table<Want<V>>, table: Table<V>) -> B
     and every key: Text { is_acceptable(wants.outcome(key), table.outcome(key)) }
 }
 
+// No rule comes after a shorter one, which would hide it where the first match wins.
+pub spec fn is_longest_first<V: Owned>(rules: [Rule<V>]) -> Bool {
+  every j in 0..rules.size {
+    every i in 0..j { rules[i].prefix.size >= rules[j].prefix.size }
+  }
+}
+
 // Any rule that matches a key also matches the keys that it covers, so if the key must have a match
 // they all have to accept some value. `plain_table_meets` shows that nothing else can be in the
 // way.
@@ -328,7 +337,7 @@ pub spec fn can_be_met<V: Owned + Equal>(wants: Table<Want<V>>) -> Bool {
 
 // Returns the cheapest table that resolves every key as this one does.
 pub fn shrink<V: Owned + Key + Copy>(table: Table<V>, cost: fn(V) -> Cost = one_each) -> Table<V> {
-  claim result.space() == table.space()
+  claim result.space() == table.space() and is_longest_first(result.rules)
   claim every key: Text { result.outcome(key) == table.outcome(key) }
   claim every at in 0..result.rules.size { result.decides_a_key(at) }
   claim every rival: Table<V> {
@@ -398,7 +407,7 @@ pub spec fn Impossible.rules_out<V: Owned + Equal>(
 // Nothing proves that the search puts its rules in the right places, so proved code checks that.
 fn checked_search<V: Owned + Key + Copy>(wants: Table<Want<V>>, cost: fn(V) -> Cost) -> Table<V> {
   proved require can_be_met(wants)
-  claim meets(wants, result)
+  claim meets(wants, result) and is_longest_first(result.rules)
   claim every at in 0..result.rules.size { result.decides_a_key(at) }
   claim every rival: Table<V> {
     if meets(wants, rival) { is_as_cheap(result.values(), rival.values(), cost) }
@@ -416,6 +425,7 @@ fn cheapest_rules<V: Owned + Key + Copy>(
   wants: Table<Want<V>>,
   cost: fn(V) -> Cost,
 ) -> List<Rule<V>> {
+  claim is_longest_first(result)
   claim every rival: Table<V> {
     if meets(wants, rival) {
       is_as_cheap(result.map(rule => rule.value), rival.values(), cost)

@@ -115,7 +115,9 @@ pub spec fn Table.values(self) -> [V] { @rules.map(rule => rule.value) }
 
 // Returns the positions of the rules that decide no key, because earlier rules hide all of theirs.
 pub fn Table.unused_rules(self) -> List<Int> {
-  claim every at in 0..@rules.size { result.has(at) == not @decides_a_key(at) }
+  claim every at: Int {
+    result.has(at) == (0 <= at < @rules.size and not @decides_a_key(at))
+  }
 
   var is_used = List.filled(@rules.size, false)
   for done, span in @spans {

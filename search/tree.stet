@@ -51,6 +51,7 @@ pub spec fn demand_for(index: Index, demands: [Demand], key: [u8]) -> Demand {
 pub fn cheapest(index: Index, demands: [Demand], prices: [RulePrice]) -> List<Mark> {
   proved require demands.size == index.prefixes.size
   proved require every demand in demands { demand.has_no_repeats() }
+  claim result.is_sorted_by(mark => -mark.prefix.size)
   claim every rival: Marking {
     if rival.meets(index, demands) {
       result.sum(mark => price_of(prices, mark.value))
@@ -141,6 +142,8 @@ fn Search.plans(self, menu: Menu) -> Plans {
 
 // Goes down the tree.
 fn Search.marks(self, menu: Menu, plans: Plans) -> List<Mark> {
+  claim result.is_sorted_by(mark => -mark.prefix.size)
+
   // For each depth, the outcome that's handed down to it.
   var marks = List<Mark>(), outcomes: List<ValueId?> = [none]
   for at, node in @nodes {
