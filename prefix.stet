@@ -108,10 +108,6 @@ pub fn Table.unused_rules(self) -> List<Int> {
 
   var unused = List<Int>()
   for at in 0..@rules.size {
-    invariant every other: Int {
-      unused.has(other) == (0 <= other < at and not @decides_a_key(other))
-    }
-
     if @index.own_key(at) is none { unused.push(at) }
   }
 

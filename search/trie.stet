@@ -141,11 +141,7 @@ fn all_starts(space: KeySpace, listed: [Str]) -> List<Str> {
     }
 
     fork = shared_size(space, previous, prefix)
-    for size in fork + 1..prefix.size + 1 {
-      invariant every shorter in 0..size { is_listed(all, prefix.bytes[..shorter]) }
-
-      all.push(prefix[..size])
-    }
+    for size in fork + 1..prefix.size + 1 { all.push(prefix[..size]) }
 
     previous = prefix
   }

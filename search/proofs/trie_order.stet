@@ -72,7 +72,6 @@ pub proof fn covers_parent(space: KeySpace, nodes: [Node], start: Text, earlier:
   claim start.size <= nodes[nodes[at].parent].prefix.size
 
   (previous, node) = (nodes[at - 1], nodes[at])
-  unfold can_follow(space, previous.prefix, nodes[node.parent].prefix.size, node.prefix)
   if earlier < at - 1 {
     nodes_are_in_order(space, nodes, earlier, at - 1)
 
