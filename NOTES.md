@@ -3,7 +3,7 @@
 ## Open questions
 - **What may a rule's cost depend on?** SPEC.md says only "a cost per rule". Here it depends on the rule's value, and is 1 unless the caller says otherwise. It can't depend on the rule's prefix or range.
 - **May a rule say "no match"?** Here it may not: a key that must have no match is covered by no rule at all. A caller whose format has such rules can make "deny" one of the values.
-- **What if the given regions overlap?** They're read as a table of that style is: the longest prefix wins, or the first range. A key doesn't have to satisfy the other regions that it's in.
+- **What if the given regions overlap?** They're read as a table of that style is: the longest prefix wins, or the first range. A key doesn't have to satisfy the other regions that it's in. So a `:no_match` range that's listed after a broader want is ignored, and its keys get a match without a warning. `wants.unused_rules()` only shows one that's wholly hidden. The alternatives are to let the narrowest range win, or to refuse wants in which a range can never apply.
 
 ## Rules that must always hold
 1. Every key that I care about gets a value that I said was acceptable.

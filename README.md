@@ -71,9 +71,9 @@ Wants are impossible if a key has `:one_of([])`. With text or paths, they're als
 A range table's `runs()` writes it out with no exceptions. `convert.to_ranges` and `convert.to_prefixes` translate between codes and the numbers that they spell, so you can give regions in one style and minimize in the other, or compare a table of each.
 
 ## How long it takes
-The prefix search takes time in proportion to the prefixes' total size, apart from sorting. A million random IPv4 routes take about 8 seconds and 1 GB.
+For prefixes of up to a few hundred bytes, the prefix search takes time roughly in proportion to their total size. A million random IPv4 routes take about 6 seconds and 1.3 GB, or 10 seconds under a default that accepts 500 values. Longer prefixes are slower if they have many different lengths or nest deeply. 10,000 texts of up to 8,000 bytes take 8 seconds, and 2,000 prefixes of up to 1,024 bits take 7.
 
-The range search is between quadratic and cubic in the number of regions that lie side by side with no unmatched key between them. 20,000 regions that are mostly a blanket and its exceptions take about 2 seconds. With 20 values at random, which was the slowest kind tried, 5,000 take half a second and 20,000 take a minute and a half.
+The range search is between quadratic and cubic in the number of regions that lie side by side with no unmatched key between them. 20,000 regions that are mostly a blanket and its exceptions take about 2 seconds. With 20 values at random, 5,000 take half a second and 20,000 take a minute and a half. Each value that a region accepts adds to the work: those 5,000 take 3 seconds if each accepts three values, and 1,000 exceptions to a want that accepts 200 take 6.
 
 ## What's proved and what's tested
 **Proved,** in both styles and for every key:
@@ -96,8 +96,9 @@ The range search is between quadratic and cubic in the number of regions that li
 
 **Only tested:**
 - That those checks always pass, so that a table is returned whenever one exists, and that a conversion never panics. Range tables are compared with every possible table on six keys, and with a plain recurrence on up to 36. Prefix tables are compared with a search that tries every value on every prefix of five small key spaces. Both get small costs, and costs up to the largest u32. Conversions get codes of up to 63 bits.
+- That a want with many values doesn't use more memory for each region inside it.
 - The order of differences and of unused rules, that none is listed twice, that range rules nest, where a range rule starts and ends, how few prefixes a conversion takes, and which reason is given for refusing a rule or a conversion.
 
-**Where the proofs stop.** They take which texts are keys, and which keys a prefix covers, from the definitions at the end of key_space.stet. They're checked with Int as the type of the values, and for any cost function that depends only on the value and never panics. A program that imports the package can build on these claims, as test/importer.sh does.
+**Where the proofs stop.** They take which texts are keys, and which keys a prefix covers, from the definitions at the end of key_space.stet. They're checked with Int as the type of the values, and with costs that are looked up in any Map, which stands for any cost function that depends only on the value and never panics. Floats are only tested. A program that imports the package can build on these claims, as test/importer.sh does.
 
 The claims are on the functions that they're about, and in proved.stet. Their lemmas are mostly in proofs/ and search/proofs/.
