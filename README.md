@@ -95,8 +95,8 @@ The range search is between quadratic and cubic in the number of regions that li
 - The prefix search's tree is in order and has no fork missing, which its floor depends on.
 
 **Only tested:**
-- That those checks always pass, so that a table is returned whenever one exists, and that a conversion never panics. Range tables are compared with every possible table on six keys, and with a plain recurrence on up to 36. Prefix tables are compared with a search that tries every value on every prefix of five small key spaces. Both get small costs, and costs up to the largest u32. Conversions get codes of up to 63 bits.
-- That a want with many values doesn't use more memory for each region inside it.
+- That those checks always pass, so that a table is returned whenever one exists, and that a conversion never panics. Range tables are compared with every possible table on six keys, and with a plain recurrence on up to 36. Prefix tables are compared with a search that tries every value on every prefix of ten small key spaces. Both get small costs, and costs up to the largest u32. Conversions get codes of up to 63 bits.
+- That the prefix search doesn't store a want's values again for each region inside it.
 - The order of differences and of unused rules, that none is listed twice, that range rules nest, where a range rule starts and ends, how few prefixes a conversion takes, and which reason is given for refusing a rule or a conversion.
 
 **Where the proofs stop.** They take which texts are keys, and which keys a prefix covers, from the definitions at the end of key_space.stet. They're checked with Int as the type of the values, and with costs that are looked up in any Map, which stands for any cost function that depends only on the value and never panics. Floats are only tested. A program that imports the package can build on these claims, as test/importer.sh does.
