@@ -1,9 +1,7 @@
 # Notes
 
 ## Open questions
-- **What may a rule's cost depend on?** SPEC.md says only "a cost per rule". Here it depends on the rule's value, and is 1 unless the caller says otherwise. It can't depend on the rule's prefix or range.
-- **May a rule say "no match"?** Here it may not: a key that must have no match is covered by no rule at all. A caller whose format has such rules can make "deny" one of the values.
-- **What if the given regions overlap?** They're read as a table of that style is: the longest prefix wins, or the first range. A key doesn't have to satisfy the other regions that it's in. So a `:no_match` range that's listed after a broader want is ignored, and its keys get a match without a warning. `wants.unused_rules()` only shows one that's wholly hidden. The alternatives are to let the narrowest range win, or to refuse wants in which a range can never apply.
+None.
 
 ## Rules that must always hold
 1. Every key that I care about gets a value that I said was acceptable.
@@ -12,8 +10,16 @@
 4. Every rule in the table that I get decides some key.
 5. I'm only told that there's no such table when there really is none.
 6. Comparing two tables shows every key on which they differ, and no other.
+7. A range that I listed in my wants is only ever overruled by an exception inside it. Otherwise `range.minimize` and `range.violations` tell me, and I get neither a table nor a clean report.
+8. I'm told of a clash only when there is one, and the two ranges named really do clash.
 
 ## Other rules
+- A rule's cost depends only on its value, and not on its prefix or range.
+- No rule that's returned says "no match": a key that must have no match is covered by no rule at all. A caller whose format has such rules can make "deny" one of the values.
+- An exception replaces the broader want for its keys, as a longer prefix does. They don't have to satisfy both.
+- Two ranges of wants clash if they share a key, their wants differ by `==`, and the earlier isn't an exception to the later: wholly inside it, with fewer keys. Other ranges make no difference to that.
+- A clash is reported before `Impossible`. If there are several, any one may be named, but the same input always names the same one.
+- Wants from `convert.to_ranges` or from `runs()` never clash. In an alphabet of one symbol every prefix has the same range, so `to_ranges` keeps only the longest, whatever the table's values are.
 - Of the tables that cost the least, the one returned has the fewest rules, so no rule in it can be dropped, even one that costs 0.
 - The same input always gives the same table.
 - A range rule that's returned starts and ends at keys that the user cares about, and comes after its exceptions.
