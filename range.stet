@@ -4,6 +4,7 @@ pub module
 
 part proofs/range_cheapest
 
+import ./clashes
 import ./fewest { Cost, Want, is_acceptable, is_as_cheap, one_each }
 import ./search/line { Painting, Stroke }
 import ./search/palette { Demand, Palette, RulePrice, lower_price_is_cheaper, price_of }
@@ -159,6 +160,36 @@ pub fn compare<V: Owned + Copy + Equal>(left: Table<V>, right: Table<V>) -> List
   }
 
   differences(left, right, (a, b) => a == b)
+}
+
+// A range in a table of wants, and its position there, counted from 0.
+pub data Listed { position: Int, low: Int, high: Int }
+
+Listed is Shown {
+  fn text(self) -> Text { "the range from {@low} to {@high} at position {@position}" }
+}
+
+// Two ranges want different things of the same key, and the earlier isn't an exception to the
+// later. Nothing says which was meant, and to go by the first could match a key that's barred.
+pub data Clash { earlier: Listed, later: Listed }
+
+Clash is Shown {
+  fn text(self) -> Text {
+    "{@earlier} clashes with {@later}: "
+      + "an exception must lie inside the broader range and be listed before it"
+  }
+}
+
+// Refuses wants in which two ranges clash. If the first range really should win, make a table of
+// the wants' `runs()`.
+pub fn check_wants<V: Owned + Copy + Equal>(wants: Table<Want<V>>) fails Clash {
+  if clashes.find(wants.rules) is some((earlier, later)) {
+    fail Clash { earlier: wants.listed(earlier), later: wants.listed(later) }
+  }
+}
+
+fn Table.listed(self, position: Int) -> Listed {
+  Listed { position, low: @rules[position].low, high: @rules[position].high }
 }
 
 // Returns the ranges of keys to which a table doesn't give what's wanted, lowest first.

@@ -24,4 +24,15 @@ pub fn first_match<V: Owned + Copy>(rules: [Rule<V>], key: Int) -> V? {
   none
 }
 
+// Goes key by key, so the ranges have to be short.
+pub fn do_clash<V: Owned + Equal>(earlier: Rule<V>, later: Rule<V>) -> Bool {
+  (first, second) = (keys_of(earlier), keys_of(later))
+  is_exception = second.has_all(first) and first.size < second.size
+  first.has_any(second) and earlier.value != later.value and not is_exception
+}
+
+fn keys_of<V: Owned>(given: Rule<V>) -> Set<Int> {
+  Set.of(List.filled_by(given.high - given.low + 1, at => given.low + at))
+}
+
 pub fn rule<V: Owned>(low: Int, high: Int, take value: V) -> Rule<V> { Rule { low, high, value } }
