@@ -57,7 +57,8 @@ pub spec fn has_numbers(space: KeySpace) -> Bool {
   space is :codes(codes) and code_count(codes, 0) - 1 <= Int.max_value()
 }
 
-// Returns a table that gives each code's number what this one gives the code.
+// Returns a table that gives each code's number what this one gives the code. If it's a table of
+// wants, no two of its ranges clash.
 pub fn to_ranges<V: Owned + Copy>(table: prefix.Table<V>) -> range.Table<V> fails ConvertError {
   claim succeeds == has_numbers(table.space())
   claim if succeeds { agree(table, result) }
@@ -68,7 +69,11 @@ pub fn to_ranges<V: Owned + Copy>(table: prefix.Table<V>) -> range.Table<V> fail
   }
 
   numbering = Numbering.new(table.space())
-  order = longest_first(table.rules)
+  var order = longest_first(table.rules)
+
+  // With one symbol, every prefix has the same range, so the longest would clash with the others.
+  if numbering.codes.alphabet.size == 1 { order.truncate(1) }
+
   rules = order.map(at => {
     rule = table.rules[at]
     low = numbering.lowest_under(rule.prefix)

@@ -1,5 +1,6 @@
 import random
 import ../convert { to_prefixes, to_ranges }
+import ../fewest { Want }
 import ../prefix
 import ../range
 import ./prefix_model { World }
@@ -41,6 +42,41 @@ test "a number has what its code does" (seed: u32) {
 
   expect ranges.lookup(-1) is none and ranges.lookup(27) is none
   expect prefix.compare(to_prefixes(ranges, world.space), codes) == []
+}
+
+test "prefix wants with exceptions can be minimized as ranges" {
+  wants = prefix.Table<Want<Text>>.new(prefix.codes("0123456789", 2), [
+    prefix_model.rule("", :exactly("road")),
+    prefix_model.rule("5", :no_match),
+    prefix_model.rule("55", :exactly("air")),
+  ])
+
+  expect range.minimize(to_ranges(wants)).rules.map(rule => "{rule.low}-{rule.high} {rule.value}")
+    == ["0-49 road", "55-55 air", "60-99 road"]
+}
+
+test "prefixes that have the same one code don't clash as ranges" {
+  wants = to_ranges(prefix.Table<Want<Text>>.new(prefix.codes("a", 2), [
+    prefix_model.rule("", :exactly("road")),
+    prefix_model.rule("a", :exactly("air")),
+  ]))
+
+  expect range.check_wants(wants) succeeds
+  expect range.minimize(wants).rules == [range_model.rule(0, 0, Text("air"))]
+}
+
+test "prefix wants never clash as ranges, even with repeats" (seed: u32) {
+  var rng = random.new(seed)
+  for world in prefix_model.worlds() + prefix_model.odd_worlds() {
+    if world.space is not :codes(_) { continue }
+    wants = world.random_prefixes(edit rng, 12)
+      .map(start => { prefix_model.rule(start, random_want(edit rng, 3, 0.2)) })
+
+    codes = prefix.Table.new(world.space, wants + wants.first_items(rng.below(3)))
+    ranges = to_ranges(codes)
+    expect range.check_wants(ranges) succeeds
+    expect prefix.compare(to_prefixes(ranges, world.space), codes) == []
+  }
 }
 
 test "codes may reach the highest Int, but no further" {
