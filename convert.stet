@@ -57,6 +57,24 @@ pub spec fn has_numbers(space: KeySpace) -> Bool {
   space is :codes(codes) and code_count(codes, 0) - 1 <= Int.max_value()
 }
 
+// No prefix has two values, which `prefix.Table.new` sees to.
+pub spec fn do_repeats_agree<V: Owned>(rules: [prefix.Rule<V>]) -> Bool {
+  every a in rules {
+    every b in rules { a.prefix != b.prefix or identical(a.value, b.value) }
+  }
+}
+
+// Two rules that share a key have the same value, or the earlier is an exception to the later.
+pub spec fn are_nested<V: Owned>(rules: [range.Rule<V>]) -> Bool {
+  every j, later in rules {
+    every earlier in rules[..j] {
+      if max(earlier.low, later.low) <= min(earlier.high, later.high) {
+        identical(earlier.value, later.value) or earlier.is_exception_to(later)
+      }
+    }
+  }
+}
+
 // Returns a table that gives each code's number what this one gives the code. If it's a table of
 // wants, no two of its ranges clash.
 pub fn to_ranges<V: Owned + Copy>(table: prefix.Table<V>) -> range.Table<V> fails ConvertError {
@@ -68,12 +86,15 @@ pub fn to_ranges<V: Owned + Copy>(table: prefix.Table<V>) -> range.Table<V> fail
     }
   }
 
+  claim if succeeds and do_repeats_agree(table.rules) { are_nested(result.rules) }
+
   numbering = Numbering.new(table.space())
   var order = longest_first(table.rules)
 
   // With one symbol, every prefix has the same range, so the longest would clash with the others.
   if numbering.codes.alphabet.size == 1 { order.truncate(1) }
 
+  prove are_kept(numbering.codes, table.rules, order)
   rules = order.map(at => {
     rule = table.rules[at]
     low = numbering.lowest_under(rule.prefix)
@@ -82,6 +103,7 @@ pub fn to_ranges<V: Owned + Copy>(table: prefix.Table<V>) -> range.Table<V> fail
 
   ranges = range.Table.new(rules) catch _ { panic("a prefix has no codes") }
   proof same_outcomes(numbering.codes, table, order, ranges)
+  proof ranges_nest(numbering.codes, table, order, ranges)
   ranges
 }
 

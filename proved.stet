@@ -85,3 +85,23 @@ pub fn minimize_as_codes(wants: range.Table<Want<Int>>, codes: prefix.Codes) -> 
 
   ranges
 }
+
+// Wants that were prefixes never clash as ranges.
+pub fn prefixes_as_wants(
+  space: prefix.KeySpace,
+  rules: [prefix.Rule<Want<Int>>],
+) -> range.Table<Want<Int>> {
+  claim if succeeds { not range.has_clash(result.rules) }
+
+  convert.to_ranges(prefix.Table.new(space, rules))
+}
+
+// Nor do the runs of any wants, which give each key the want of its first range.
+pub fn runs_as_wants(wants: range.Table<Want<Int>>) -> range.Table<Want<Int>> {
+  claim succeeds and not range.has_clash(result.rules)
+  claim if succeeds {
+    every key: Int { result.outcome(key) == wants.outcome(key) }
+  }
+
+  range.Table.new(wants.runs())
+}

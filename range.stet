@@ -19,6 +19,7 @@ pub fn otherwise<V: Owned>(take value: V) -> Rule<V> {
 }
 
 pub type Table<V: Owned> { pub readonly rules: List<Rule<V>>, spans: List<Span<Winner>> }
+  claim every rule in @rules { rule.low <= rule.high }
   claim spans.resolves(@spans, @rules, 0, @rules.size)
 
 // A rule's `low` is above its `high`. It would match nothing, so the two were probably swapped.
@@ -183,6 +184,9 @@ Clash is Shown {
 // Refuses wants in which two ranges clash. If the first range really should win, make a table of
 // the wants' `runs()`.
 pub fn check_wants<V: Owned + Copy + Equal>(wants: Table<Want<V>>) fails Clash {
+  claim fails == has_clash(wants.rules)
+  claim if fails Clash(clash) { clash.is_in(wants.rules) }
+
   if clashes.find(wants.rules) is some((earlier, later)) {
     fail Clash { earlier: wants.listed(earlier), later: wants.listed(later) }
   }
@@ -190,6 +194,32 @@ pub fn check_wants<V: Owned + Copy + Equal>(wants: Table<Want<V>>) fails Clash {
 
 fn Table.listed(self, position: Int) -> Listed {
   Listed { position, low: @rules[position].low, high: @rules[position].high }
+}
+
+// One range lies wholly inside the other, and has fewer keys.
+pub spec fn Rule.is_exception_to(self, broad: Rule<V>) -> Bool {
+  broad.low <= @low and @high <= broad.high and @high - @low < broad.high - broad.low
+}
+
+pub spec fn Rule.clashes_with<V: Owned + Equal>(self, later: Rule<V>) -> Bool {
+  max(@low, later.low) <= min(@high, later.high)
+    and @value != later.value
+    and not @is_exception_to(later)
+}
+
+pub spec fn has_clash<V: Owned + Equal>(rules: [Rule<V>]) -> Bool {
+  any j in 0..rules.size {
+    any i in 0..j { rules[i].clashes_with(rules[j]) }
+  }
+}
+
+// The two ranges are where it says, with those bounds, and they do clash.
+pub spec fn Clash.is_in<V: Owned + Equal>(self, rules: [Rule<V>]) -> Bool {
+  (i, j) = (@earlier.position, @later.position)
+  0 <= i < j < rules.size
+    and (@earlier.low, @earlier.high) == (rules[i].low, rules[i].high)
+    and (@later.low, @later.high) == (rules[j].low, rules[j].high)
+    and rules[i].clashes_with(rules[j])
 }
 
 // Returns the ranges of keys to which a table doesn't give what's wanted, lowest first.

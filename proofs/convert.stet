@@ -77,6 +77,33 @@ spec fn is_longest_first<V: Owned>(rules: [prefix.Rule<V>], order: [Int]) -> Boo
     }
 }
 
+// The positions of the rules that become ranges: all of them, or with one symbol just the longest.
+spec fn are_kept<V: Owned>(codes: Codes, rules: [prefix.Rule<V>], order: [Int]) -> Bool {
+  if codes.alphabet.size > 1 { return is_longest_first(rules, order) }
+  order.size == min(rules.size, 1) and every kept in order {
+    0 <= kept < rules.size and every at, rule in rules {
+      rule.prefix.size < rules[kept].prefix.size
+        or (rule.prefix.size == rules[kept].prefix.size and kept <= at)
+    }
+  }
+}
+
+spec fn are_ranges_of<V: Owned>(
+  codes: Codes,
+  table: prefix.Table<V>,
+  order: [Int],
+  ranges: range.Table<V>,
+) -> Bool {
+  table.space() == :codes(codes)
+    and are_kept(codes, table.rules, order)
+    and ranges.rules.size == order.size
+    and every at, rule in ranges.rules {
+      rule.low == lowest(codes, table.rules[order[at]].prefix)
+        and rule.high == highest(codes, table.rules[order[at]].prefix)
+        and identical(rule.value, table.rules[order[at]].value)
+    }
+}
+
 // With a range for each prefix, longest first, the first range that holds a code's number is that
 // of its longest prefix.
 proof fn same_outcomes<V: Owned>(
@@ -85,14 +112,7 @@ proof fn same_outcomes<V: Owned>(
   order: [Int],
   ranges: range.Table<V>,
 ) {
-  require table.space() == :codes(codes), is_longest_first(table.rules, order)
-  require ranges.rules.size == order.size
-  require every at, rule in ranges.rules {
-    rule.low == lowest(codes, table.rules[order[at]].prefix)
-      and rule.high == highest(codes, table.rules[order[at]].prefix)
-      and identical(rule.value, table.rules[order[at]].value)
-  }
-
+  require are_ranges_of(codes, table, order, ranges)
   claim agree(table, ranges)
   claim every number: Int {
     0 <= number < code_count(codes, 0) or ranges.outcome(number) is none
@@ -111,9 +131,50 @@ proof fn same_outcomes<V: Owned>(
       prefix_is_range(codes, table.rules[order[at]].prefix, code)
     }
 
+    if codes.alphabet.size == 1 {
+      prove every rule in table.rules { code.starts_with(rule.prefix) }
+    }
+
     if table.decider(code) is some(winner) {
       prove 0 <= winner < table.rules.size and order.has(winner)
     }
+  }
+}
+
+// If two prefixes share a code, the shorter has all the codes of the longer, and more.
+proof fn prefixes_nest(codes: Codes, long: Str, short: Str) {
+  require KeySpace.codes(codes).has_prefix(long), KeySpace.codes(codes).has_prefix(short)
+  require codes.alphabet.size > 1, short.size <= long.size
+  claim if lowest(codes, long) <= highest(codes, short)
+      and lowest(codes, short) <= highest(codes, long) {
+    long == short
+      or (lowest(codes, short) <= lowest(codes, long)
+        and highest(codes, long) <= highest(codes, short)
+        and code_count(codes, long.size) < code_count(codes, short.size))
+  }
+
+  leading_digits(codes, short, long)
+  power_of_sum(codes.alphabet.size, long.size - short.size, codes.length - long.size)
+}
+
+proof fn ranges_nest<V: Owned>(
+  codes: Codes,
+  table: prefix.Table<V>,
+  order: [Int],
+  ranges: range.Table<V>,
+) {
+  require are_ranges_of(codes, table, order, ranges)
+  claim if do_repeats_agree(table.rules) { are_nested(ranges.rules) }
+
+  prove every j, later in ranges.rules {
+    every i in 0..j {
+      if max(ranges.rules[i].low, later.low) <= min(ranges.rules[i].high, later.high) {
+        table.rules[order[i]].prefix == table.rules[order[j]].prefix
+          or ranges.rules[i].is_exception_to(later)
+      }
+    }
+  } by {
+    prefixes_nest(codes, table.rules[order[i]].prefix, table.rules[order[j]].prefix)
   }
 }
 
