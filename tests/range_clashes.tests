@@ -80,6 +80,25 @@ test "ranges may reach either end of the Ints" {
   expect clash_in([road(lowest, highest), air(lowest, highest)]) == (0, 1)
 }
 
+fn minimized(wants: Wants) -> List<Rule<Text>> { range.minimize(Table.new(wants)).rules }
+
+// The keys on which the table 0-99 road goes against the wants.
+fn wrong_on_road(wants: Wants) -> List<(Int, Int)> {
+  table = Table<Text>.new([rule(0, 99, "road")])
+  range.violations(Table.new(wants), table).map(found => (found.low, found.high))
+}
+
+test "wants that overrule each other get neither a table nor a clean report" {
+  wants = each<Wants>(
+    [road(0, 99), barred(50, 59)],
+    [road(0, 99), barred(90, 109)],
+    [range.otherwise(:anything), air(50, 99)],
+  )
+
+  expect minimized(wants) fails _
+  expect wrong_on_road(wants) fails _
+}
+
 // Each range is kept only if it clashes with none so far, since most random lists have a clash.
 test "a clash is found just when the model has one, and never among runs" (seed: u32) {
   set_time_limit(120s)
