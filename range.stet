@@ -232,6 +232,8 @@ pub fn violations<V: Owned + Copy + Equal>(
     includes(result, key) == not is_acceptable(wants.outcome(key), table.outcome(key))
   }
 
+  claim every key: Int { includes(result, key) or honors(wants, table, key) }
+
   differences(wants, table, (want, outcome) => is_acceptable(want, outcome))
 }
 
@@ -320,6 +322,10 @@ pub fn minimize<V: Owned + Key + Copy>(
   claim succeeds == can_be_met(wants)
   claim if succeeds { meets(wants, result) }
   claim if succeeds {
+    every key: Int { honors(wants, result, key) }
+  }
+
+  claim if succeeds {
     every rival: Table<V> {
       if meets(wants, rival) { is_as_cheap(result.values(), rival.values(), cost) }
     }
@@ -350,6 +356,18 @@ pub fn minimize<V: Owned + Key + Copy>(
 // The table gives every key an acceptable outcome.
 pub spec fn meets<V: Owned + Equal>(wants: Table<Want<V>>, table: Table<V>) -> Bool {
   every key: Int { is_acceptable(wants.outcome(key), table.outcome(key)) }
+}
+
+// Every listed range that has the key gets what it wants there, unless an exception inside it has
+// the key too. Unlike `meets`, this doesn't take it that the first range wins.
+pub spec fn honors<V: Owned + Equal>(wants: Table<Want<V>>, table: Table<V>, key: Int) -> Bool {
+  every at, listed in wants.rules {
+    if listed.low <= key <= listed.high and not listed.value.accepts(table.outcome(key)) {
+      any inner in wants.rules[..at] {
+        inner.low <= key <= inner.high and inner.is_exception_to(listed)
+      }
+    }
+  }
 }
 
 // Each key can have a rule of its own, so it's enough that each accepts some outcome.
