@@ -11,7 +11,7 @@ import ./range
 pub type Costs = Map<Int, Cost>
 
 pub fn minimize_ranges(wants: range.Table<Want<Int>>, costs: Costs) -> range.Table<Int>
-    fails range.Impossible {
+    fails range.Clash | range.Impossible {
   claim if succeeds {
     range.meets(wants, result) and every rival: range.Table<Int> {
       if range.meets(wants, rival) {

@@ -222,18 +222,34 @@ pub spec fn Clash.is_in<V: Owned + Equal>(self, rules: [Rule<V>]) -> Bool {
     and rules[i].clashes_with(rules[j])
 }
 
-// Returns the ranges of keys to which a table doesn't give what's wanted, lowest first.
+// Returns the ranges of keys to which a table doesn't give what's wanted, lowest first. Wants that
+// clash are refused.
 pub fn violations<V: Owned + Copy + Equal>(
   wants: Table<Want<V>>,
   table: Table<V>,
-) -> List<Difference<Want<V>, V>> {
-  claim are_accurate(result, wants, table)
-  claim every key: Int {
-    includes(result, key) == not is_acceptable(wants.outcome(key), table.outcome(key))
+) -> List<Difference<Want<V>, V>> fails Clash {
+  claim fails == has_clash(wants.rules)
+  claim if fails Clash(clash) { clash.is_in(wants.rules) }
+  claim if succeeds { are_accurate(result, wants, table) }
+  claim if succeeds {
+    every key: Int {
+      includes(result, key) == not is_acceptable(wants.outcome(key), table.outcome(key))
+    }
   }
 
-  claim every key: Int { includes(result, key) or honors(wants, table, key) }
+  claim if succeeds {
+    every key: Int { includes(result, key) or honors(wants, table, key) }
+  }
 
+  check_wants(wants)
+  unmet(wants, table)
+}
+
+// Goes by the first range that has each key, since `shrink` makes wants of rules that may clash.
+fn unmet<V: Owned + Copy + Equal>(
+  wants: Table<Want<V>>,
+  table: Table<V>,
+) -> List<Difference<Want<V>, V>> {
   differences(wants, table, (want, outcome) => is_acceptable(want, outcome))
 }
 
@@ -314,12 +330,14 @@ Impossible is Shown {
 }
 
 // Returns the cheapest table that gives every key what `wants` does, and the shortest of those that
-// cost the same. A key that `wants` doesn't cover gets no match.
+// cost the same. A key that `wants` doesn't cover gets no match. Wants that clash are refused.
 pub fn minimize<V: Owned + Key + Copy>(
   wants: Table<Want<V>>,
   cost: fn(V) -> Cost = one_each,
-) -> Table<V> fails Impossible {
-  claim succeeds == can_be_met(wants)
+) -> Table<V> fails Clash | Impossible {
+  claim succeeds == (not has_clash(wants.rules) and can_be_met(wants))
+  claim (fails Clash(_)) == has_clash(wants.rules)
+  claim if fails Clash(clash) { clash.is_in(wants.rules) }
   claim if succeeds { meets(wants, result) }
   claim if succeeds {
     every key: Int { honors(wants, result, key) }
@@ -339,6 +357,7 @@ pub fn minimize<V: Owned + Key + Copy>(
     every outcome: V? { not is_acceptable(wants.outcome(e.key), outcome) }
   }
 
+  check_wants(wants)
   for at, span in wants.spans {
     invariant every key: Int {
       if at > 0 and key <= wants.spans[at - 1].high { has_an_outcome(wants.outcome(key)) }
@@ -408,7 +427,7 @@ fn checked_search<V: Owned + Key + Copy>(wants: Table<Want<V>>, cost: fn(V) -> C
   }
 
   table = Table.new(cheapest_rules(wants, cost)) catch _ { panic("the search reversed a range") }
-  if not violations(wants, table).is_empty() { panic("the search gave a key the wrong outcome") }
+  if not unmet(wants, table).is_empty() { panic("the search gave a key the wrong outcome") }
   if not table.unused_rules().is_empty() { panic("the search left a rule that decides no key") }
   table
 }

@@ -58,12 +58,15 @@ fn minimize_under_choice(edit rng: Rng, name: Str, space: KeySpace) {
 // Minimizes wants for `count` ranges of addresses in each style, with costs of any size. A table of
 // prefixes is also one of ranges, so it can't be the cheaper of the two.
 fn minimize_both_ways(edit rng: Rng, count: Size) {
-  wants = range.Table.new(List.filled_by(count, _ => {
+  layers = range.Table.new(List.filled_by(count, _ => {
     low = rng.below(4_000_000_000)
     values = [rng.below(20), rng.below(20)]
     value: Want<Int> = if rng.chance(0.05) { :no_match } else { :one_of(values) }
     range.Rule<Want<Int>> { low, high: low + rng.below(10_000_000), value }
   }))
+
+  // The layers clash, and the first is meant to win.
+  wants = range.Table.new(layers.runs())
 
   start = Clock.monotonic()
   ranges = range.minimize(wants, scattered_cost)

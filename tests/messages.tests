@@ -35,6 +35,13 @@ test "a refusal of ranges names the numbers at fault" {
   (low, high, want, message) = each<(Int, Int, Want<Int>, Text)>(
     (5, 4, :anything, "the range from 5 to 4 ends before it starts"),
     (0, 4, :one_of([]), "no outcome is acceptable for the key 2"),
+    (
+      1,
+      4,
+      :no_match,
+      "the range from 0 to 1 at position 0 clashes with the range from 1 to 4 at position 1: "
+        + "an exception must lie inside the broader range and be listed before it",
+    ),
     (4, 8, :exactly(2), "no code spells 8"),
   )
 

@@ -95,8 +95,38 @@ test "wants that overrule each other get neither a table nor a clean report" {
     [range.otherwise(:anything), air(50, 99)],
   )
 
-  expect minimized(wants) fails _
-  expect wrong_on_road(wants) fails _
+  earlier = Listed { position: 0, low: wants[0].low, high: wants[0].high }
+  later = Listed { position: 1, low: wants[1].low, high: wants[1].high }
+  expect minimized(wants) fails Clash(clash) and clash == Clash { earlier, later }
+  expect wrong_on_road(wants) fails Clash(clash) and clash == Clash { earlier, later }
+}
+
+test "a clash is reported before wants that are impossible" {
+  expect minimized([road(0, 99), barred(50, 59), rule(200, 200, :one_of([]))]) fails Clash {
+    earlier: Listed { position: 0, low: 0, high: 99 },
+    later: Listed { position: 1, low: 50, high: 59 },
+  }
+}
+
+test "an exception replaces the broader want for its keys" {
+  wants = [barred(50, 59), road(0, 99)]
+  expect minimized(wants) == [rule(0, 49, "road"), rule(60, 99, "road")]
+  expect wrong_on_road(wants) == [(50, 59)]
+}
+
+test "equal wants that overlap are minimized as one" {
+  expect minimized([road(0, 99), road(90, 109), road(0, 99)]) == [rule(0, 109, "road")]
+}
+
+test "exceptions may take all of a want's keys" {
+  expect minimized([road(0, 49), air(50, 99), barred(0, 99), range.otherwise(:anything)])
+    == [rule(0, 49, "road"), rule(50, 99, "air")]
+}
+
+test "the first range still wins in the runs of wants, and in an ordinary table" {
+  expect minimized(Table.new([road(0, 99), barred(50, 59)]).runs()) == [rule(0, 99, "road")]
+  table = Table<Text>.new([rule(0, 99, "road"), rule(50, 59, "air")])
+  expect range.shrink(table).rules == [rule(0, 99, "road")] and table.unused_rules() == [1]
 }
 
 // Each range is kept only if it clashes with none so far, since most random lists have a clash.

@@ -1,6 +1,6 @@
 import random
 import ../fewest { Want, one_each }
-import ../range { Impossible, Rule, Table }
+import ../range { Clash, Impossible, Rule, Table }
 import ./random_wants { random_want }
 import ./range_model { Color, Stroke, first_match, rule, table_of }
 
@@ -76,7 +76,9 @@ test "nothing wanted takes no rules, and every Int takes one" {
 
 test "an empty choice is impossible, unless earlier regions hide it" {
   expect minimized([rule(0, 3, :exactly(1)), rule(0, 9, :one_of([]))]) fails Impossible { key: 4 }
-  expect minimized([rule(0, 9, :exactly(1)), rule(0, 9, :one_of([]))]) == [rule(0, 9, 1)]
+  expect minimized([rule(0, 4, :exactly(1)), rule(5, 9, :exactly(1)), rule(0, 9, :one_of([]))])
+    == [rule(0, 9, 1)]
+  expect minimized([rule(0, 9, :exactly(1)), rule(0, 9, :one_of([]))]) fails Clash { .. }
 }
 
 test "shrink drops hidden rules and joins the rest, at a lower cost" {
