@@ -49,16 +49,9 @@ fn sweep<V: Owned + Equal>(rules: [Rule<V>]) -> (Int, Int)? {
 
     invariant are_in_order(rules, order[..done])
 
-    while reached.peek() is some(first) and first.extent.high < next.low {
-      invariant is_heap(reached.items(), is_earlier)
-      invariant every each in reached.items() { is_placed(rules, order[..done], each) }
-      invariant holds_all(reached.items(), order[..done], next.low)
-      decreases reached.size
-
-      reached.pop(is_earlier)
-    }
-
-    proof heap_root_is_minimum(reached.items(), is_earlier)
+    spec before = reached.items()
+    drop_ended(edit reached, next.low)
+    spec kept = reached.items()
 
     // Only the earliest rule here with another value matters. If the earliest of all has the same
     // value, it has already found that one.
@@ -66,6 +59,7 @@ fn sweep<V: Owned + Equal>(rules: [Rule<V>]) -> (Int, Int)? {
     if reached.peek() is some(first) {
       is_different = rules[first.extent.at].value != rules[next.at].value
       outer = if is_different { first.extent } else { first.outer }
+      proof first_gives_outer(rules, order[..done], first, next)
     }
 
     prove is_first_in_the_way(rules, order[..done], next, outer)
@@ -76,18 +70,40 @@ fn sweep<V: Owned + Equal>(rules: [Rule<V>]) -> (Int, Int)? {
       }
     }
 
-    reached.push(Reached { extent: next, outer }, is_earlier)
+    added = Reached { extent: next, outer }
+    reached.push(added, is_earlier)
+    proof still_holds_all(before, kept, reached.items(), added, order, done)
+    proof still_placed(rules, kept, reached.items(), added, order, done)
   }
 
   none
 }
 
+// Drops rules that end before the key, until the earliest that's left has it. Others that have
+// ended can wait, since only the earliest is ever read.
+fn drop_ended(edit reached: Heap<Reached>, key: Int) {
+  proved require is_heap(reached.items(), is_earlier)
+  spec before = (old reached).items()
+  claim is_heap(reached.items(), is_earlier) and keeps_open(reached.items(), before, key)
+  claim if reached.peek() is some(first) {
+    key <= first.extent.high and every each in reached.items() { first.extent.at <= each.extent.at }
+  }
+
+  while reached.peek() is some(first) and first.extent.high < key {
+    invariant is_heap(reached.items(), is_earlier) and keeps_open(reached.items(), before, key)
+    decreases reached.size
+
+    reached.pop(is_earlier)
+  }
+
+  proof heap_root_is_minimum(reached.items(), is_earlier)
+}
+
 fn in_visiting_order<V: Owned>(rules: [Rule<V>]) -> List<Extent> {
   claim is_visiting_order(rules, result)
 
-  List
-    .filled_by(rules.size, at => extent_of(rules, at))
-    .sorted_by(extent => (extent.low, -1 - extent.high, extent.at))
+  extents = List.filled_by(rules.size, at => extent_of(rules, at))
+  extents.sorted_by(extent => (extent.low, -1 - extent.high, extent.at))
 }
 
 fn extent_of<V: Owned>(rules: [Rule<V>], at: Int) -> Extent {

@@ -64,3 +64,73 @@ spec fn are_in_order<V: Owned + Equal>(rules: [Rule<V>], visited: [Extent]) -> B
     }
   }
 }
+
+// Nothing is added, and only rules that end before the key are dropped.
+spec fn keeps_open(reached: [Reached], before: [Reached], key: Int) -> Bool {
+  (every each in reached { before.has(each) })
+    and every each in before { each.extent.high < key or reached.has(each) }
+}
+
+// The earliest rule that has the next one's lowest key is either in its way, or has the same
+// earliest rule in its own way.
+proof fn first_gives_outer<V: Owned + Equal>(
+  rules: [Rule<V>],
+  visited: [Extent],
+  first: Reached,
+  next: Extent,
+) {
+  require is_extent(rules, next), is_placed(rules, visited, first), are_in_order(rules, visited)
+  require next.low <= first.extent.high
+  require every other in visited {
+    is_extent(rules, other)
+      and precedes(other, next)
+      and (other.high < next.low or first.extent.at <= other.at)
+  }
+
+  claim if rules[first.extent.at].value != rules[next.at].value {
+    is_first_in_the_way(rules, visited, next, first.extent)
+  } else {
+    is_first_in_the_way(rules, visited, next, first.outer)
+  }
+}
+
+proof fn still_holds_all(
+  before: [Reached],
+  kept: [Reached],
+  after: [Reached],
+  added: Reached,
+  order: [Extent],
+  done: Int,
+) {
+  require 0 <= done < order.size, added.extent == order[done]
+  require if done > 0 {
+    order[done - 1].low <= added.extent.low
+      and holds_all(before, order[..done], order[done - 1].low)
+  }
+
+  require keeps_open(kept, before, added.extent.low), is_permutation(after, kept + [added])
+  claim holds_all(after, order[..done + 1], added.extent.low)
+
+  prove holds_all(kept, order[..done], added.extent.low)
+  prove after.has(added) and every each in kept { after.has(each) }
+}
+
+// The rule that was just visited is in the way of none that were visited before it.
+proof fn still_placed<V: Owned + Equal>(
+  rules: [Rule<V>],
+  kept: [Reached],
+  after: [Reached],
+  added: Reached,
+  order: [Extent],
+  done: Int,
+) {
+  require 0 <= done < order.size, added.extent == order[done]
+  require every other in order[..done] { precedes(other, added.extent) }
+  require every each in kept { is_placed(rules, order[..done], each) }
+  require is_first_in_the_way(rules, order[..done], added.extent, added.outer)
+  require if added.outer is some(broad) { added.extent.high <= broad.high }
+  require every each in after { each == added or kept.has(each) }
+  claim every each in after { is_placed(rules, order[..done + 1], each) }
+
+  prove every each in kept { is_placed(rules, order[..done + 1], each) }
+}

@@ -12,6 +12,7 @@ cd "$scratch/user"
 stet add "$package" local/fewest
 rm -f src/main.tests
 cat > src/main.stet <<'PROGRAM'
+import local/fewest { Want }
 import local/fewest/prefix
 import local/fewest/range
 
@@ -28,12 +29,21 @@ pub fn zone(zones: range.Table<Int>, key: Int, costs: [u32]) -> Int? {
   range.shrink(zones, value => costs[value]).lookup(key)
 }
 
+pub fn plan(wants: range.Table<Want<Text>>) -> range.Table<Text> {
+  claim if succeeds {
+    every key: Int { range.honors(wants, result, key) }
+  }
+
+  range.minimize(wants)
+}
+
 fn main() {
   routes = prefix.Table.new(:text, [prefix.Rule<Int> { prefix: "a", value: 1 }])
   zones = range.Table.new([range.Rule<Int> { low: 1, high: 2, value: 1 }])
-  Console.print("{route(routes, "ab") else 0} {zone(zones, 2, [5, 7]) else 0}")
+  planned = plan(range.Table.new([range.otherwise(Want<Text>.exactly("road"))])).lookup(3) else ""
+  Console.print("{route(routes, "ab") else 0} {zone(zones, 2, [5, 7]) else 0} {planned}")
 }
 PROGRAM
 
 stet prove --thorough
-test "$(stet run src/main.stet)" = "1 1"
+test "$(stet run src/main.stet)" = "1 1 road"
