@@ -10,6 +10,7 @@ import ../prefix { KeySpace }
 import ../range
 
 data NotShrunk { name: Text }
+data MissedClash { name: Text }
 
 fn main() {
   var rng = random.new(1)
@@ -27,9 +28,48 @@ fn main() {
   shrink_ranges(edit rng, "layered ranges", 20_000, 200)
   shrink_ranges(edit rng, "random ranges", 5_000, 5_000)
   minimize_both_ways(edit rng, 2_000)
+  check_long_wants(edit rng, 500_000)
   minimize_under_choice(edit rng, "routes under a choice", bits)
   minimize_under_choice(edit rng, "texts under a choice", :text)
   minimize_under_choice(edit rng, "paths under a choice", :paths('0'))
+}
+
+fn check_long_wants(edit rng: Rng, count: Size) {
+  var separate = List.filled_by(count, at => want(at * 10, at * 10 + 5, at))
+  rng.shuffle(edit separate)
+  check_wants("separate wants", separate)
+  check_wants("nested wants", List.filled_by(count, at => want(-at, at, at % 3)))
+
+  // Three layers, each of ranges that cross each other and are exceptions to all of the next's.
+  check_wants("overlapping wants", List.filled_by(count, at => {
+    layer = at * 3 / count
+    want(-layer * count - rng.below(count), layer * count + rng.below(count), layer % 2)
+  }))
+}
+
+fn want(low: Int, high: Int, value: Int) -> range.Rule<Want<Int>> {
+  range.Rule { low, high, value: :exactly(value) }
+}
+
+// Checks wants that don't clash, and then the same with one that does. Each takes a fraction of a
+// second, and comparing every pair of ranges would take minutes.
+fn check_wants(name: Str, rules: List<range.Rule<Want<Int>>>) {
+  highest = rules.map(rule => rule.high).max() else panic("there are wants")
+  sound = range.Table.new(rules)
+  clashing = range.Table.new(rules + [want(highest, highest + 1, -1)])
+
+  start = Clock.monotonic()
+  is_refused = tasks.isolated(tasks.Limits { cpu: :total(10s) }, () => {
+    range.check_wants(sound)
+    range.check_wants(clashing) catch range.Clash(clash) {
+      return clash.later.position == rules.size
+    }
+
+    false
+  })
+
+  Console.print("{name}: {rules.size} were checked twice in {(Clock.monotonic() - start).ms()} ms")
+  if not is_refused { fail MissedClash { name } }
 }
 
 // Minimizes many narrow wants inside one that accepts many values. That takes about a second, and
