@@ -27,6 +27,6 @@ None.
 - A range whose `low` is above its `high` is refused. So is a prefix that no code starts with, or one that's given two different values. A plain repeat is accepted.
 - In a table of codes, a text that isn't one of the codes has no match, even under the empty prefix.
 - Keys are compared byte for byte. Case isn't folded, and paths aren't normalized.
-- Values are compared by `==`. So `compare` reports a key that has NaN in both tables, and a prefix can't be given NaN twice.
+- Values are compared by `==`. So `compare` reports a key that has NaN in both tables, and a prefix can't be given NaN twice. Wants are too, so `:one_of([a, b])` can clash with `:one_of([b, a])`, and a want of NaN with another.
 - Prefix tables with different key spaces aren't compared, even if their alphabets differ only in order.
 - A conversion is refused if a code's number wouldn't fit in an Int, or if a range other than `range.otherwise` reaches past the codes.

@@ -35,7 +35,7 @@ fn main() {
 demo/main.stet is a longer example.
 
 ## The two styles
-In **`range`**, keys are Ints, a rule covers `low` to `high` inclusive, and the first rule that covers a key decides it. That goes for a table of wants too, so list narrow regions before broad ones.
+In **`range`**, keys are Ints, a rule covers `low` to `high` inclusive, and the first rule that covers a key decides it. Ordinary tables may overlap in any way, but wants may not: see "Overlapping wants".
 
 In **`prefix`**, keys are texts, and the longest prefix that covers a key decides it. A table has one of three key spaces:
 
@@ -52,16 +52,35 @@ A want is `:exactly(v)`, `:one_of([…])`, `:no_match`, `:no_match_or([…])` or
 
 To be minimized or shrunk, values have to be of a type that can be a Map's key. The other calls only need `==`, so they take floats too. A cost is a function from a rule's value to a u32, and is 1 if you leave it out.
 
+## Overlapping wants
+An exception replaces the broader want for its keys, as a longer prefix does. Among ranges, an exception lies wholly inside the broader range, has fewer keys and is listed before it. The two may share an end.
+
+Two ranges **clash** if they share a key, their wants differ by `==`, and the earlier isn't an exception to the later. They needn't be neighbors in the list, and it doesn't matter what other ranges cover their keys.
+
+| Wants, in order | Do they clash? |
+|-|-|
+| 50-59 `:no_match`, 0-99 road | No, the first is an exception. |
+| 0-99 road, 90-109 road | No, they want the same. |
+| 0-99 road, 50-59 `:no_match` | Yes, the narrow one is listed too late. |
+| 90-109 `:no_match`, 0-99 road | Yes, neither is inside the other. |
+| 0-99 road, 0-99 air | Yes, neither has fewer keys. |
+
+`range.minimize` and `range.violations` fail with `range.Clash` if any two ranges clash, even if the wants are also impossible. Its `earlier` and `later` each have a `position`, counted from 0, a `low` and a `high`. `range.check_wants(wants)` makes just that check.
+
+If you really mean that the first range wins, use `range.Table.new(wants.runs())`, which never clashes. Nor do wants from `convert.to_ranges`.
+
+**`convert.to_prefixes` doesn't check wants.** It lets the first range win, and the prefixes show no sign of what was overruled. So call `range.check_wants` before you convert them.
+
 ## Calls
 Both modules have these.
 
 | Call | What it does |
 |-|-|
 | `Table.new(…)` | Makes a table, or says which rule is malformed. |
-| `minimize(wants, cost)` | Returns the cheapest table that meets the wants, or fails with `Impossible`. |
+| `minimize(wants, cost)` | Returns the cheapest table that meets the wants, or fails with `Impossible` or `range.Clash`. |
 | `shrink(table, cost)` | Returns the cheapest table that resolves every key the same way. |
 | `compare(left, right)` | Returns the regions where two tables differ, with what each gives there. |
-| `violations(wants, table)` | Returns the regions where a table doesn't give what's wanted. |
+| `violations(wants, table)` | Returns the regions where a table doesn't give what's wanted. For ranges, it may fail with `range.Clash`. |
 | `table.lookup(key)` | Returns the key's value, or none. |
 | `table.rules`, `table.cost(cost)` | The rules, and their total cost. |
 | `table.unused_rules()` | Returns the positions of the rules that decide no key. |
@@ -75,20 +94,25 @@ For prefixes of up to a few hundred bytes, the prefix search takes time roughly 
 
 The range search is between quadratic and cubic in the number of regions that lie side by side with no unmatched key between them. 20,000 regions that are mostly a blanket and its exceptions take about 2 seconds. With 20 values at random, 5,000 take half a second and 20,000 take a minute and a half. Each value that a region accepts adds to the work: those 5,000 take 3 seconds if each accepts three values, and 1,000 exceptions to a want that accepts 200 take 6.
 
+Checking 500,000 ranges for a clash takes up to about 0.15 seconds, whether they're separate, nested or overlapping. That's less than making their table does.
+
 ## What's proved and what's tested
 **Proved,** in both styles and for every key:
 - `lookup` gives the value of the first range, or the longest prefix, that covers the key.
 - `compare` and `violations` report a key exactly when it differs or is wrong, and with the values that it really has.
 - `unused_rules` lists a rule exactly when it decides no key, and lists nothing else. `cost` adds up every rule.
 - `Table.new` refuses just the rules that are malformed.
-- If `minimize` says that the wants are impossible, no table of that style meets them. It says so for all the wants that "Wants and costs" calls impossible, before it starts to search. Any others can be met: for prefixes the proof gives a plain table that does it, and for ranges a rule for each key would.
+- `range.check_wants`, `range.minimize` and `range.violations` report a clash exactly when there is one. The two ranges named do clash, and have the positions and bounds that are given.
+- If `range.violations` doesn't report a key, every listed range that has the key gets what it wants there, unless an exception inside that range has the key too.
+- A table of the `runs` of any wants has no clash. Nor has `to_ranges` of any prefix wants that `Table.new` accepts.
+- If `minimize` says that the wants are impossible, no table of that style meets them. Unless they clash, it says so for all the wants that "Wants and costs" calls impossible, before it starts to search. Any others can be met: for prefixes the proof gives a plain table that does it, and for ranges a rule for each key would.
 - Each search works out a floor, and no table that meets the wants costs less than that, or costs the same with fewer rules. That's by the caller's costs, in full, for `shrink` too.
 - The prefix rules from `minimize` and `shrink` come longest first.
 - `runs` gives every key what the table does, and its runs are in order and as long as they can be.
-- A conversion gives each code and its number the same value, or no match for both, and `to_ranges` matches no number past the codes. It's refused only for the reasons in NOTES.md, or if the keys aren't codes. So wants that are converted, minimized and converted back are still met for every code's number.
+- A conversion gives each code and its number the same value, or no match for both, and `to_ranges` matches no number past the codes. It's refused only for the reasons in NOTES.md, or if the keys aren't codes. So wants that are converted, minimized and converted back are still met for every code's number, going by the first range that has it.
 
 **Checked on every call,** by proved code. How a search gets from its floor to its rules isn't proved, and a wrong answer would be a panic.
-- The table from `minimize` gives every key an acceptable value, and no match where none is wanted.
+- The table from `minimize` gives every key an acceptable value, and no match where none is wanted. A listed range is only overruled by an exception inside it.
 - The table from `shrink` resolves every key as the old one does.
 - Every rule in either decides some key.
 - Either table's cost and length are those of the floor, so no table is cheaper.
@@ -97,6 +121,7 @@ The range search is between quadratic and cubic in the number of regions that li
 **Only tested:**
 - That those checks always pass, so that a table is returned whenever one exists, and that a conversion never panics. Range tables are compared with every possible table on six keys, and with a plain recurrence on up to 36. Prefix tables are compared with a search that tries every value on every prefix of ten small key spaces. Both get small costs, and costs up to the largest u32. Conversions get codes of up to 63 bits.
 - That the prefix search doesn't store a want's values again for each region inside it.
+- That the check for clashes is fast on 500,000 ranges, and the words of its message.
 - The order of differences and of unused rules, that none is listed twice, that range rules nest, where a range rule starts and ends, how few prefixes a conversion takes, and which reason is given for refusing a rule or a conversion.
 
 **Where the proofs stop.** They take which texts are keys, and which keys a prefix covers, from the definitions at the end of key_space.stet. They're checked with Int as the type of the values, and with costs that are looked up in any Map, which stands for any cost function that depends only on the value and never panics. Floats are only tested. A program that imports the package can build on these claims, as test/importer.sh does.
