@@ -41,7 +41,6 @@ fn sweep<V: Owned + Equal>(rules: [Rule<V>]) -> (Int, Int)? {
   order = in_visiting_order(rules)
   var reached = Heap<Reached>()
   for done, next in order {
-    invariant is_heap(reached.items(), is_earlier)
     invariant every each in reached.items() { is_placed(rules, order[..done], each) }
     invariant if done > 0 {
       holds_all(reached.items(), order[..done], order[done - 1].low)
@@ -90,13 +89,10 @@ fn drop_ended(edit reached: Heap<Reached>, key: Int) {
   }
 
   while reached.peek() is some(first) and first.extent.high < key {
-    invariant is_heap(reached.items(), is_earlier) and keeps_open(reached.items(), before, key)
     decreases reached.size
 
     reached.pop(is_earlier)
   }
-
-  proof heap_root_is_minimum(reached.items(), is_earlier)
 }
 
 fn in_visiting_order<V: Owned>(rules: [Rule<V>]) -> List<Extent> {

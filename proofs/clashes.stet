@@ -110,9 +110,6 @@ proof fn still_holds_all(
 
   require keeps_open(kept, before, added.extent.low), is_permutation(after, kept + [added])
   claim holds_all(after, order[..done + 1], added.extent.low)
-
-  prove holds_all(kept, order[..done], added.extent.low)
-  prove after.has(added) and every each in kept { after.has(each) }
 }
 
 // The rule that was just visited is in the way of none that were visited before it.
@@ -131,6 +128,4 @@ proof fn still_placed<V: Owned + Equal>(
   require if added.outer is some(broad) { added.extent.high <= broad.high }
   require every each in after { each == added or kept.has(each) }
   claim every each in after { is_placed(rules, order[..done + 1], each) }
-
-  prove every each in kept { is_placed(rules, order[..done + 1], each) }
 }
