@@ -8,7 +8,7 @@ pub module
 pub type Want<V: Owned> =
   | exactly(V)
   | one_of(List<V>)
-  | no_match  // No rule may cover these keys.
+  | no_match  // No rule may give these keys a value.
   | no_match_or(List<V>)
   | anything
 
@@ -57,6 +57,14 @@ pub fn is_acceptable<V: Owned + Equal>(want: Want<V>?, outcome: V?) -> Bool {
   if want is some(given) { given.accepts(outcome) } else { outcome is none }
 }
 
+// What a rule does in a table that may have bars. The keys that a bar decides have no match.
+pub type Action<V: Owned> = gives(V) | bar
+
+// The outcome of a key, given the action of the rule that decides it, if one does.
+pub fn outcome_of<V: Owned + Copy>(action: Action<V>?) -> V? {
+  if action is some(:gives(value)) { some(value) } else { none }
+}
+
 // What one rule costs. A table costs the sum of its rules.
 pub type Cost = u32
 
@@ -69,4 +77,16 @@ pub spec fn is_as_cheap<V: Owned>(values: [V], rival: [V], cost: fn(V) -> Cost) 
   total = values.sum(value => Int(cost(value)))
   rival_total = rival.sum(value => Int(cost(value)))
   total < rival_total or (total == rival_total and values.size <= rival.size)
+}
+
+pub fn Action.cost(self, bar_cost: Cost, cost: fn(V) -> Cost) -> Cost {
+  match self {
+    :gives(value) => cost(value)
+    :bar => bar_cost
+  }
+}
+
+// What the rules with these actions cost in all.
+pub spec fn total_cost<V: Owned>(actions: [Action<V>], bar_cost: Cost, cost: fn(V) -> Cost) -> Int {
+  actions.sum(action => if action is :gives(value) { Int(cost(value)) } else { Int(bar_cost) })
 }

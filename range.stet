@@ -2,10 +2,10 @@
 
 pub module
 
-part proofs/range_cheapest
+part range_bars, proofs/range_cheapest
 
 import ./clashes
-import ./fewest { Cost, Want, is_acceptable, is_as_cheap, one_each }
+import ./fewest { Action, Cost, Want, is_acceptable, is_as_cheap, one_each, outcome_of }
 import ./search/line { Painting, Stroke }
 import ./search/palette { Demand, Palette, RulePrice, lower_price_is_cheaper, price_of }
 import ./spans { Span, Winner }
@@ -380,8 +380,12 @@ pub spec fn meets<V: Owned + Equal>(wants: Table<Want<V>>, table: Table<V>) -> B
 // Every listed range that has the key gets what it wants there, unless an exception inside it has
 // the key too. Unlike `meets`, this doesn't take it that the first range wins.
 pub spec fn honors<V: Owned + Equal>(wants: Table<Want<V>>, table: Table<V>, key: Int) -> Bool {
+  is_honored(wants, key, table.outcome(key))
+}
+
+pub spec fn is_honored<V: Owned + Equal>(wants: Table<Want<V>>, key: Int, outcome: V?) -> Bool {
   every at, listed in wants.rules {
-    if listed.low <= key <= listed.high and not listed.value.accepts(table.outcome(key)) {
+    if listed.low <= key <= listed.high and not listed.value.accepts(outcome) {
       any inner in wants.rules[..at] {
         inner.low <= key <= inner.high and inner.is_exception_to(listed)
       }

@@ -1,6 +1,7 @@
 // Slow, plain versions of what range tables do, and small inputs to try them on.
 
-import ../range { Rule, Table }
+import ../fewest { Action }
+import ../range { BarTable, Rule, Table }
 
 // With so few keys and values, generated rules often overlap and agree.
 pub type Point = Int where 0 <= it <= 7
@@ -24,6 +25,17 @@ pub fn first_match<V: Owned + Copy>(rules: [Rule<V>], key: Int) -> V? {
   none
 }
 
+pub fn bar_table_of<V: Owned + Copy>(strokes: [Stroke<Action<V>>]) -> BarTable<V> {
+  BarTable.new(table_of(strokes).rules)
+}
+
+pub fn first_value<V: Owned + Copy>(rules: [Rule<Action<V>>], key: Int) -> V? {
+  match try first_match(rules, key) {
+    :gives(value) => some(value)
+    :bar => none
+  }
+}
+
 // Goes key by key, so the ranges have to be short.
 pub fn do_clash<V: Owned + Equal>(earlier: Rule<V>, later: Rule<V>) -> Bool {
   (first, second) = (keys_of(earlier), keys_of(later))
@@ -36,3 +48,9 @@ fn keys_of<V: Owned>(given: Rule<V>) -> Set<Int> {
 }
 
 pub fn rule<V: Owned>(low: Int, high: Int, take value: V) -> Rule<V> { Rule { low, high, value } }
+
+pub fn gives(low: Int, high: Int, value: Str) -> Rule<Action<Text>> {
+  Rule { low, high, value: :gives(value) }
+}
+
+pub fn bar(low: Int, high: Int) -> Rule<Action<Text>> { Rule { low, high, value: :bar } }
