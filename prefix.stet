@@ -2,9 +2,9 @@
 
 pub module
 
-part proofs/prefix_cheapest, proofs/prefix_possible
+part prefix_bars, proofs/prefix_cheapest, proofs/prefix_possible
 
-import ./fewest { Cost, Want, is_acceptable, is_as_cheap, one_each }
+import ./fewest { Action, Cost, Want, is_acceptable, is_as_cheap, one_each, outcome_of }
 import ./key_space
 import ./prefix_index { Index }
 import ./search/palette { Demand, Palette, lower_price_is_cheaper }

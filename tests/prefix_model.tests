@@ -1,6 +1,7 @@
 // Slow, plain versions of what prefix tables do, and small inputs to try them on.
 
 import random { Rng }
+import ../fewest { Action }
 import ../prefix { KeySpace, Rule }
 
 // A small key space. Its prefixes are the texts of up to `depth` symbols.
@@ -59,6 +60,12 @@ pub fn World.random_rules(self, edit rng: Rng) -> List<Rule<Int>> {
   @random_prefixes(edit rng, 12).map(start => rule(start, rng.below(3)))
 }
 
+pub fn World.random_rules_and_bars(self, edit rng: Rng) -> List<Rule<Action<Int>>> {
+  @random_rules(edit rng).map(each => {
+    rule(each.prefix, if rng.chance(0.35) { Action<Int>.bar } else { :gives(each.value) })
+  })
+}
+
 pub fn World.is_under(self, key: Str, start: Str) -> Bool {
   if @space is :paths(separator) and start != "" and start.bytes.last() != separator {
     key == start or key.starts_with("{start}{Char(separator)}")
@@ -75,4 +82,17 @@ pub fn World.resolve<V: Owned + Copy>(self, rules: [Rule<V>], key: Str) -> V? {
   @best_rule(rules, key)?.value
 }
 
+pub fn World.resolve_with_bars(self, rules: [Rule<Action<Int>>], key: Str) -> Int? {
+  match try @resolve(rules, key) {
+    :gives(value) => value
+    :bar => none
+  }
+}
+
 pub fn rule<V: Owned>(start: Str, take value: V) -> Rule<V> { Rule { prefix: start, value } }
+
+pub fn gives(start: Str, value: Str) -> Rule<Action<Text>> {
+  Rule { prefix: start, value: :gives(value) }
+}
+
+pub fn bar(start: Str) -> Rule<Action<Text>> { Rule { prefix: start, value: :bar } }
