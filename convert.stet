@@ -107,6 +107,29 @@ pub fn to_ranges<V: Owned + Copy>(table: prefix.Table<V>) -> range.Table<V> fail
   ranges
 }
 
+// As `to_ranges`. Bars stay bars.
+pub fn to_ranges_with_bars<V: Owned + Copy>(table: prefix.BarTable<V>) -> range.BarTable<V>
+    fails ConvertError {
+  claim succeeds == has_numbers(table.space())
+  claim if succeeds and table.space() is :codes(codes) {
+    every code: List<u8> {
+      every number: Int {
+        if table.space().has_key(code) and number == number_of(codes, code) {
+          identical(table.outcome(code), result.outcome(number))
+        }
+      }
+    }
+  }
+
+  claim if succeeds and table.space() is :codes(codes) {
+    every number: Int {
+      0 <= number < code_count(codes, 0) or result.outcome(number) is none
+    }
+  }
+
+  range.BarTable { actions: to_ranges(table.actions) }
+}
+
 // Returns the rules' positions, in the order in which they take precedence.
 fn longest_first<V: Owned>(rules: [prefix.Rule<V>]) -> List<Int> {
   claim is_longest_first(rules, result)
@@ -124,13 +147,51 @@ pub fn to_prefixes<V: Owned + Copy + Equal>(
   claim if succeeds { result.space() == space and agree(result, table) }
 
   numbering = Numbering.new(space)
-  last = numbering.spreads[0]
-  for rule in table.rules {
-    if rule.low == Int.min_value() and rule.high == Int.max_value() { continue }
-    if rule.low < 0 { fail :no_such_code(rule.low) }
-    if rule.high > last { fail :no_such_code(rule.high) }
+  check_ends(numbering, table.rules)
+  write_out(numbering, table)
+}
+
+// As `to_prefixes`. It writes out the runs, so the table that it returns has no bars.
+pub fn to_prefixes_without_bars<V: Owned + Copy + Equal>(
+  table: range.BarTable<V>,
+  space: KeySpace,
+) -> prefix.Table<V> fails ConvertError {
+  claim succeeds == (has_numbers(space) and every rule in table.rules() { fits(rule, space) })
+  claim if succeeds { result.space() == space }
+  claim if succeeds and space is :codes(codes) {
+    every code: List<u8> {
+      every number: Int {
+        if space.has_key(code) and number == number_of(codes, code) {
+          identical(result.outcome(code), table.outcome(number))
+        }
+      }
+    }
   }
 
+  numbering = Numbering.new(space)
+  check_ends(numbering, table.rules())
+  write_out(numbering, table.flattened())
+}
+
+fn check_ends<V: Owned>(numbering: Numbering, rules: [range.Rule<V>]) fails ConvertError {
+  claim succeeds == every rule in rules { fits(rule, :codes(numbering.codes)) }
+
+  for rule in rules {
+    if rule.low == Int.min_value() and rule.high == Int.max_value() { continue }
+    if rule.low < 0 { fail :no_such_code(rule.low) }
+    if rule.high > numbering.spreads[0] { fail :no_such_code(rule.high) }
+  }
+}
+
+// Spells each of a table's runs as prefixes, as far as there are codes for it.
+fn write_out<V: Owned + Copy + Equal>(
+  numbering: Numbering,
+  table: range.Table<V>,
+) -> prefix.Table<V> {
+  claim result.space() == :codes(numbering.codes) and agree(result, table)
+
+  space = KeySpace.codes(numbering.codes)
+  last = numbering.spreads[0]
   runs = table.runs()
   var rules = List<prefix.Rule<V>>()
   for done, run in runs {

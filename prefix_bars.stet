@@ -3,7 +3,7 @@
 part of prefix
 
 // This is a type of its own, so that code which knows nothing of bars is never handed one.
-pub type BarTable<V: Owned> { actions: Table<Action<V>> }
+pub type BarTable<V: Owned> { internal actions: Table<Action<V>> }
 
 // As `Table.new`. A prefix with both a bar and a value is refused as `:two_values`.
 pub fn BarTable.new<V: Owned + Equal>(

@@ -3,7 +3,7 @@
 part of range
 
 // This is a type of its own, so that code which knows nothing of bars is never handed one.
-pub type BarTable<V: Owned> { actions: Table<Action<V>> }
+pub type BarTable<V: Owned> { internal actions: Table<Action<V>> }
 
 pub fn BarTable.new(take rules: List<Rule<Action<V>>>) -> BarTable<V> fails Backwards {
   claim fails == (old rules).any(rule => rule.low > rule.high)
