@@ -7,7 +7,8 @@ part prefix_bars, proofs/prefix_cheapest, proofs/prefix_possible
 import ./fewest { Action, Cost, Want, is_acceptable, is_as_cheap, one_each, outcome_of }
 import ./key_space
 import ./prefix_index { Index }
-import ./search/palette { Demand, Palette, lower_price_is_cheaper }
+import ./search/palette { Demand, Palette, RulePrice, ids_keep_prices, total_price }
+import ./search/pricing { lower_price_is_cheaper, price_without_bars }
 import ./search/tree { Marking }
 
 pub type KeySpace = key_space.KeySpace
@@ -300,7 +301,7 @@ pub fn minimize<V: Owned + Key + Copy>(
   }
 
   proof nothing_is_missed(wants)
-  checked_search(wants, cost)
+  search_without_bars(wants, cost)
 }
 
 // The table has the same keys as the wants, and gives each an acceptable outcome.
@@ -347,7 +348,7 @@ pub fn shrink<V: Owned + Key + Copy>(table: Table<V>, cost: fn(V) -> Cost = one_
     table.rules.map(rule => Rule<Want<V>> { prefix: rule.prefix, value: :exactly(rule.value) })
   wants = Table { rules, index: table.index }
   proof nothing_is_missed(wants)
-  checked_search(wants, cost)
+  search_without_bars(wants, cost)
 }
 
 // Returns why the want at a position can't be met, if it can't.
@@ -400,8 +401,10 @@ pub spec fn Impossible.rules_out<V: Owned + Equal>(
   }
 }
 
-// Nothing proves that the search puts its rules in the right places, so proved code checks that.
-fn checked_search<V: Owned + Key + Copy>(wants: Table<Want<V>>, cost: fn(V) -> Cost) -> Table<V> {
+fn search_without_bars<V: Owned + Key + Copy>(
+  wants: Table<Want<V>>,
+  cost: fn(V) -> Cost,
+) -> Table<V> {
   proved require can_be_met(wants)
   claim meets(wants, result) and is_longest_first(result.rules)
   claim every at in 0..result.rules.size { result.decides_a_key(at) }
@@ -409,7 +412,31 @@ fn checked_search<V: Owned + Key + Copy>(wants: Table<Want<V>>, cost: fn(V) -> C
     if meets(wants, rival) { is_as_cheap(result.values(), rival.values(), cost) }
   }
 
-  rules = cheapest_rules(wants, cost)
+  table = checked_search(wants, value => price_without_bars(cost(value)))
+  prove every rival: Table<V> {
+    if meets(wants, rival) { is_as_cheap(table.values(), rival.values(), cost) }
+  } by {
+    lower_price_is_cheaper(table.values(), rival.values(), cost)
+  }
+
+  table
+}
+
+// Nothing proves that the search puts its rules in the right places, so proved code checks that.
+fn checked_search<V: Owned + Key + Copy>(
+  wants: Table<Want<V>>,
+  price: fn(V) -> RulePrice,
+) -> Table<V> {
+  proved require can_be_met(wants)
+  claim meets(wants, result) and is_longest_first(result.rules)
+  claim every at in 0..result.rules.size { result.decides_a_key(at) }
+  claim every rival: Table<V> {
+    if meets(wants, rival) {
+      total_price(result.values(), price) <= total_price(rival.values(), price)
+    }
+  }
+
+  rules = cheapest_rules(wants, price)
   table = Table.new(wants.space(), rules) catch _ { panic("the search made a bad rule") }
   wrong = differences(wants, table, (want, outcome) => is_acceptable(want, outcome))
   if not wrong.is_empty() { panic("the search gave a key the wrong outcome") }
@@ -419,12 +446,12 @@ fn checked_search<V: Owned + Key + Copy>(wants: Table<Want<V>>, cost: fn(V) -> C
 
 fn cheapest_rules<V: Owned + Key + Copy>(
   wants: Table<Want<V>>,
-  cost: fn(V) -> Cost,
+  price: fn(V) -> RulePrice,
 ) -> List<Rule<V>> {
   claim is_longest_first(result)
   claim every rival: Table<V> {
     if meets(wants, rival) {
-      is_as_cheap(result.map(rule => rule.value), rival.values(), cost)
+      total_price(result.map(rule => rule.value), price) <= total_price(rival.values(), price)
     }
   }
 
@@ -435,25 +462,18 @@ fn cheapest_rules<V: Owned + Key + Copy>(
     demands.push(palette.demand(rule.value))
   }
 
-  prices = palette.prices(cost)
+  prices = palette.prices(price)
   marks = tree.cheapest(wants.index, demands, prices)
   rules = marks.map(mark => Rule<V> { prefix: mark.prefix, value: palette.value(mark.value) })
 
   prove every rival: Table<V> {
     if meets(wants, rival) {
-      is_as_cheap(rules.map(rule => rule.value), rival.values(), cost)
+      total_price(rules.map(rule => rule.value), price) <= total_price(rival.values(), price)
     }
   } by {
     rival_marks(wants, palette, demands, rival)
     ids = marks.map(mark => mark.value)
-    lower_price_is_cheaper(
-      palette,
-      prices,
-      ids,
-      rules.map(rule => rule.value),
-      rival.values(),
-      cost,
-    )
+    ids_keep_prices(palette, prices, ids, rules.map(rule => rule.value), rival.values(), price)
   }
 
   rules

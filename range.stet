@@ -7,7 +7,8 @@ part range_bars, proofs/range_cheapest
 import ./clashes
 import ./fewest { Action, Cost, Want, is_acceptable, is_as_cheap, one_each, outcome_of }
 import ./search/line { Painting, Stroke }
-import ./search/palette { Demand, Palette, RulePrice, lower_price_is_cheaper, price_of }
+import ./search/palette { Demand, Palette, RulePrice, ids_keep_prices, total_price }
+import ./search/pricing { lower_price_is_cheaper, price_without_bars }
 import ./spans { Span, Winner }
 
 // Gives a value to the keys from `low` to `high`, inclusive.
@@ -369,7 +370,7 @@ pub fn minimize<V: Owned + Key + Copy>(
     }
   }
 
-  checked_search(wants, cost)
+  search_without_bars(wants, cost)
 }
 
 // The table gives every key an acceptable outcome.
@@ -418,11 +419,13 @@ pub fn shrink<V: Owned + Key + Copy>(table: Table<V>, cost: fn(V) -> Cost = one_
     value: :exactly(rule.value),
   })
 
-  checked_search(Table { rules, spans: table.spans }, cost)
+  search_without_bars(Table { rules, spans: table.spans }, cost)
 }
 
-// Nothing proves that the search puts its rules in the right places, so proved code checks that.
-fn checked_search<V: Owned + Key + Copy>(wants: Table<Want<V>>, cost: fn(V) -> Cost) -> Table<V> {
+fn search_without_bars<V: Owned + Key + Copy>(
+  wants: Table<Want<V>>,
+  cost: fn(V) -> Cost,
+) -> Table<V> {
   proved require can_be_met(wants)
   claim meets(wants, result)
   claim every at in 0..result.rules.size { result.decides_a_key(at) }
@@ -430,7 +433,31 @@ fn checked_search<V: Owned + Key + Copy>(wants: Table<Want<V>>, cost: fn(V) -> C
     if meets(wants, rival) { is_as_cheap(result.values(), rival.values(), cost) }
   }
 
-  table = Table.new(cheapest_rules(wants, cost)) catch _ { panic("the search reversed a range") }
+  table = checked_search(wants, value => price_without_bars(cost(value)))
+  prove every rival: Table<V> {
+    if meets(wants, rival) { is_as_cheap(table.values(), rival.values(), cost) }
+  } by {
+    lower_price_is_cheaper(table.values(), rival.values(), cost)
+  }
+
+  table
+}
+
+// Nothing proves that the search puts its rules in the right places, so proved code checks that.
+fn checked_search<V: Owned + Key + Copy>(
+  wants: Table<Want<V>>,
+  price: fn(V) -> RulePrice,
+) -> Table<V> {
+  proved require can_be_met(wants)
+  claim meets(wants, result)
+  claim every at in 0..result.rules.size { result.decides_a_key(at) }
+  claim every rival: Table<V> {
+    if meets(wants, rival) {
+      total_price(result.values(), price) <= total_price(rival.values(), price)
+    }
+  }
+
+  table = Table.new(cheapest_rules(wants, price)) catch _ { panic("the search reversed a range") }
   if not unmet(wants, table).is_empty() { panic("the search gave a key the wrong outcome") }
   if not table.unused_rules().is_empty() { panic("the search left a rule that decides no key") }
   table
@@ -441,16 +468,16 @@ data Piece { low: Int, high: Int, demand: Demand }
 
 fn cheapest_rules<V: Owned + Key + Copy>(
   wants: Table<Want<V>>,
-  cost: fn(V) -> Cost,
+  price: fn(V) -> RulePrice,
 ) -> List<Rule<V>> {
   claim every rival: Table<V> {
     if meets(wants, rival) {
-      is_as_cheap(result.map(rule => rule.value), rival.values(), cost)
+      total_price(result.map(rule => rule.value), price) <= total_price(rival.values(), price)
     }
   }
 
   (palette, pieces) = cut_into_pieces(wants)
-  prices = palette.prices(cost)
+  prices = palette.prices(price)
   demands = pieces.map(piece => piece.demand)
   strokes = line.cheapest(demands, prices)
   rules = strokes.map(stroke => Rule<V> {
@@ -461,19 +488,12 @@ fn cheapest_rules<V: Owned + Key + Copy>(
 
   prove every rival: Table<V> {
     if meets(wants, rival) {
-      is_as_cheap(rules.map(rule => rule.value), rival.values(), cost)
+      total_price(rules.map(rule => rule.value), price) <= total_price(rival.values(), price)
     }
   } by {
     rival_paints(wants, palette, pieces, rival)
     ids = strokes.map(stroke => stroke.value)
-    lower_price_is_cheaper(
-      palette,
-      prices,
-      ids,
-      rules.map(rule => rule.value),
-      rival.values(),
-      cost,
-    )
+    ids_keep_prices(palette, prices, ids, rules.map(rule => rule.value), rival.values(), price)
   }
 
   rules

@@ -1,12 +1,11 @@
 // Numbers the caller's values, so that the searches work on small integers whatever the values are.
 
-import ../fewest { Cost, Want, is_acceptable, is_as_cheap }
+import ../fewest { Want, is_acceptable }
 
 // A value's position in a Palette.
 pub type ValueId = Int
 
-// The cost of some rules in the high bits, and how many they are in the low bits. Among tables of
-// the same cost the shortest thus has the lowest price, which keeps out needless rules that cost 0.
+// What the searches make as low as they can. pricing.stet works it out from the caller's costs.
 pub type Price = i128
 
 // The price of one rule.
@@ -15,7 +14,9 @@ pub type RulePrice = Price where it > 0
 // A value that isn't in the palette is taken to be free, which can only favor a table that has it.
 pub spec fn price_of(prices: [RulePrice], value: ValueId) -> Int { prices.get(value) else 0 }
 
-const price_per_cost: Price = 1 << 48
+pub spec fn total_price<V: Owned>(values: [V], price: fn(V) -> RulePrice) -> Int {
+  values.sum(value => Int(price(value)))
+}
 
 // A Want, in terms of ids.
 pub data Demand { values: List<ValueId>, allows_no_match: Bool, allows_any_value: Bool = false }
@@ -45,17 +46,15 @@ pub fn Palette.value<V: Owned + Key + Copy>(self, id: ValueId) -> V {
 // A value's id, or -1 if it isn't in the palette.
 pub spec fn Palette.id_of(self, value: V) -> ValueId { @ids.get(value) else -1 }
 
-// Returns the price of a rule for each value. It calls `cost` once for each.
-pub fn Palette.prices(self, cost: fn(V) -> Cost) -> List<RulePrice> {
-  claim @has_prices(result, cost)
+// Returns the price of a rule for each value. It calls `price` once for each.
+pub fn Palette.prices(self, price: fn(V) -> RulePrice) -> List<RulePrice> {
+  claim @has_prices(result, price)
 
-  @ids.map((value, _) => RulePrice(Price(cost(value)) * price_per_cost + 1))
+  @ids.map((value, _) => price(value))
 }
 
-pub spec fn Palette.has_prices(self, prices: [RulePrice], cost: fn(V) -> Cost) -> Bool {
-  prices.size == @ids.size and every value, id in @ids {
-    price_of(prices, id) == Int(cost(value)) * price_per_cost + 1
-  }
+pub spec fn Palette.has_prices(self, prices: [RulePrice], price: fn(V) -> RulePrice) -> Bool {
+  prices.size == @ids.size and every value, id in @ids { price_of(prices, id) == price(value) }
 }
 
 // The demand allows every outcome that the want does. So a table that meets some wants meets their
@@ -112,43 +111,42 @@ fn Palette.id<V: Owned + Key + Copy>(edit self, value: V) -> ValueId {
   id
 }
 
-// Some values' prices add up to their cost and their count, or to less if some aren't in the
+// Some values' ids have the same total price as the values, or a lower one if some aren't in the
 // palette.
 proof fn price_of_values<V: Owned + Key>(
   palette: Palette<V>,
   prices: [RulePrice],
   values: [V],
-  cost: fn(V) -> Cost,
+  price: fn(V) -> RulePrice,
 ) {
-  require palette.has_prices(prices, cost)
+  require palette.has_prices(prices, price)
 
-  spec price = values.sum(value => price_of(prices, palette.id_of(value)))
-  spec in_full = values.sum(value => Int(cost(value))) * price_per_cost + values.size
-  claim price <= in_full
-  claim price == in_full or any value in values { palette.id_of(value) < 0 }
+  spec by_id = values.sum(value => price_of(prices, palette.id_of(value)))
+  claim by_id <= total_price(values, price)
+  claim by_id == total_price(values, price) or any value in values { palette.id_of(value) < 0 }
 
   decreases values.size
 
   if values.size > 0 {
-    price_of_values(palette, prices, values[..values.size - 1], cost)
+    price_of_values(palette, prices, values[..values.size - 1], price)
   }
 }
 
-// A price that's no higher means a lower cost, or the same cost and no more rules.
-pub proof fn lower_price_is_cheaper<V: Owned + Key>(
+// Ids that beat a rival's stand for values that beat the rival's.
+pub proof fn ids_keep_prices<V: Owned + Key>(
   palette: Palette<V>,
   prices: [RulePrice],
   ids: [ValueId],
   values: [V],
   rival: [V],
-  cost: fn(V) -> Cost,
+  price: fn(V) -> RulePrice,
 ) {
-  require palette.has_prices(prices, cost), rival.size <= price_per_cost
+  require palette.has_prices(prices, price)
   require ids == values.map(value => palette.id_of(value)), every id in ids { id >= 0 }
   require ids.sum(id => price_of(prices, id))
     <= rival.map(value => palette.id_of(value)).sum(id => price_of(prices, id))
-  claim is_as_cheap(values, rival, cost)
+  claim total_price(values, price) <= total_price(rival, price)
 
-  price_of_values(palette, prices, values, cost)
-  price_of_values(palette, prices, rival, cost)
+  price_of_values(palette, prices, values, price)
+  price_of_values(palette, prices, rival, price)
 }
