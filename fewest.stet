@@ -65,6 +65,27 @@ pub fn outcome_of<V: Owned + Copy>(action: Action<V>?) -> V? {
   if action is some(:gives(value)) { some(value) } else { none }
 }
 
+// The want that only this action's outcome meets.
+internal fn Action.as_want<V: Owned + Copy>(self) -> Want<V> {
+  match self {
+    :gives(value) => :exactly(value)
+    :bar => :no_match
+  }
+}
+
+// Restates a want for a search in which a bar is one more value, and does wherever no match would.
+internal fn allowing_bars<V: Owned + Copy + Equal>(want: Want<V>) -> Want<Action<V>> {
+  claim every action: Action<V>? { result.accepts(action) == want.accepts(outcome_of(action)) }
+
+  match want {
+    :exactly(value) => :exactly(:gives(value))
+    :one_of(values) => :one_of(values.map(value => Action<V>.gives(value)))
+    :no_match => :no_match_or([:bar])
+    :no_match_or(values) => :no_match_or(values.map(value => Action<V>.gives(value)) + [:bar])
+    :anything => :anything
+  }
+}
+
 // What one rule costs. A table costs the sum of its rules.
 pub type Cost = u32
 
@@ -89,4 +110,22 @@ pub fn Action.cost(self, bar_cost: Cost, cost: fn(V) -> Cost) -> Cost {
 // What the rules with these actions cost in all.
 pub spec fn total_cost<V: Owned>(actions: [Action<V>], bar_cost: Cost, cost: fn(V) -> Cost) -> Int {
   actions.sum(action => if action is :gives(value) { Int(cost(value)) } else { Int(bar_cost) })
+}
+
+// The claims about searches with bars cover the tables that have fewer rules than this. Cost, rules
+// and bars have to share the 128 bits of a price.
+pub const rival_limit = 1 << 32
+
+// Given the actions of two tables' rules, whether the first costs less, or else has fewer rules, or
+// else has no more bars.
+pub spec fn is_as_cheap_with_bars<V: Owned>(
+  actions: [Action<V>],
+  rival: [Action<V>],
+  bar_cost: Cost,
+  cost: fn(V) -> Cost,
+) -> Bool {
+  (total, rival_total) = (total_cost(actions, bar_cost, cost), total_cost(rival, bar_cost, cost))
+  if total != rival_total { return total < rival_total }
+  if actions.size != rival.size { return actions.size < rival.size }
+  actions.count(action => action is :bar) <= rival.count(action => action is :bar)
 }

@@ -8,7 +8,7 @@ import ./clashes
 import ./fewest { Action, Cost, Want, is_acceptable, is_as_cheap, one_each, outcome_of }
 import ./search/line { Painting, Stroke }
 import ./search/palette { Demand, Palette, RulePrice, ids_keep_prices, total_price }
-import ./search/pricing { lower_price_is_cheaper, price_without_bars }
+import ./search/pricing { lower_price_is_cheaper, price_with_bars, price_without_bars }
 import ./spans { Span, Winner }
 
 // Gives a value to the keys from `low` to `high`, inclusive.
@@ -66,6 +66,12 @@ fn Table.value_in<V: Owned + Copy>(self, span: Int) -> V? {
   }
 
   @rules[try @spans[span].label].value
+}
+
+// Returns the same ranges with other values.
+fn Table.map_values<V: Owned, W: Owned>(self, change: pure fn(V) -> W) -> Table<W> {
+  rules = @rules.map(rule => Rule<W> { low: rule.low, high: rule.high, value: change(rule.value) })
+  Table { rules, spans: @spans }
 }
 
 // Returns the same table without exceptions: the longest runs of keys that have one value, lowest
@@ -359,6 +365,17 @@ pub fn minimize<V: Owned + Key + Copy>(
   }
 
   check_wants(wants)
+  check_outcomes(wants)
+  search_without_bars(wants, cost)
+}
+
+// Refuses wants in which some key accepts no outcome at all.
+fn check_outcomes<V: Owned + Copy + Equal>(wants: Table<Want<V>>) fails Impossible {
+  claim succeeds == can_be_met(wants)
+  claim if fails Impossible(e) {
+    every outcome: V? { not is_acceptable(wants.outcome(e.key), outcome) }
+  }
+
   for at, span in wants.spans {
     invariant every key: Int {
       if at > 0 and key <= wants.spans[at - 1].high { has_an_outcome(wants.outcome(key)) }
@@ -369,8 +386,6 @@ pub fn minimize<V: Owned + Key + Copy>(
       fail Impossible { key: span.low }
     }
   }
-
-  search_without_bars(wants, cost)
 }
 
 // The table gives every key an acceptable outcome.
@@ -413,13 +428,7 @@ pub fn shrink<V: Owned + Key + Copy>(table: Table<V>, cost: fn(V) -> Cost = one_
     }
   }
 
-  rules = table.rules.map(rule => Rule<Want<V>> {
-    low: rule.low,
-    high: rule.high,
-    value: :exactly(rule.value),
-  })
-
-  search_without_bars(Table { rules, spans: table.spans }, cost)
+  search_without_bars(table.map_values(value => Want<V>.exactly(value)), cost)
 }
 
 fn search_without_bars<V: Owned + Key + Copy>(

@@ -131,8 +131,133 @@ pub fn violations_with_bars<V: Owned + Copy + Equal>(
   violations(wants, table.flattened())
 }
 
-// Returns the same ranges with other values.
-fn Table.map_values<V: Owned, W: Owned>(self, change: pure fn(V) -> W) -> Table<W> {
-  rules = @rules.map(rule => Rule<W> { low: rule.low, high: rule.high, value: change(rule.value) })
-  Table { rules, spans: @spans }
+// As `minimize`, but the table may have bars, each of which costs `bar_cost`. Of the shortest
+// tables that cost the least, it has the fewest bars. A gap between regions slows the search as
+// much as another region would.
+pub fn minimize_with_bars<V: Owned + Key + Copy>(
+  wants: Table<Want<V>>,
+  bar_cost: Cost,
+  cost: fn(V) -> Cost = one_each,
+) -> BarTable<V> fails Clash | Impossible {
+  claim succeeds == (not has_clash(wants.rules) and can_be_met(wants))
+  claim (fails Clash(_)) == has_clash(wants.rules)
+  claim if fails Clash(clash) { clash.is_in(wants.rules) }
+  claim if succeeds { result.is_best_for(wants, bar_cost, cost) }
+  claim if succeeds {
+    every key: Int { is_honored(wants, key, result.outcome(key)) }
+  }
+
+  claim if fails Impossible(e) {
+    every outcome: V? { not is_acceptable(wants.outcome(e.key), outcome) }
+  }
+
+  check_wants(wants)
+  check_outcomes(wants)
+  search_with_bars(wants, bar_cost, cost)
+}
+
+// The table gives every key an acceptable outcome.
+pub spec fn BarTable.meets<V: Owned + Equal>(self, wants: Table<Want<V>>) -> Bool {
+  every key: Int { is_acceptable(wants.outcome(key), @outcome(key)) }
+}
+
+// The table meets the wants, each of its rules decides a key, and no other table beats it.
+pub spec fn BarTable.is_best_for<V: Owned + Equal>(
+  self,
+  wants: Table<Want<V>>,
+  bar_cost: Cost,
+  cost: fn(V) -> Cost,
+) -> Bool {
+  @meets(wants)
+    and (every at in 0..@rules().size { @decides_a_key(at) })
+    and every rival: BarTable<V> {
+      if rival.meets(wants) and rival.rules().size < fewest.rival_limit {
+        fewest.is_as_cheap_with_bars(@values(), rival.values(), bar_cost, cost)
+      }
+    }
+}
+
+// Returns the cheapest table, with or without bars, that resolves every key as this one does.
+pub fn shrink_with_bars<V: Owned + Key + Copy>(
+  table: BarTable<V>,
+  bar_cost: Cost,
+  cost: fn(V) -> Cost = one_each,
+) -> BarTable<V> {
+  claim every key: Int { result.outcome(key) == table.outcome(key) }
+  claim every at in 0..result.rules().size { result.decides_a_key(at) }
+  claim every rival: BarTable<V> {
+    if rival.rules().size < fewest.rival_limit
+        and every key: Int { rival.outcome(key) == table.outcome(key) } {
+      fewest.is_as_cheap_with_bars(result.values(), rival.values(), bar_cost, cost)
+    }
+  }
+
+  search_with_bars(table.as_wants(), bar_cost, cost)
+}
+
+// Returns the cheapest table with no bars that resolves every key as this one does.
+pub fn shrink_without_bars<V: Owned + Key + Copy>(
+  table: BarTable<V>,
+  cost: fn(V) -> Cost = one_each,
+) -> Table<V> {
+  claim every key: Int { result.outcome(key) == table.outcome(key) }
+  claim every at in 0..result.rules.size { result.decides_a_key(at) }
+  claim every rival: Table<V> {
+    if every key: Int { rival.outcome(key) == table.outcome(key) } {
+      is_as_cheap(result.values(), rival.values(), cost)
+    }
+  }
+
+  search_without_bars(table.as_wants(), cost)
+}
+
+// Returns wants that only this table's outcomes meet.
+fn BarTable.as_wants<V: Owned + Copy + Equal>(self) -> Table<Want<V>> {
+  claim can_be_met(result)
+  claim every key: Int {
+    every outcome: V? {
+      is_acceptable(result.outcome(key), outcome) == (outcome == @outcome(key))
+    }
+  }
+
+  @actions.map_values(action => action.as_want())
+}
+
+fn search_with_bars<V: Owned + Key + Copy>(
+  wants: Table<Want<V>>,
+  bar_cost: Cost,
+  cost: fn(V) -> Cost,
+) -> BarTable<V> {
+  proved require can_be_met(wants)
+  claim result.is_best_for(wants, bar_cost, cost)
+
+  actions = checked_search(allowing_bars(wants), action => price_with_bars(action, bar_cost, cost))
+  table = BarTable { actions }
+  prove every rival: BarTable<V> {
+    if rival.meets(wants) and rival.rules().size < fewest.rival_limit {
+      fewest.is_as_cheap_with_bars(table.values(), rival.values(), bar_cost, cost)
+    }
+  } by {
+    pricing.lower_price_is_cheaper_with_bars(table.values(), rival.values(), bar_cost, cost)
+  }
+
+  table
+}
+
+// Restates wants with a bar as one more value. It may also go on the keys that they leave out.
+fn allowing_bars<V: Owned + Copy + Equal>(wants: Table<Want<V>>) -> Table<Want<Action<V>>> {
+  claim every key: Int {
+    result.outcome(key) is some(want) and every action: Action<V>? {
+      want.accepts(action) == is_acceptable(wants.outcome(key), outcome_of(action))
+    }
+  }
+
+  var rules = wants.rules.map(rule => Rule<Want<Action<V>>> {
+    low: rule.low,
+    high: rule.high,
+    value: fewest.allowing_bars(rule.value),
+  })
+
+  rules.push(otherwise(fewest.allowing_bars(Want<V>.no_match)))
+  Table.new(rules) catch _ { panic("the wants' ranges are in order") }
 }
