@@ -8,7 +8,7 @@ import ./fewest { Action, Cost, Want, is_acceptable, is_as_cheap, one_each, outc
 import ./key_space
 import ./prefix_index { Index }
 import ./search/palette { Demand, Palette, RulePrice, ids_keep_prices, total_price }
-import ./search/pricing { lower_price_is_cheaper, price_without_bars }
+import ./search/pricing { lower_price_is_cheaper, price_with_bars, price_without_bars }
 import ./search/tree { Marking }
 
 pub type KeySpace = key_space.KeySpace
@@ -89,6 +89,12 @@ pub fn Table.lookup<V: Owned + Copy>(self, key: Str) -> V? {
 
   if not @index.space.is_key(key) { return none }
   @rules[try @index.find(key)].value
+}
+
+// Returns the same prefixes with other values.
+fn Table.map_values<V: Owned, W: Owned>(self, change: pure fn(V) -> W) -> Table<W> {
+  rules = @rules.map(rule => Rule<W> { prefix: rule.prefix, value: change(rule.value) })
+  Table { rules, index: @index }
 }
 
 // Adds up what the rules cost.
@@ -344,9 +350,7 @@ pub fn shrink<V: Owned + Key + Copy>(table: Table<V>, cost: fn(V) -> Cost = one_
     }
   }
 
-  rules =
-    table.rules.map(rule => Rule<Want<V>> { prefix: rule.prefix, value: :exactly(rule.value) })
-  wants = Table { rules, index: table.index }
+  wants = table.map_values(value => Want<V>.exactly(value))
   proof nothing_is_missed(wants)
   search_without_bars(wants, cost)
 }

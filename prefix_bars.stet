@@ -139,8 +139,160 @@ fn with_outcomes<A: Owned, B: Owned, L: Owned, R: Owned>(
   }
 }
 
-// Returns the same prefixes with other values.
-fn Table.map_values<V: Owned, W: Owned>(self, change: pure fn(V) -> W) -> Table<W> {
-  rules = @rules.map(rule => Rule<W> { prefix: rule.prefix, value: change(rule.value) })
-  Table { rules, index: @index }
+// As `minimize`, but the table may have bars, each of which costs `bar_cost`. Of the shortest
+// tables that cost the least, it has the fewest bars.
+pub fn minimize_with_bars<V: Owned + Key + Copy>(
+  wants: Table<Want<V>>,
+  bar_cost: Cost,
+  cost: fn(V) -> Cost = one_each,
+) -> BarTable<V> fails Impossible {
+  claim succeeds == can_be_met_with_bars(wants)
+  claim if succeeds {
+    result.is_best_for(wants, bar_cost, cost) and is_longest_first(result.rules())
+  }
+
+  claim if fails Impossible(why) {
+    why is :no_outcome(key) and every outcome: V? { not is_acceptable(wants.outcome(key), outcome) }
+  }
+
+  for at, rule in wants.rules {
+    if rule.value is :one_of([]) and wants.index.own_key(at) is some(key) { fail :no_outcome(key) }
+  }
+
+  search_with_bars(wants, bar_cost, cost)
+}
+
+// A bar can go under any rule, so it's enough that each key accepts some outcome.
+pub spec fn can_be_met_with_bars<V: Owned + Equal>(wants: Table<Want<V>>) -> Bool {
+  every key: Text {
+    if wants.outcome(key) is some(want) { want.accepts(none) or want.accepts_some_value() }
+  }
+}
+
+// The table has the same keys as the wants, and gives each an acceptable outcome.
+pub spec fn BarTable.meets<V: Owned + Equal>(self, wants: Table<Want<V>>) -> Bool {
+  @space() == wants.space() and every key: Text { is_acceptable(wants.outcome(key), @outcome(key)) }
+}
+
+// The table meets the wants, each of its rules decides a key, and no other table beats it.
+pub spec fn BarTable.is_best_for<V: Owned + Equal>(
+  self,
+  wants: Table<Want<V>>,
+  bar_cost: Cost,
+  cost: fn(V) -> Cost,
+) -> Bool {
+  @meets(wants)
+    and (every at in 0..@rules().size { @decides_a_key(at) })
+    and every rival: BarTable<V> {
+      if rival.meets(wants) and rival.rules().size < fewest.rival_limit {
+        fewest.is_as_cheap_with_bars(@values(), rival.values(), bar_cost, cost)
+      }
+    }
+}
+
+// Returns the cheapest table, with or without bars, that resolves every key as this one does.
+pub fn shrink_with_bars<V: Owned + Key + Copy>(
+  table: BarTable<V>,
+  bar_cost: Cost,
+  cost: fn(V) -> Cost = one_each,
+) -> BarTable<V> {
+  claim result.space() == table.space() and is_longest_first(result.rules())
+  claim every key: Text { result.outcome(key) == table.outcome(key) }
+  claim every at in 0..result.rules().size { result.decides_a_key(at) }
+  claim every rival: BarTable<V> {
+    if rival.space() == table.space()
+        and rival.rules().size < fewest.rival_limit
+        and every key: Text { rival.outcome(key) == table.outcome(key) } {
+      fewest.is_as_cheap_with_bars(result.values(), rival.values(), bar_cost, cost)
+    }
+  }
+
+  search_with_bars(table.as_wants(), bar_cost, cost)
+}
+
+// Returns the cheapest table with no bars that resolves every key as this one does. With text or
+// paths there's none if a barred key is under one that has a value, and the `:hole` names the two.
+pub fn shrink_without_bars<V: Owned + Key + Copy>(
+  table: BarTable<V>,
+  cost: fn(V) -> Cost = one_each,
+) -> Table<V> fails Impossible {
+  claim if succeeds { table.is_like(result) and is_longest_first(result.rules) }
+  claim if succeeds {
+    every at in 0..result.rules.size { result.decides_a_key(at) }
+  }
+
+  claim if succeeds {
+    every rival: Table<V> {
+      if table.is_like(rival) { is_as_cheap(result.values(), rival.values(), cost) }
+    }
+  }
+
+  claim if fails Impossible(why) {
+    why is :hole(outer, inner) and every rival: Table<V> {
+      if rival.space() == table.space() {
+        rival.outcome(outer) != table.outcome(outer) or rival.outcome(inner) != table.outcome(inner)
+      }
+    }
+  }
+
+  minimize(table.as_wants(), cost)
+}
+
+// A table with no bars has the same keys as this one, and resolves them the same way.
+pub spec fn BarTable.is_like<V: Owned + Equal>(self, other: Table<V>) -> Bool {
+  other.space() == @space() and every key: Text { other.outcome(key) == @outcome(key) }
+}
+
+// Returns wants that only this table's outcomes meet.
+fn BarTable.as_wants<V: Owned + Copy + Equal>(self) -> Table<Want<V>> {
+  claim result.space() == @space() and can_be_met_with_bars(result)
+  claim every key: Text {
+    every outcome: V? {
+      is_acceptable(result.outcome(key), outcome) == (outcome == @outcome(key))
+    }
+  }
+
+  @actions.map_values(action => action.as_want())
+}
+
+fn search_with_bars<V: Owned + Key + Copy>(
+  wants: Table<Want<V>>,
+  bar_cost: Cost,
+  cost: fn(V) -> Cost,
+) -> BarTable<V> {
+  proved require can_be_met_with_bars(wants)
+  claim result.is_best_for(wants, bar_cost, cost) and is_longest_first(result.rules())
+
+  actions = checked_search(allowing_bars(wants), action => price_with_bars(action, bar_cost, cost))
+  table = BarTable { actions }
+  prove every rival: BarTable<V> {
+    if rival.meets(wants) and rival.rules().size < fewest.rival_limit {
+      fewest.is_as_cheap_with_bars(table.values(), rival.values(), bar_cost, cost)
+    }
+  } by {
+    pricing.lower_price_is_cheaper_with_bars(table.values(), rival.values(), bar_cost, cost)
+  }
+
+  table
+}
+
+// Restates wants with a bar as one more value. It may also go on the keys that they leave out.
+fn allowing_bars<V: Owned + Copy + Equal>(wants: Table<Want<V>>) -> Table<Want<Action<V>>> {
+  claim result.space() == wants.space()
+  claim every key: Text {
+    if wants.space().has_key(key) {
+      result.outcome(key) is some(want) and every action: Action<V>? {
+        want.accepts(action) == is_acceptable(wants.outcome(key), outcome_of(action))
+      }
+    }
+  }
+
+  var rules = wants.rules.map(rule => Rule<Want<Action<V>>> {
+    prefix: rule.prefix,
+    value: fewest.allowing_bars(rule.value),
+  })
+
+  // If the wants list the empty prefix too, the index goes by theirs, which comes first.
+  rules.push(Rule { prefix: "", value: fewest.allowing_bars(Want<V>.no_match) })
+  Table { index: Index.new(wants.space(), rules.map(rule => rule.prefix)), rules }
 }

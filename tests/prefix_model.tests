@@ -45,6 +45,23 @@ pub fn World.keys(self) -> List<Text> {
   }
 }
 
+// For each prefix and key, those that are directly under it.
+pub fn World.children(self) -> Map<Text, List<Text>> {
+  texts = Set.of(@prefixes() + @keys())
+  var children = Map.of(texts.keys(), text => (text, List<Text>()))
+  for text in texts {
+    for size in reverse 0..text.size {
+      above = text.slice(0, size) else continue
+      if @is_under(text, above) {
+        children[above].push(text)
+        break
+      }
+    }
+  }
+
+  children
+}
+
 // Up to `max_count` different prefixes, in any order. Short ones are likelier, so that they nest.
 pub fn World.random_prefixes(self, edit rng: Rng, max_count: Int) -> List<Text> {
   var prefixes = List<Text>()

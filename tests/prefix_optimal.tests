@@ -15,20 +15,8 @@ type Exhaustive {
 }
 
 fn Exhaustive.new(world: World, wants: [Rule<Want<Int>>], costs: [Cost]) -> Exhaustive {
-  texts = Set.of(world.prefixes() + world.keys())
-  var children = Map.of(texts.keys(), text => (text, List<Text>()))
-  for text in texts {
-    for size in reverse 0..text.size {
-      above = text.slice(0, size) else continue
-      if world.is_under(text, above) {
-        children[above].push(text)
-        break
-      }
-    }
-  }
-
   Exhaustive {
-    children,
+    children: world.children(),
     wants: Map.of(world.keys(), key => (key, world.resolve(wants, key))),
     costs,
   }
