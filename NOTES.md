@@ -1,7 +1,7 @@
 # Notes
 
 ## Open questions
-None.
+- When the fewest bars and speed pull apart, which wins? I kept the fewest bars. To find them, the range search treats a bar as slightly dearer than a rule of the same cost. Where the same few ranges repeat between gaps, that's far slower than a value of just the bar's cost in each gap would be. README.md has the times.
 
 ## Rules that must always hold
 1. With or without bars, every key that I care about gets an outcome that I said was acceptable.

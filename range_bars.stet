@@ -231,7 +231,11 @@ fn search_with_bars<V: Owned + Key + Copy>(
   proved require can_be_met(wants)
   claim result.is_best_for(wants, bar_cost, cost)
 
-  actions = checked_search(allowing_bars(wants), action => price_with_bars(action, bar_cost, cost))
+  actions = checked_search(
+    allowing_bars(wants),
+    action => price_with_bars(action, bar_cost, cost),
+    may_fold: true,
+  )
   table = BarTable { actions }
   prove every rival: BarTable<V> {
     if rival.meets(wants) and rival.rules().size < fewest.rival_limit {

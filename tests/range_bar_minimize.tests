@@ -1,4 +1,5 @@
 import random
+import tasks
 import ../fewest { Action, Cost, Want }
 import ../range { BarTable, Clash, Impossible, Rule, Table }
 import ./random_wants { BarScore, all_actions, allows, plus_with_bars, score_with_bars }
@@ -184,4 +185,25 @@ test "no table is better on longer rows" (seed: u32) {
     List.filled_by(rng.between(7, 24), _ => random_wants.random_want(edit rng, value_count, 0.3))
   var plain = Recurrence { wants, costs }
   expect score_of_minimized(wants, costs) == plain.best(0, wants.size, none)
+}
+
+test "ranges with gaps between them take little memory when a bar costs what a rule does" {
+  value_count = each(1, 20)
+  var rng = random.new(1)
+  wants = Table.new(List.filled_by(2000, at => {
+    rule(at * 10, at * 10 + 4, Want.exactly(rng.below(value_count)))
+  }))
+
+  rules = tasks.isolated(tasks.Limits { memory: 4 << 20 }, () => {
+    copy range.minimize_with_bars(wants, 1).rules()
+  })
+
+  expect rules.size == 2000 and rules.all(each => each.value != :bar)
+}
+
+test "exceptions inside exceptions are folded away, and still come first" {
+  inner = [exactly(10, 19, "a"), exactly(20, 29, "b"), exactly(30, 39, "a")]
+  outer = [exactly(0, 0, "c"), exactly(1, 1, "d"), exactly(48, 48, "d"), exactly(49, 49, "c")]
+  expect minimized(inner[..] + outer, 1)
+    == [gives(20, 29, "b"), gives(10, 39, "a"), bar(2, 47), gives(1, 48, "d"), gives(0, 49, "c")]
 }
