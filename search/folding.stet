@@ -8,6 +8,8 @@
 // links. To break ties a bar is always a little dearer than a value of the same cost, so without
 // this, ranges with gaps between them would take cubic time.
 
+part proofs/folding_floor
+
 import ./line { Painting, Stroke }
 import ./palette { Demand, RulePrice, ValueId, price_of }
 
@@ -24,35 +26,84 @@ pub fn cheapest(demands: [Demand], prices: [RulePrice]) -> List<Stroke> {
     }
   }
 
+  needed = needed_values(demands)
   var row = List<Demand>(), blocks = List<Block>(), strokes = List<Stroke>()
   for piece, demand in demands {
+    invariant every each in row { each.has_no_repeats() }
+    invariant lists_needed(needed, row)
+    invariant is_folded(demands, row + demands[piece..], prices, price_of_all(strokes, prices))
+
+    spec before = row + demands[piece..]
     if row.size >= 2
         and row[row.size - 2] == demand
-        and exception_value(demand, row[row.size - 1], prices) is some(value) {
+        and exception_value(demand, row[row.size - 1], needed, prices) is some(value) {
       row.truncate(row.size - 1)
+      spec after = row + demands[piece + 1..]
+      proof one_fold(before, after, prices, row.size, price_of(prices, value))
+      proof folds_add_up(
+        demands,
+        before,
+        after,
+        prices,
+        price_of_all(strokes, prices),
+        price_of(prices, value),
+      )
       inner = blocks.pop() else panic("each piece of the row has a block")
       strokes.push(Stroke { first: inner.first, last: inner.last, value })
       blocks[blocks.size - 1].last = piece
     } else {
       row.push(demand)
+      prove row + demands[piece + 1..] == before
       blocks.push(Block { first: piece, last: piece })
     }
   }
 
-  strokes.append(line.cheapest(row, prices).map(stroke => Stroke {
+  searched = line.cheapest(row, prices)
+  prove row + demands[demands.size..] == row
+  spec floor = price_of_all(searched, prices) + price_of_all(strokes, prices)
+  prove every rival: Painting {
+    if rival.meets(demands) { floor <= total(rival, prices) }
+  }
+
+  strokes.append(searched.map(stroke => Stroke {
     ..stroke,
     first: blocks[stroke.first].first,
     last: blocks[stroke.last].last,
   }))
 
+  prove price_of_all(strokes, prices) == floor
   strokes.sort_by_int(stroke => stroke.last)
+  prove price_of_all(strokes, prices) == floor
   strokes
 }
 
+// Returns the values that some piece accepts where it wouldn't accept no match. A bar isn't one.
+fn needed_values(demands: [Demand]) -> Set<ValueId> {
+  claim lists_needed(result, demands)
+
+  var needed = Set<ValueId>()
+  for demand in demands {
+    if not demand.allows_no_match { needed.extend(demand.values) }
+  }
+
+  needed
+}
+
 // Returns the value for a piece, if it can be made an exception to the `outer` on both its sides.
-fn exception_value(outer: Demand, inner: Demand, prices: [RulePrice]) -> ValueId? {
+fn exception_value(
+  outer: Demand,
+  inner: Demand,
+  needed: Set<ValueId>,
+  prices: [RulePrice],
+) -> ValueId? {
+  claim if result is some(value) { can_fold(outer, inner, prices, price_of(prices, value)) }
+  claim if result is not none and outer.allows_no_match { not needed.has(outer.values[0]) }
+
   [blanket] = outer.values else return none
-  if inner.values.has(blanket) or (inner.allows_no_match and outer.allows_no_match) { return none }
+  if inner.values.has(blanket) { return none }
+
+  // The best table might leave just one side unmatched, unless no match is as good everywhere.
+  if outer.allows_no_match and (inner.allows_no_match or needed.has(blanket)) { return none }
 
   value = try inner.values.min_by(each => prices[each])
   if prices[value] <= prices[blanket] { value } else { none }
