@@ -111,6 +111,7 @@ pub fn to_ranges<V: Owned + Copy>(table: prefix.Table<V>) -> range.Table<V> fail
 pub fn to_ranges_with_bars<V: Owned + Copy>(table: prefix.BarTable<V>) -> range.BarTable<V>
     fails ConvertError {
   claim succeeds == has_numbers(table.space())
+  claim if succeeds { agree(table.actions, result.actions) }
   claim if succeeds and table.space() is :codes(codes) {
     every code: List<u8> {
       every number: Int {

@@ -2,7 +2,7 @@
 
 pub module
 
-part prefix_bars, proofs/prefix_cheapest, proofs/prefix_possible
+part prefix_bars, proofs/prefix_cheapest, proofs/prefix_possible, proofs/prefix_restated
 
 import ./fewest { Action, Cost, Want, is_acceptable, is_as_cheap, one_each, outcome_of }
 import ./key_space

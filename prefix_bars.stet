@@ -26,6 +26,7 @@ pub fn BarTable.new<V: Owned + Equal>(
 pub fn BarTable.of<V: Owned + Copy>(table: Table<V>) -> BarTable<V> {
   claim result.space() == table.space()
   claim every key: Text { identical(result.outcome(key), table.outcome(key)) }
+  claim identical(result.values(), table.values().map(value => Action<V>.gives(value)))
 
   BarTable { actions: table.map_values(value => Action<V>.gives(value)) }
 }
@@ -263,13 +264,17 @@ fn search_with_bars<V: Owned + Key + Copy>(
   proved require can_be_met_with_bars(wants)
   claim result.is_best_for(wants, bar_cost, cost) and is_longest_first(result.rules())
 
-  actions = checked_search(allowing_bars(wants), action => price_with_bars(action, bar_cost, cost))
+  restated = allowing_bars(wants)
+  proof bars_fill_holes(wants, restated)
+  actions = checked_search(restated, action => price_with_bars(action, bar_cost, cost))
   table = BarTable { actions }
+  proof meets_restated(wants, restated, table)
   prove every rival: BarTable<V> {
     if rival.meets(wants) and rival.rules().size < fewest.rival_limit {
       fewest.is_as_cheap_with_bars(table.values(), rival.values(), bar_cost, cost)
     }
   } by {
+    meets_restated(wants, restated, rival)
     pricing.lower_price_is_cheaper_with_bars(table.values(), rival.values(), bar_cost, cost)
   }
 
@@ -278,14 +283,7 @@ fn search_with_bars<V: Owned + Key + Copy>(
 
 // Restates wants with a bar as one more value. It may also go on the keys that they leave out.
 fn allowing_bars<V: Owned + Copy + Equal>(wants: Table<Want<V>>) -> Table<Want<Action<V>>> {
-  claim result.space() == wants.space()
-  claim every key: Text {
-    if wants.space().has_key(key) {
-      result.outcome(key) is some(want) and every action: Action<V>? {
-        want.accepts(action) == is_acceptable(wants.outcome(key), outcome_of(action))
-      }
-    }
-  }
+  claim is_restated(wants, result)
 
   var rules = wants.rules.map(rule => Rule<Want<Action<V>>> {
     prefix: rule.prefix,

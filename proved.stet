@@ -1,9 +1,9 @@
 // This file is only here for its proofs, and the package's users can't import it. A function that
-// takes a closure is proved for the closures that it's given, so the first four give any costs at
-// all.
+// takes a closure is proved for the closures that it's given, so those that take `Costs` give any
+// costs at all.
 
 import ./convert
-import ./fewest { Cost, Want, is_acceptable }
+import ./fewest { Action, Cost, Want, is_acceptable, rival_limit }
 import ./prefix
 import ./range
 
@@ -51,6 +51,114 @@ pub fn shrink_prefixes(table: prefix.Table<Int>, costs: Costs) -> prefix.Table<I
 
 spec fn total(values: [Int], costs: Costs) -> Int {
   values.sum(value => Int(costs.get(value) else 0))
+}
+
+// With bars, no key that must have no match gets one, and no table costs less.
+pub fn minimize_ranges_with_bars(
+  wants: range.Table<Want<Int>>,
+  bar_cost: Cost,
+  costs: Costs,
+) -> range.BarTable<Int> fails range.Clash | range.Impossible {
+  claim if succeeds {
+    every key: Int {
+      if wants.outcome(key) is none | some(:no_match) { result.outcome(key) is none }
+    }
+  }
+
+  claim if succeeds {
+    every rival: range.BarTable<Int> {
+      if rival.meets(wants) and rival.rules().size < rival_limit {
+        total_with_bars(result.values(), bar_cost, costs)
+          <= total_with_bars(rival.values(), bar_cost, costs)
+      }
+    }
+  }
+
+  range.minimize_with_bars(wants, bar_cost, value => costs.get(value) else 0)
+}
+
+pub fn minimize_prefixes_with_bars(
+  wants: prefix.Table<Want<Int>>,
+  bar_cost: Cost,
+  costs: Costs,
+) -> prefix.BarTable<Int> fails prefix.Impossible {
+  claim if succeeds {
+    every key: Text {
+      if wants.outcome(key) is none | some(:no_match) { result.outcome(key) is none }
+    }
+  }
+
+  claim if succeeds {
+    every rival: prefix.BarTable<Int> {
+      if rival.meets(wants) and rival.rules().size < rival_limit {
+        total_with_bars(result.values(), bar_cost, costs)
+          <= total_with_bars(rival.values(), bar_cost, costs)
+      }
+    }
+  }
+
+  prefix.minimize_with_bars(wants, bar_cost, value => costs.get(value) else 0)
+}
+
+// Allowing bars never makes a table dearer than it was without them.
+pub fn shrink_ranges_with_bars(
+  table: range.Table<Int>,
+  bar_cost: Cost,
+  costs: Costs,
+) -> range.BarTable<Int> {
+  claim if table.rules.size < rival_limit {
+    total_with_bars(result.values(), bar_cost, costs) <= total(table.values(), costs)
+  }
+
+  given = range.BarTable.of(table)
+  prove total_with_bars(given.values(), bar_cost, costs) == total(table.values(), costs)
+  range.shrink_with_bars(given, bar_cost, value => costs.get(value) else 0)
+}
+
+pub fn shrink_prefixes_with_bars(
+  table: prefix.Table<Int>,
+  bar_cost: Cost,
+  costs: Costs,
+) -> prefix.BarTable<Int> {
+  claim if table.rules.size < rival_limit {
+    total_with_bars(result.values(), bar_cost, costs) <= total(table.values(), costs)
+  }
+
+  given = prefix.BarTable.of(table)
+  prove total_with_bars(given.values(), bar_cost, costs) == total(table.values(), costs)
+  prefix.shrink_with_bars(given, bar_cost, value => costs.get(value) else 0)
+}
+
+// Taking the bars out of a table never lets in a key that was barred.
+pub fn shrink_ranges_without_bars(table: range.BarTable<Int>, costs: Costs) -> range.Table<Int> {
+  claim every key: Int {
+    if table.decider(key) is some(at) and table.rules()[at].value is :bar {
+      result.outcome(key) is none
+    }
+  }
+
+  range.shrink_without_bars(table, value => costs.get(value) else 0)
+}
+
+pub fn shrink_prefixes_without_bars(table: prefix.BarTable<Int>, costs: Costs) -> prefix.Table<Int>
+    fails prefix.Impossible {
+  claim if succeeds {
+    every key: Text {
+      if table.decider(key) is some(at) and table.rules()[at].value is :bar {
+        result.outcome(key) is none
+      }
+    }
+  }
+
+  prefix.shrink_without_bars(table, value => costs.get(value) else 0)
+}
+
+spec fn total_with_bars(actions: [Action<Int>], bar_cost: Cost, costs: Costs) -> Int {
+  actions.sum(action => if action is :gives(value) {
+    Int(costs.get(value) else 0)
+  } else {
+    Int(bar_cost)
+  })
 }
 
 // Wants that are minimized in the other style are still met, and nothing past the codes is matched.

@@ -2,7 +2,7 @@
 
 pub module
 
-part range_bars, proofs/range_cheapest
+part range_bars, proofs/range_cheapest, proofs/range_restated
 
 import ./clashes
 import ./fewest { Action, Cost, Want, is_acceptable, is_as_cheap, one_each, outcome_of }

@@ -15,6 +15,7 @@ pub fn BarTable.new(take rules: List<Rule<Action<V>>>) -> BarTable<V> fails Back
 // Returns the same rules as a BarTable, to be compared with one or shrunk with bars.
 pub fn BarTable.of<V: Owned + Copy>(table: Table<V>) -> BarTable<V> {
   claim every key: Int { identical(result.outcome(key), table.outcome(key)) }
+  claim identical(result.values(), table.values().map(value => Action<V>.gives(value)))
 
   BarTable { actions: table.map_values(value => Action<V>.gives(value)) }
 }
@@ -39,7 +40,20 @@ pub fn BarTable.lookup<V: Owned + Copy>(self, key: Int) -> V? {
 // Returns the same table without exceptions or bars: the longest runs of keys that have one value,
 // lowest first.
 pub fn BarTable.runs<V: Owned + Copy + Equal>(self) -> List<Rule<V>> {
-  claim @flattened().has_runs(result, Int.max_value())
+  claim every run in result {
+    run.low <= run.high and every key: Int {
+      if run.low <= key <= run.high { @outcome(key) == run.value }
+    }
+  }
+
+  claim every key: Int {
+    @outcome(key) is none or any run in result { run.low <= key <= run.high }
+  }
+
+  claim every at in 1..result.size {
+    result[at - 1].high < result[at].low
+      and (result[at - 1].high + 1 < result[at].low or result[at - 1].value != result[at].value)
+  }
 
   @flattened().runs()
 }
@@ -50,12 +64,24 @@ internal fn BarTable.flattened<V: Owned + Copy>(self) -> Table<V> {
 
   var rules = List<Rule<V>>()
   for at, span in @actions.spans {
+    invariant every rule in rules {
+      rule.low <= rule.high and every key: Int {
+        if rule.low <= key <= rule.high { identical(@outcome(key), some(rule.value)) }
+      }
+    }
+
+    invariant every key: Int {
+      if at > 0 and key <= @actions.spans[at - 1].high and @outcome(key) is not none {
+        any rule in rules { rule.low <= key <= rule.high }
+      }
+    }
+
     if @actions.value_in(at) is some(:gives(value)) {
       rules.push(Rule { low: span.low, high: span.high, value })
     }
   }
 
-  Table.new(rules) catch _ { panic("a span has a key") }
+  Table.new(rules) catch _ { panic("a span never ends before it starts") }
 }
 
 // Adds up what the rules cost, with each bar at `bar_cost`.
@@ -231,17 +257,17 @@ fn search_with_bars<V: Owned + Key + Copy>(
   proved require can_be_met(wants)
   claim result.is_best_for(wants, bar_cost, cost)
 
-  actions = checked_search(
-    allowing_bars(wants),
-    action => price_with_bars(action, bar_cost, cost),
-    may_fold: true,
-  )
+  restated = allowing_bars(wants)
+  actions =
+    checked_search(restated, action => price_with_bars(action, bar_cost, cost), may_fold: true)
   table = BarTable { actions }
+  proof meets_restated(wants, restated, table)
   prove every rival: BarTable<V> {
     if rival.meets(wants) and rival.rules().size < fewest.rival_limit {
       fewest.is_as_cheap_with_bars(table.values(), rival.values(), bar_cost, cost)
     }
   } by {
+    meets_restated(wants, restated, rival)
     pricing.lower_price_is_cheaper_with_bars(table.values(), rival.values(), bar_cost, cost)
   }
 
@@ -250,11 +276,7 @@ fn search_with_bars<V: Owned + Key + Copy>(
 
 // Restates wants with a bar as one more value. It may also go on the keys that they leave out.
 fn allowing_bars<V: Owned + Copy + Equal>(wants: Table<Want<V>>) -> Table<Want<Action<V>>> {
-  claim every key: Int {
-    result.outcome(key) is some(want) and every action: Action<V>? {
-      want.accepts(action) == is_acceptable(wants.outcome(key), outcome_of(action))
-    }
-  }
+  claim is_restated(wants, result)
 
   var rules = wants.rules.map(rule => Rule<Want<Action<V>>> {
     low: rule.low,

@@ -37,13 +37,35 @@ pub fn plan(wants: range.Table<Want<Text>>) -> range.Table<Text> {
   range.minimize(wants)
 }
 
+pub fn owners(wants: prefix.Table<Want<Text>>) -> prefix.BarTable<Text> {
+  claim if succeeds { result.meets(wants) }
+
+  prefix.minimize_with_bars(wants, 1)
+}
+
+pub fn barred_zone(zones: range.BarTable<Int>, key: Int, costs: [u32]) -> Int? {
+  claim result == zones.outcome(key)
+
+  range.shrink_with_bars(zones, 1, value => costs[value]).lookup(key)
+}
+
 fn main() {
   routes = prefix.Table.new(:text, [prefix.Rule<Int> { prefix: "a", value: 1 }])
   zones = range.Table.new([range.Rule<Int> { low: 1, high: 2, value: 1 }])
   planned = plan(range.Table.new([range.otherwise(Want<Text>.exactly("road"))])).lookup(3) else ""
   Console.print("{route(routes, "ab") else 0} {zone(zones, 2, [5, 7]) else 0} {planned}")
+
+  owned = owners(prefix.Table<Want<Text>>.new(:paths('/'), [
+    prefix.Rule { prefix: "src", value: :exactly("core") },
+    prefix.Rule { prefix: "src/vendor", value: :no_match },
+  ]))
+
+  is_refused = { prefix.shrink_without_bars(owned).rules.is_empty() } catch _ { true }
+  zone_two = barred_zone(range.BarTable.of(zones), 2, [5, 7]) else 0
+  Console.print("{owned.lookup("src/vendor/x") else "nobody"} {is_refused} {zone_two}")
 }
 PROGRAM
 
 stet prove --thorough
-test "$(stet run src/main.stet)" = "1 1 road"
+test "$(stet run src/main.stet)" = "1 1 road
+nobody true 1"
