@@ -32,6 +32,47 @@ fn main() {
   minimize_under_choice(edit rng, "routes under a choice", bits)
   minimize_under_choice(edit rng, "texts under a choice", :text)
   minimize_under_choice(edit rng, "paths under a choice", :paths('0'))
+  bar_subnets(edit rng, bits, 1_000_000)
+  bar_gaps(edit rng, "separate ranges with bars", 20_000, 1, 1.0)
+  bar_gaps(edit rng, "random ranges with bars", 5_000, 20, 0.3)
+}
+
+// Allows 1,000 networks, and blocks subnets of them until there are `count` routes.
+fn bar_subnets(edit rng: Rng, space: KeySpace, count: Size) {
+  var routes = Map<Text, Want<Int>>()
+  while routes.size < 1000 {
+    routes[spell(edit rng, ["0", "1"], 10)] = :exactly(rng.below(500))
+  }
+
+  while routes.size < count {
+    routes[routes.key_at(rng.below(1000)) + spell(edit rng, ["0", "1"], 14)] = :no_match
+  }
+
+  rules = routes.map((region, value) => prefix.Rule<Want<Int>> { prefix: region, value })
+  start = Clock.monotonic()
+  wants = prefix.Table.new(space, rules)
+  table = prefix.minimize_with_bars(wants, 1)
+  report("blocked subnets", count, table.rules().size, start)
+  if table.rules().size > count or not prefix.violations_with_bars(wants, table).is_empty() {
+    fail NotShrunk { name: "blocked subnets" }
+  }
+}
+
+// Minimizes ranges that each have a gap after them with some chance. That takes about a second at
+// most, and without folding the separate ones would take hours.
+fn bar_gaps(edit rng: Rng, name: Str, count: Size, value_count: Size, gaps: F64) {
+  wants = range.Table.new(List.filled_by(count, at => {
+    want(at * 10, at * 10 + if rng.chance(gaps) { 4 } else { 9 }, rng.below(value_count))
+  }))
+
+  start = Clock.monotonic()
+  table =
+    tasks.isolated(tasks.Limits { cpu: :total(30s) }, () => range.minimize_with_bars(wants, 1))
+  report(name, count, table.rules().size, start)
+  if table.rules().size > range.minimize(wants).rules.size
+      or not range.violations_with_bars(wants, table).is_empty() {
+    fail NotShrunk { name }
+  }
 }
 
 fn check_long_wants(edit rng: Rng, count: Size) {
