@@ -1,7 +1,8 @@
 # Notes
 
 ## Open questions
-- When the fewest bars and speed pull apart, which wins? I kept the fewest bars. To find them, the range search treats a bar as slightly dearer than a rule of the same cost. Where the same few ranges repeat between gaps, that's far slower than a value of just the bar's cost in each gap would be. README.md has the times.
+- When the fewest bars and speed pull apart, which wins? I kept the fewest bars. To find them, the range search treats a bar as slightly dearer than a rule of the same cost. On random rows that takes up to three times what a value of just the bar's cost in each gap would, and where the same few ranges repeat between gaps, 100 times or more. README.md has the times.
+- Is it all right that very cheap bars can more than double the time for a million routes? I kept the cheapest table, which can then have ten times as many rules.
 
 ## Rules that must always hold
 1. With or without bars, every key that I care about gets an outcome that I said was acceptable.

@@ -1,5 +1,5 @@
 # fewest
-A Stet package that finds the cheapest table of prefix or range rules that gives every key an acceptable value, using broad rules with narrower exceptions on top. It can also compare any two tables.
+A Stet package that finds the cheapest table of prefix or range rules that gives every key an acceptable value, using broad rules with narrower exceptions on top. If you allow it, a rule can also say "no match": see "Bars". It can compare any two tables too.
 
 Add it to your project with `stet add PATH/TO/THIS/FOLDER local/fewest`.
 
@@ -85,14 +85,61 @@ Both modules have these.
 | `table.rules`, `table.cost(cost)` | The rules, and their total cost. |
 | `table.unused_rules()` | Returns the positions of the rules that decide no key. |
 
-Wants are impossible if a key has `:one_of([])`. With text or paths, they're also impossible if a key that must have no match is under one that must have a match, since no rule can say "no match".
+Wants are impossible if a key has `:one_of([])`. With text or paths, they're also impossible if a key that must have no match is under one that must have a match, unless you allow bars.
 
 A range table's `runs()` writes it out with no exceptions. `convert.to_ranges` and `convert.to_prefixes` translate between codes and the numbers that they spell, so you can give regions in one style and minimize in the other, or compare a table of each.
+
+## Bars
+A **bar** is a rule with a prefix or a range, and no value. It takes precedence as any rule does, and a key that it decides has no match, exactly as if no rule covered it. Wants are written as before, and you allow bars by saying what one costs.
+
+```stet
+import local/fewest { Want }
+import local/fewest/prefix
+
+fn main() {
+  wants = prefix.Table<Want<Text>>.new(:paths('/'), [
+    prefix.Rule { prefix: "src", value: :exactly("core") },
+    prefix.Rule { prefix: "src/vendor", value: :no_match },
+    prefix.Rule { prefix: "src/vendor/ours", value: :exactly("core") },
+  ])
+
+  // Prints "src/vendor/ours core", "!src/vendor" and "src core".
+  table = prefix.minimize_with_bars(wants, bar_cost: 1)
+  for rule in table.rules() {
+    match rule.value {
+      :gives(owner) => Console.print("{rule.prefix} {owner}")
+      :bar => Console.print("!{rule.prefix}")
+    }
+  }
+}
+```
+
+A table that may have bars is a `BarTable`, and a `Table` never has any. In place of a value, each of its rules has a `fewest.Action`, which is `:gives(value)` or `:bar`. Both modules have these.
+
+| Call | What it does |
+|-|-|
+| `BarTable.new(…)` | As `Table.new`. A prefix with both a bar and a value is refused as `:two_values`. |
+| `BarTable.of(table)` | Returns a `Table`'s rules as a `BarTable`, so that you can pass it to the calls below. |
+| `minimize_with_bars(wants, bar_cost, cost)` | Returns the cheapest table, with or without bars. Of those it has the fewest rules, counting bars, and then the fewest bars. It fails only with `range.Clash`, or if a key has `:one_of([])`. |
+| `shrink_with_bars(table, bar_cost, cost)` | Returns the best table, in that sense, that resolves every key the same way. |
+| `shrink_without_bars(table, cost)` | Returns the cheapest `Table` that does. With text or paths there may be none, and then it fails with a `:hole` that names two keys. |
+| `compare_with_bars(left, right)`, `violations_with_bars(wants, table)` | As `compare` and `violations`. |
+| `table.lookup(key)`, and for ranges `table.runs()` | As for a `Table`. |
+| `table.rules()`, `table.cost(bar_cost, cost)` | The rules, and their total cost. |
+| `table.unused_rules()` | Returns the positions of the rules that decide no key. A bar that decides one is used, even if nothing lies under it. |
+
+`convert.to_ranges_with_bars` keeps bars as bars. `convert.to_prefixes_without_bars` writes out a range table's runs, and returns a `Table`.
 
 ## How long it takes
 For prefixes of up to a few hundred bytes, the prefix search takes time roughly in proportion to their total size. A million random IPv4 routes take about 6 seconds and 1.3 GB, or 10 seconds under a default that accepts 500 values. Longer prefixes are slower if they have many different lengths or nest deeply. 10,000 texts of up to 8,000 bytes take 8 seconds, and 2,000 prefixes of up to 1,024 bits take 7.
 
 The range search is between quadratic and cubic in the number of regions that lie side by side with no unmatched key between them. 20,000 regions that are mostly a blanket and its exceptions take about 2 seconds. With 20 values at random, 5,000 take half a second and 20,000 take a minute and a half. Each value that a region accepts adds to the work: those 5,000 take 3 seconds if each accepts three values, and 1,000 exceptions to a want that accepts 200 take 6.
+
+**With bars,** a million random IPv4 routes take up to about a quarter more time and memory: 6 to 7 seconds and 1.2 GB, against 5 to 6 and 1.0. Bars that cost much less than rules can make the cheapest table longer, and the time grows with it. With free bars, a million scattered /32 routes with 500 values become 1.9 million rules, in twice the time. If they all have one value they become 11 million, in 75 seconds and 5.3 GB against 7 and 2.4.
+
+**With bars, gaps no longer keep the range search fast.** A rule can cross a gap, so all the regions count as side by side, and each gap as one more. With 20 values at random and a gap after three regions in ten, 5,000 take 1.5 seconds and 15,000 take a minute, where they take milliseconds without bars. On random rows that's up to three times what a value in each gap would take, and often less. It depends on the costs and the pattern:
+- A region that has a gap on both sides, and costs no more than a bar, needs no search. 500,000 of those take about half a second. With free bars, 5,000 of them with 20 values take 10 seconds.
+- The search is slowest where the same few regions repeat and their costs differ, and to find the fewest bars it treats a bar as slightly dearer than a rule of the same cost. So "a, b, gap" 1,300 times over takes 9 seconds, where a third value of the same cost in each gap would take 0.1.
 
 Checking 500,000 ranges for a clash takes up to about 0.15 seconds, whether they're separate, nested or overlapping. That's less than making their table does.
 
@@ -111,16 +158,24 @@ Checking 500,000 ranges for a clash takes up to about 0.15 seconds, whether they
 - `runs` gives every key what the table does, and its runs are in order and as long as they can be.
 - A conversion gives each code and its number the same value, or no match for both, and `to_ranges` matches no number past the codes. It's refused only for the reasons in NOTES.md, or if the keys aren't codes. So wants that are converted, minimized and converted back are still met for every code's number, going by the first range that has it.
 
-**Checked on every call,** by proved code. How a search gets from its floor to its rules isn't proved, and a wrong answer would be a panic.
+**Proved of tables with bars,** likewise:
+- `lookup`, `runs`, `compare_with_bars` and `violations_with_bars` do as above, with no match for a barred key. So do `BarTable.new`, `unused_rules`, `cost` and both conversions, and `to_ranges_with_bars` bars just the numbers of the barred codes. `BarTable.of` changes no outcome and adds no bar.
+- `minimize_with_bars` fails exactly when ranges clash or some key accepts no outcome, and names those ranges or such a key. If `prefix.shrink_without_bars` fails, every table without bars gets one of the two keys that it names wrong.
+- No table of fewer than 2^32 rules, with or without bars, is better than the floor of a search with bars: by cost, then by rules, and then by bars. Longer tables are left out because those three share one 128-bit number. The floor of `shrink_without_bars` is that of `minimize`, with no such limit.
+- Prefix rules come longest first, bars among them.
+- `minimize`, `shrink` and `shrink_without_bars` return a `Table`, whose type can't hold a bar.
+
+**Checked on every call,** by proved code. How a search gets from its floor to its rules isn't proved, and a wrong answer would be a panic. These hold with or without bars.
 - The table from `minimize` gives every key an acceptable value, and no match where none is wanted. A listed range is only overruled by an exception inside it.
 - The table from `shrink` resolves every key as the old one does.
-- Every rule in either decides some key.
-- Either table's cost and length are those of the floor, so no table is cheaper.
+- Every rule in either, bar or not, decides some key.
+- Either table's cost, length and number of bars are those of the floor, so no table that the floor covers is cheaper.
 - The prefix search's tree is in order and has no fork missing, which its floor depends on.
 
 **Only tested:**
-- That those checks always pass, so that a table is returned whenever one exists, and that a conversion never panics. Range tables are compared with every possible table on six keys, and with a plain recurrence on up to 36. Prefix tables are compared with a search that tries every value on every prefix of ten small key spaces. Both get small costs, and costs up to the largest u32. Conversions get codes of up to 63 bits.
+- That those checks always pass, so that a table is returned whenever one exists, and that a conversion never panics. Range tables are compared with every possible table on six keys, and with a plain recurrence on up to 36. Prefix tables are compared with a search that tries every value on every prefix of ten small key spaces. Both get small costs, and costs up to the largest u32. Searches with bars are compared in the same ways, on rows of up to 24. Conversions get codes of up to 63 bits.
 - That the prefix search doesn't store a want's values again for each region inside it.
+- That separate ranges are minimized quickly with bars.
 - That the check for clashes is fast on 500,000 ranges, and the words of its message.
 - The order of differences and of unused rules, that none is listed twice, that range rules nest, where a range rule starts and ends, how few prefixes a conversion takes, and which reason is given for refusing a rule or a conversion.
 
