@@ -111,7 +111,6 @@ pub fn shrink_ranges_with_bars(
   }
 
   given = range.BarTable.of(table)
-  prove total_with_bars(given.values(), bar_cost, costs) == total(table.values(), costs)
   range.shrink_with_bars(given, bar_cost, value => costs.get(value) else 0)
 }
 
@@ -126,7 +125,15 @@ pub fn shrink_prefixes_with_bars(
 
   given = prefix.BarTable.of(table)
   prove total_with_bars(given.values(), bar_cost, costs) == total(table.values(), costs)
-  prefix.shrink_with_bars(given, bar_cost, value => costs.get(value) else 0)
+  shrunk = prefix.shrink_with_bars(given, bar_cost, value => costs.get(value) else 0)
+
+  // The given table is one of the rivals.
+  prove if given.rules().size < rival_limit {
+    total_with_bars(shrunk.values(), bar_cost, costs)
+      <= total_with_bars(given.values(), bar_cost, costs)
+  }
+
+  shrunk
 }
 
 // Taking the bars out of a table never lets in a key that was barred.

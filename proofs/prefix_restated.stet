@@ -23,12 +23,6 @@ proof fn meets_restated<V: Owned + Copy + Equal>(
 ) {
   require is_restated(wants, restated)
   claim table.meets(wants) == meets(restated, table.actions)
-
-  prove every key: Text {
-    table.space() != wants.space()
-      or is_acceptable(wants.outcome(key), table.outcome(key))
-        == is_acceptable(restated.outcome(key), table.actions.outcome(key))
-  }
 }
 
 proof fn bars_fill_holes<V: Owned + Copy + Equal>(

@@ -21,9 +21,4 @@ proof fn meets_restated<V: Owned + Copy + Equal>(
 ) {
   require is_restated(wants, restated)
   claim table.meets(wants) == meets(restated, table.actions)
-
-  prove every key: Int {
-    is_acceptable(wants.outcome(key), table.outcome(key))
-      == is_acceptable(restated.outcome(key), table.actions.outcome(key))
-  }
 }

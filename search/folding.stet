@@ -29,7 +29,6 @@ pub fn cheapest(demands: [Demand], prices: [RulePrice]) -> List<Stroke> {
   needed = needed_values(demands)
   var row = List<Demand>(), blocks = List<Block>(), strokes = List<Stroke>()
   for piece, demand in demands {
-    invariant every each in row { each.has_no_repeats() }
     invariant lists_needed(needed, row)
     invariant is_folded(demands, row + demands[piece..], prices, price_of_all(strokes, prices))
 
@@ -40,26 +39,16 @@ pub fn cheapest(demands: [Demand], prices: [RulePrice]) -> List<Stroke> {
       row.truncate(row.size - 1)
       spec after = row + demands[piece + 1..]
       proof one_fold(before, after, prices, row.size, price_of(prices, value))
-      proof folds_add_up(
-        demands,
-        before,
-        after,
-        prices,
-        price_of_all(strokes, prices),
-        price_of(prices, value),
-      )
       inner = blocks.pop() else panic("each piece of the row has a block")
       strokes.push(Stroke { first: inner.first, last: inner.last, value })
       blocks[blocks.size - 1].last = piece
     } else {
       row.push(demand)
-      prove row + demands[piece + 1..] == before
       blocks.push(Block { first: piece, last: piece })
     }
   }
 
   searched = line.cheapest(row, prices)
-  prove row + demands[demands.size..] == row
   spec floor = price_of_all(searched, prices) + price_of_all(strokes, prices)
   prove every rival: Painting {
     if rival.meets(demands) { floor <= total(rival, prices) }
@@ -71,9 +60,7 @@ pub fn cheapest(demands: [Demand], prices: [RulePrice]) -> List<Stroke> {
     last: blocks[stroke.last].last,
   }))
 
-  prove price_of_all(strokes, prices) == floor
   strokes.sort_by_int(stroke => stroke.last)
-  prove price_of_all(strokes, prices) == floor
   strokes
 }
 

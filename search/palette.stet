@@ -147,6 +147,7 @@ pub proof fn ids_keep_prices<V: Owned + Key>(
     <= rival.map(value => palette.id_of(value)).sum(id => price_of(prices, id))
   claim total_price(values, price) <= total_price(rival, price)
 
+  // The ids' price is exact for the values, and no more than the rival's.
   price_of_values(palette, prices, values, price)
   price_of_values(palette, prices, rival, price)
 }

@@ -36,6 +36,7 @@ pub proof fn lower_price_is_cheaper<V: Owned>(values: [V], rival: [V], cost: fn(
     <= rival.sum(value => Int(price_without_bars(cost(value))))
   claim is_as_cheap(values, rival, cost)
 
+  // Each sum comes apart into its digits, and the rival's count can't carry into its cost.
   sum_without_bars(values, cost)
   sum_without_bars(rival, cost)
 }
@@ -61,6 +62,7 @@ pub proof fn lower_price_is_cheaper_with_bars<V: Owned>(
     <= rival.sum(action => Int(price_with_bars(action, bar_cost, cost)))
   claim is_as_cheap_with_bars(actions, rival, bar_cost, cost)
 
+  // As without bars, with one more digit.
   sum_with_bars(actions, bar_cost, cost)
   sum_with_bars(rival, bar_cost, cost)
 }

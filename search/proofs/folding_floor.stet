@@ -109,17 +109,9 @@ proof fn joining_keeps_layers(
     }
   } by {
     (start, middle, end) = (unfolded(first, inner), unfolded(piece, inner), unfolded(last, inner))
-    if after[first] == before[lower] {
-      between(before, start, upper, middle)
-      between(before, start, lower, middle)
-      between(before, end, upper, middle)
-      between(before, end, lower, middle)
-    } else {
+    if after[first] != before[lower] {
       // A third rule that lies under a piece of the dropped one lies under both outer pieces.
       between(before, start, end, middle)
-      between(before, middle, upper, start)
-      between(before, middle, upper, end)
-      between(before, start, end, lower)
     }
   }
 }
@@ -131,22 +123,6 @@ proof fn dropping_keeps_layers(before: [Int?], after: [Int?], inner: Int, droppe
   require before[inner - 1] != dropped
   claim every piece in 0..after.size { before[unfolded(piece, inner)] != dropped }
   claim is_layered(after)
-
-  prove every piece in 0..after.size { before[unfolded(piece, inner)] != dropped } by {
-    between(before, inner - 1, inner + 1, inner)
-    between(before, unfolded(piece, inner), inner, inner - 1)
-    between(before, unfolded(piece, inner), inner, inner + 1)
-  }
-
-  prove every last in 0..after.size {
-    every first in 0..last {
-      every piece in first..last {
-        if after[first] is some(rule) and after[last] == rule { is_above(after[piece], rule) }
-      }
-    }
-  } by {
-    between(before, unfolded(first, inner), unfolded(last, inner), unfolded(piece, inner))
-  }
 }
 
 // The dropped rule keeps its position, with a value that's free.
@@ -172,9 +148,6 @@ proof fn folded_is_cheaper(
   spec folded = fold(rival, inner, dropped, heir)
   claim is_handed_over(rival.winners, folded.winners, inner, dropped, heir)
   claim total(folded, prices) + price_of(prices, rival.values[dropped]) == total(rival, prices)
-
-  prove rival.values
-    == rival.values[..dropped] + [rival.values[dropped]] + rival.values[dropped + 1..]
 }
 
 // Each piece that's left still has a rule that suits it.
@@ -204,8 +177,6 @@ proof fn folded_meets(
   }
 
   claim folded.meets(after)
-
-  prove every piece, demand in after { demand == before[unfolded(piece, inner)] }
 }
 
 proof fn one_fold(before: [Demand], after: [Demand], prices: [RulePrice], inner: Int, saving: Int) {
@@ -224,7 +195,6 @@ proof fn one_fold(before: [Demand], after: [Demand], prices: [RulePrice], inner:
     if rival.meets(before) { is_within(after, prices, total(rival, prices) - saving) }
   } by {
     winners = rival.winners
-    prove is_layered(winners)
     if winners[inner - 1] == winners[inner + 1] {
       between(winners, inner - 1, inner + 1, inner)
       dropped = winners[inner] else 0
@@ -237,23 +207,12 @@ proof fn one_fold(before: [Demand], after: [Demand], prices: [RulePrice], inner:
       is_left_upper = winners[inner - 1] is some(left) and not is_above(winners[inner + 1], left)
       (upper, lower) = if is_left_upper { (inner - 1, inner + 1) } else { (inner + 1, inner - 1) }
       dropped = winners[upper] else 0
-      prove winners[upper] == dropped
       folded = fold(rival, inner, dropped, winners[lower])
+
+      // The two outer pieces' rules are joined, which saves the upper one.
       folded_is_cheaper(rival, prices, inner, dropped, winners[lower])
       joining_keeps_layers(winners, folded.winners, inner, upper, lower, dropped)
       folded_meets(rival, before, after, inner, dropped, winners[lower])
     }
   }
-}
-
-proof fn folds_add_up(
-  whole: [Demand],
-  before: [Demand],
-  after: [Demand],
-  prices: [RulePrice],
-  earlier: Int,
-  saving: Int,
-) {
-  require is_folded(whole, before, prices, earlier), is_folded(before, after, prices, saving)
-  claim is_folded(whole, after, prices, earlier + saving)
 }
