@@ -159,7 +159,7 @@ Checking 500,000 ranges for a clash takes up to about 0.15 seconds, whether they
 - A conversion gives each code and its number the same value, or no match for both, and `to_ranges` matches no number past the codes. It's refused only for the reasons in NOTES.md, or if the keys aren't codes. So wants that are converted, minimized and converted back are still met for every code's number, going by the first range that has it.
 
 **Proved of tables with bars,** likewise:
-- `lookup`, `runs`, `compare_with_bars` and `violations_with_bars` do as above, with no match for a barred key. So do `BarTable.new`, `unused_rules`, `cost` and both conversions, and `to_ranges_with_bars` bars just the numbers of the barred codes. `BarTable.of` changes no outcome and adds no bar.
+- `lookup`, `runs`, `compare_with_bars` and `violations_with_bars` do as above, with no match for a barred key. So do `BarTable.new`, `unused_rules`, `cost` and both conversions, and `to_ranges_with_bars` bars a code's number exactly when the code is barred. `BarTable.of` changes no outcome and adds no bar.
 - `minimize_with_bars` fails exactly when ranges clash or some key accepts no outcome, and names those ranges or such a key. If `prefix.shrink_without_bars` fails, every table without bars gets one of the two keys that it names wrong.
 - No table of fewer than 2^32 rules, with or without bars, is better than the floor of a search with bars: by cost, then by rules, and then by bars. Longer tables are left out because those three share one 128-bit number. The floor of `shrink_without_bars` is that of `minimize`, with no such limit.
 - Prefix rules come longest first, bars among them.

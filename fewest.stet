@@ -100,6 +100,7 @@ pub spec fn is_as_cheap<V: Owned>(values: [V], rival: [V], cost: fn(V) -> Cost) 
   total < rival_total or (total == rival_total and values.size <= rival.size)
 }
 
+// What one rule costs in a table that may have bars.
 pub fn Action.cost(self, bar_cost: Cost, cost: fn(V) -> Cost) -> Cost {
   match self {
     :gives(value) => cost(value)
