@@ -1,8 +1,7 @@
 # Notes
 
 ## Open questions
-- When the fewest bars and speed pull apart, which wins? I kept the fewest bars. To find them, the range search treats a bar as slightly dearer than a rule of the same cost. On random rows that takes up to three times what a value of just the bar's cost in each gap would, and where the same few ranges repeat between gaps, 100 times or more. README.md has the times.
-- Is it all right that very cheap bars can more than double the time for a million routes? I kept the cheapest table, which can then have ten times as many rules.
+- Should a loaded table be kept if one of its rules decides no key? It can still be as cheap, if that rule costs 0: say 0-9 a, 5-6 b, where b is free. The ticket says that cost alone decides, but rule 4 and SPEC.md say that every rule in the table that you get decides some key, and the ticket doesn't lift that. I kept rule 4, so such a table is replaced, at the price of one reload. To keep it, rule 4 would have to leave out kept tables.
 
 ## Rules that must always hold
 1. With or without bars, every key that I care about gets an outcome that I said was acceptable.
@@ -14,6 +13,8 @@
 7. A range that I listed in my wants is only ever overruled by an exception inside it. Otherwise minimizing and checking tell me, with or without bars, and I get neither a table nor a clean report.
 8. I'm told of a clash only when there is one, and the two ranges named really do clash.
 9. Minimizing and shrinking never give me a bar unless I allowed bars.
+10. If I'm told that my loaded table was kept, I have exactly the rules that I gave, in their order.
+11. Kept or replaced, the table meets my wants and costs just what minimizing without a loaded table would.
 
 ## Other rules
 - A rule's cost depends only on its value, and not on its prefix or range. All bars have one cost, which may be 0.
@@ -25,10 +26,14 @@
 - Two ranges of wants clash if they share a key, their wants differ by `==`, and the earlier isn't an exception to the later: wholly inside it, with fewer keys. Other ranges make no difference to that.
 - A clash is reported before `Impossible`. If there are several, any one may be named, but the same input always names the same one.
 - Wants from `convert.to_ranges` or from `runs()` never clash. In an alphabet of one symbol every prefix has the same range, so `to_ranges` keeps only the longest, whatever the table's values are.
-- Of the tables that cost the least, the one returned has the fewest rules, so no rule in it can be dropped, even one that costs 0. Bars count as rules, and of the tables that still tie, it has the fewest bars.
+- A loaded table is kept if it meets the wants, costs no more than the cheapest table at the costs given now, and has no rule that decides no key. Its length, bars, order and ends make no other difference. Otherwise it's replaced by exactly the table that minimizing gives.
+- A loaded table with another key space is refused before anything else. Wants that minimizing refuses are refused in the same way, whatever is loaded.
+- The cost of a loaded table's values is only asked for if it meets the wants.
+- Unless a loaded table is kept: of the tables that cost the least, the one returned has the fewest rules, so no rule in it can be dropped, even one that costs 0. Bars count as rules, and of the tables that still tie, it has the fewest bars.
+- The fewest bars and the cheapest table both outrank speed.
 - The same input always gives the same table.
-- A range rule that's returned, bar or not, starts and ends at keys that the user cares about, and comes after its exceptions.
-- Prefix rules, bars among them, are returned longest first, so they also work where the first match wins.
+- Except in a kept table, a range rule that's returned, bar or not, starts and ends at keys that the user cares about, and comes after its exceptions.
+- Except in a kept table, prefix rules, bars among them, are returned longest first, so they also work where the first match wins.
 - A range whose `low` is above its `high` is refused. So is a prefix that no code starts with, or one that's given two different values. A plain repeat is accepted. The same goes for bars, and a prefix with both a bar and a value is refused as `:two_values`.
 - In a table of codes, a text that isn't one of the codes has no match, even under the empty prefix.
 - Keys are compared byte for byte. Case isn't folded, and paths aren't normalized.
