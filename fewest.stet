@@ -86,6 +86,16 @@ internal fn allowing_bars<V: Owned + Copy + Equal>(want: Want<V>) -> Want<Action
   }
 }
 
+// The table to have loaded, and whether it's the one that already is.
+pub type Choice<T: Owned> = kept(T) | replaced(T)
+
+// Returns the table, whether it was kept or replaced.
+pub fn Choice.table(self) -> read T {
+  match self {
+    :kept(table) | :replaced(table) => table
+  }
+}
+
 // What one rule costs. A table costs the sum of its rules.
 pub type Cost = u32
 

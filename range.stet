@@ -5,7 +5,7 @@ pub module
 part range_bars, proofs/range_cheapest, proofs/range_restated
 
 import ./clashes
-import ./fewest { Action, Cost, Want, is_acceptable, is_as_cheap, one_each, outcome_of }
+import ./fewest { Action, Choice, Cost, Want, is_acceptable, is_as_cheap, one_each, outcome_of }
 import ./search/folding
 import ./search/line { Painting, Stroke }
 import ./search/palette { Demand, Palette, RulePrice, ids_keep_prices, total_price }
@@ -368,6 +368,20 @@ pub fn minimize<V: Owned + Key + Copy>(
   check_wants(wants)
   check_outcomes(wants)
   search_without_bars(wants, cost)
+}
+
+// Keeps the loaded table if it meets the wants, is as cheap as any that does, and has no unused
+// rule. Otherwise replaces it with the table from `minimize`. It refuses the same wants as that.
+pub fn minimize_or_keep<V: Owned + Key + Copy>(
+  wants: Table<Want<V>>,
+  take loaded: Table<V>,
+  cost: fn(V) -> Cost = one_each,
+) -> Choice<Table<V>> fails Clash | Impossible {
+  cheapest = minimize(wants, cost)
+  may_stay = unmet(wants, loaded).is_empty()
+    and loaded.cost(cost) <= cheapest.cost(cost)
+    and loaded.unused_rules().is_empty()
+  if may_stay { :kept(loaded) } else { :replaced(cheapest) }
 }
 
 // Refuses wants in which some key accepts no outcome at all.

@@ -36,6 +36,12 @@ pub fn first_value<V: Owned + Copy>(rules: [Rule<Action<V>>], key: Int) -> V? {
   }
 }
 
+// Whether each rule is the first to cover one of the keys from 0 up to `key_count`.
+pub fn is_all_used<V: Owned>(rules: [Rule<V>], key_count: Size) -> Bool {
+  firsts = List.filled_by(key_count, key => rules.find_where(each => each.low <= key <= each.high))
+  List.filled_by(rules.size, at => at).all(at => firsts.has(at))
+}
+
 // Goes key by key, so the ranges have to be short.
 pub fn do_clash<V: Owned + Equal>(earlier: Rule<V>, later: Rule<V>) -> Bool {
   (first, second) = (keys_of(earlier), keys_of(later))
