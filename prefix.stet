@@ -4,7 +4,7 @@ pub module
 
 part prefix_bars, proofs/prefix_cheapest, proofs/prefix_possible, proofs/prefix_restated
 
-import ./fewest { Action, Cost, Want, is_acceptable, is_as_cheap, one_each, outcome_of }
+import ./fewest { Action, Choice, Cost, Want, is_acceptable, is_as_cheap, one_each, outcome_of }
 import ./key_space
 import ./prefix_index { Index }
 import ./search/palette { Demand, Palette, RulePrice, ids_keep_prices, total_price }
@@ -308,6 +308,22 @@ pub fn minimize<V: Owned + Key + Copy>(
 
   proof nothing_is_missed(wants)
   search_without_bars(wants, cost)
+}
+
+// Keeps the loaded table if it meets the wants, is as cheap as any that does, and has no unused
+// rule. Otherwise replaces it with the table from `minimize`. A kept table's rules stay in their
+// order, which needn't be longest first.
+pub fn minimize_or_keep<V: Owned + Key + Copy>(
+  wants: Table<Want<V>>,
+  take loaded: Table<V>,
+  cost: fn(V) -> Cost = one_each,
+) -> Choice<Table<V>> fails DifferentKeys | Impossible {
+  // This comes first, so that another key space is refused before impossible wants are.
+  is_right = violations(wants, loaded).is_empty()
+  cheapest = minimize(wants, cost)
+  may_stay =
+    is_right and loaded.cost(cost) <= cheapest.cost(cost) and loaded.unused_rules().is_empty()
+  if may_stay { :kept(loaded) } else { :replaced(cheapest) }
 }
 
 // The table has the same keys as the wants, and gives each an acceptable outcome.

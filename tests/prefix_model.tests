@@ -106,6 +106,11 @@ pub fn World.resolve_with_bars(self, rules: [Rule<Action<Int>>], key: Str) -> In
   }
 }
 
+// Whether each rule decides some key. Of two with the same prefix, only one can.
+pub fn World.is_all_used<V: Owned + Copy>(self, rules: [Rule<V>]) -> Bool {
+  Set.of(@keys().filter_map(key => @best_rule(rules, key)?.prefix)).size == rules.size
+}
+
 pub fn rule<V: Owned>(start: Str, take value: V) -> Rule<V> { Rule { prefix: start, value } }
 
 pub fn gives(start: Str, value: Str) -> Rule<Action<Text>> {
