@@ -163,6 +163,23 @@ pub fn minimize_with_bars<V: Owned + Key + Copy>(
   search_with_bars(wants, bar_cost, cost)
 }
 
+// As `minimize_or_keep`, but the loaded table may have bars, and so may the one that replaces it,
+// which is from `minimize_with_bars`.
+pub fn minimize_or_keep_with_bars<V: Owned + Key + Copy>(
+  wants: Table<Want<V>>,
+  take loaded: BarTable<V>,
+  bar_cost: Cost,
+  cost: fn(V) -> Cost = one_each,
+) -> Choice<BarTable<V>> fails DifferentKeys | Impossible {
+  // This comes first, so that another key space is refused before impossible wants are.
+  is_right = violations_with_bars(wants, loaded).is_empty()
+  cheapest = minimize_with_bars(wants, bar_cost, cost)
+  may_stay = is_right
+    and loaded.cost(bar_cost, cost) <= cheapest.cost(bar_cost, cost)
+    and loaded.unused_rules().is_empty()
+  if may_stay { :kept(loaded) } else { :replaced(cheapest) }
+}
+
 // A bar can go under any rule, so it's enough that each key accepts some outcome.
 pub spec fn can_be_met_with_bars<V: Owned + Equal>(wants: Table<Want<V>>) -> Bool {
   every key: Text {

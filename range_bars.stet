@@ -182,6 +182,21 @@ pub fn minimize_with_bars<V: Owned + Key + Copy>(
   search_with_bars(wants, bar_cost, cost)
 }
 
+// As `minimize_or_keep`, but the loaded table may have bars, and so may the one that replaces it,
+// which is from `minimize_with_bars`.
+pub fn minimize_or_keep_with_bars<V: Owned + Key + Copy>(
+  wants: Table<Want<V>>,
+  take loaded: BarTable<V>,
+  bar_cost: Cost,
+  cost: fn(V) -> Cost = one_each,
+) -> Choice<BarTable<V>> fails Clash | Impossible {
+  cheapest = minimize_with_bars(wants, bar_cost, cost)
+  may_stay = unmet(wants, loaded.flattened()).is_empty()
+    and loaded.cost(bar_cost, cost) <= cheapest.cost(bar_cost, cost)
+    and loaded.unused_rules().is_empty()
+  if may_stay { :kept(loaded) } else { :replaced(cheapest) }
+}
+
 // The table gives every key an acceptable outcome.
 pub spec fn BarTable.meets<V: Owned + Equal>(self, wants: Table<Want<V>>) -> Bool {
   every key: Int { is_acceptable(wants.outcome(key), @outcome(key)) }
