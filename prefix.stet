@@ -318,12 +318,35 @@ pub fn minimize_or_keep<V: Owned + Key + Copy>(
   take loaded: Table<V>,
   cost: fn(V) -> Cost = one_each,
 ) -> Choice<Table<V>> fails DifferentKeys | Impossible {
-  // This comes first, so that another key space is refused before impossible wants are.
-  is_right = violations(wants, loaded).is_empty()
+  if wants.space() != loaded.space() { fail DifferentKeys {} }
   cheapest = minimize(wants, cost)
-  may_stay =
-    is_right and loaded.cost(cost) <= cheapest.cost(cost) and loaded.unused_rules().is_empty()
+  may_stay = is_right_and_all_used(wants, loaded, (want, outcome) => is_acceptable(want, outcome))
+    and loaded.cost(cost) <= cheapest.cost(cost)
   if may_stay { :kept(loaded) } else { :replaced(cheapest) }
+}
+
+// Whether a table suits the wants for every key, and each of its rules decides one. The keys that
+// `differences` looks up are enough to tell both, which saves the time of `unused_rules`.
+fn is_right_and_all_used<W: Owned + Copy, V: Owned + Copy>(
+  wants: Table<W>,
+  table: Table<V>,
+  suits: pure fn(W?, V?) -> Bool,
+) -> Bool {
+  proved require wants.space() == table.space() and suits(none, none)
+
+  both = Index.new(wants.space(), wants.index.prefixes + table.index.prefixes)
+  var is_used = List.filled(table.rules.size, false)
+  for at in 0..both.prefixes.size {
+    example = both.own_key(at) else continue
+    decider = table.index.find(example)
+    if not suits(wants.lookup(example), decider.map(rule => table.rules[rule].value)) {
+      return false
+    }
+
+    if decider is some(rule) { is_used[rule] = true }
+  }
+
+  not is_used.has(false)
 }
 
 // The table has the same keys as the wants, and gives each an acceptable outcome.

@@ -171,12 +171,13 @@ pub fn minimize_or_keep_with_bars<V: Owned + Key + Copy>(
   bar_cost: Cost,
   cost: fn(V) -> Cost = one_each,
 ) -> Choice<BarTable<V>> fails DifferentKeys | Impossible {
-  // This comes first, so that another key space is refused before impossible wants are.
-  is_right = violations_with_bars(wants, loaded).is_empty()
+  if wants.space() != loaded.space() { fail DifferentKeys {} }
   cheapest = minimize_with_bars(wants, bar_cost, cost)
-  may_stay = is_right
-    and loaded.cost(bar_cost, cost) <= cheapest.cost(bar_cost, cost)
-    and loaded.unused_rules().is_empty()
+  is_sound = is_right_and_all_used(wants, loaded.actions, (want, action) => {
+    is_acceptable(want, outcome_of(action))
+  })
+
+  may_stay = is_sound and loaded.cost(bar_cost, cost) <= cheapest.cost(bar_cost, cost)
   if may_stay { :kept(loaded) } else { :replaced(cheapest) }
 }
 
