@@ -91,6 +91,8 @@ pub type Choice<T: Owned> = kept(T) | replaced(T)
 
 // Returns the table, whether it was kept or replaced.
 pub fn Choice.table(self) -> read T {
+  claim if self is :kept(table) | :replaced(table) { identical(result, table) }
+
   match self {
     :kept(table) | :replaced(table) => table
   }

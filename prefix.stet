@@ -318,11 +318,51 @@ pub fn minimize_or_keep<V: Owned + Key + Copy>(
   take loaded: Table<V>,
   cost: fn(V) -> Cost = one_each,
 ) -> Choice<Table<V>> fails DifferentKeys | Impossible {
+  claim succeeds == (wants.space() == (old loaded).space() and can_be_met(wants))
+  claim (fails DifferentKeys(_)) == (wants.space() != (old loaded).space())
+  claim if fails Impossible(why) {
+    every table: Table<V> {
+      if table.space() == wants.space() { why.rules_out(wants, table) }
+    }
+  }
+
+  claim if succeeds {
+    (result is :kept(_)) == is_cheapest_for(wants, old loaded, cost)
+  }
+
+  claim if succeeds {
+    match result {
+      :kept(table) => identical(table, old loaded)
+      :replaced(table) => identical(table, minimize(wants, cost))
+    }
+  }
+
+  claim if succeeds { is_cheapest_for(wants, result.table(), cost) }
+  claim if succeeds {
+    result.table().cost(cost) == minimize(wants, cost).cost(cost)
+  }
+
   if wants.space() != loaded.space() { fail DifferentKeys {} }
   cheapest = minimize(wants, cost)
   may_stay = is_right_and_all_used(wants, loaded, (want, outcome) => is_acceptable(want, outcome))
     and loaded.cost(cost) <= cheapest.cost(cost)
   if may_stay { :kept(loaded) } else { :replaced(cheapest) }
+}
+
+// The table meets the wants, each of its rules decides a key, and no other table costs less.
+pub spec fn is_cheapest_for<V: Owned + Equal>(
+  wants: Table<Want<V>>,
+  table: Table<V>,
+  cost: fn(V) -> Cost,
+) -> Bool {
+  meets(wants, table)
+    and (every at in 0..table.rules.size { table.decides_a_key(at) })
+    and every rival: Table<V> {
+      if meets(wants, rival) {
+        table.values().sum(value => Int(cost(value)))
+          <= rival.values().sum(value => Int(cost(value)))
+      }
+    }
 }
 
 // Whether a table suits the wants for every key, and each of its rules decides one. The keys that
@@ -333,11 +373,35 @@ fn is_right_and_all_used<W: Owned + Copy, V: Owned + Copy>(
   suits: pure fn(W?, V?) -> Bool,
 ) -> Bool {
   proved require wants.space() == table.space() and suits(none, none)
+  claim result
+    == ((every key: Text { suits(wants.outcome(key), table.outcome(key)) })
+      and every at in 0..table.rules.size { table.decides_a_key(at) })
 
   both = Index.new(wants.space(), wants.index.prefixes + table.index.prefixes)
   var is_used = List.filled(table.rules.size, false)
   for at in 0..both.prefixes.size {
+    invariant every rule in 0..table.rules.size {
+      if is_used[rule] { table.decides_a_key(rule) }
+    }
+
+    invariant every key: Text {
+      if wants.space().has_key(key) and both.winner(key) is some(winner) and winner < at {
+        suits(wants.outcome(key), table.outcome(key))
+          and if table.decider(key) is some(rule) { is_used[rule] }
+      }
+    }
+
     example = both.own_key(at) else continue
+    prove every key: Text {
+      if both.winner(key) == at {
+        wants.index.winner(key) == wants.index.winner(example)
+          and table.index.winner(key) == table.index.winner(example)
+      }
+    } by {
+      prefix_index.same_winner(both, wants.index, key, example)
+      prefix_index.same_winner(both, table.index, key, example)
+    }
+
     decider = table.index.find(example)
     if not suits(wants.lookup(example), decider.map(rule => table.rules[rule].value)) {
       return false

@@ -3,7 +3,7 @@
 // costs at all.
 
 import ./convert
-import ./fewest { Action, Cost, Want, is_acceptable, rival_limit }
+import ./fewest { Action, Choice, Cost, Want, is_acceptable, rival_limit }
 import ./prefix
 import ./range
 
@@ -166,6 +166,48 @@ spec fn total_with_bars(actions: [Action<Int>], bar_cost: Cost, costs: Costs) ->
   } else {
     Int(bar_cost)
   })
+}
+
+// A kept table has just the rules that were given. Kept or replaced, no key that must have no match
+// gets one, and a reload is never for a table that's no cheaper unless the old one was at fault.
+pub fn keep_ranges(
+  wants: range.Table<Want<Int>>,
+  loaded: range.Table<Int>,
+  costs: Costs,
+) -> Choice<range.Table<Int>> fails range.Clash | range.Impossible {
+  claim if succeeds and result is :kept(table) { table.rules == loaded.rules }
+  claim if succeeds {
+    every key: Int {
+      if wants.outcome(key) is none | some(:no_match) { result.table().outcome(key) is none }
+    }
+  }
+
+  claim if succeeds and result is :replaced(table) and range.meets(wants, loaded) {
+    total(table.values(), costs) < total(loaded.values(), costs)
+      or any at in 0..loaded.rules.size { not loaded.decides_a_key(at) }
+  }
+
+  range.minimize_or_keep(wants, loaded, value => costs.get(value) else 0)
+}
+
+pub fn keep_prefixes(
+  wants: prefix.Table<Want<Int>>,
+  loaded: prefix.Table<Int>,
+  costs: Costs,
+) -> Choice<prefix.Table<Int>> fails prefix.DifferentKeys | prefix.Impossible {
+  claim if succeeds and result is :kept(table) { table.rules == loaded.rules }
+  claim if succeeds {
+    every key: Text {
+      if wants.outcome(key) is none | some(:no_match) { result.table().outcome(key) is none }
+    }
+  }
+
+  claim if succeeds and result is :replaced(table) and prefix.meets(wants, loaded) {
+    total(table.values(), costs) < total(loaded.values(), costs)
+      or any at in 0..loaded.rules.size { not loaded.decides_a_key(at) }
+  }
+
+  prefix.minimize_or_keep(wants, loaded, value => costs.get(value) else 0)
 }
 
 // Wants that are minimized in the other style are still met, and nothing past the codes is matched.

@@ -377,11 +377,64 @@ pub fn minimize_or_keep<V: Owned + Key + Copy>(
   take loaded: Table<V>,
   cost: fn(V) -> Cost = one_each,
 ) -> Choice<Table<V>> fails Clash | Impossible {
+  claim succeeds == (not has_clash(wants.rules) and can_be_met(wants))
+  claim (fails Clash(_)) == has_clash(wants.rules)
+  claim if fails Clash(clash) { clash.is_in(wants.rules) }
+  claim if fails Impossible(e) {
+    every outcome: V? { not is_acceptable(wants.outcome(e.key), outcome) }
+  }
+
+  claim if succeeds {
+    (result is :kept(_)) == is_cheapest_for(wants, old loaded, cost)
+  }
+
+  claim if succeeds {
+    match result {
+      :kept(table) => identical(table, old loaded)
+      :replaced(table) => identical(table, minimize(wants, cost))
+    }
+  }
+
+  claim if succeeds { is_cheapest_for(wants, result.table(), cost) }
+  claim if succeeds {
+    result.table().cost(cost) == minimize(wants, cost).cost(cost)
+  }
+
+  claim if succeeds {
+    every key: Int { honors(wants, result.table(), key) }
+  }
+
   cheapest = minimize(wants, cost)
   may_stay = unmet(wants, loaded).is_empty()
     and loaded.cost(cost) <= cheapest.cost(cost)
     and loaded.unused_rules().is_empty()
+
+  // A table that's listed as wrong for some keys is wrong for the lowest of them.
+  prove if unmet(wants, loaded).first() is some(wrong) {
+    not is_acceptable(wants.outcome(wrong.low), loaded.outcome(wrong.low))
+  }
+
+  prove if loaded.unused_rules().first() is some(at) {
+    0 <= at < loaded.rules.size and not loaded.decides_a_key(at)
+  }
+
   if may_stay { :kept(loaded) } else { :replaced(cheapest) }
+}
+
+// The table meets the wants, each of its rules decides a key, and no other table costs less.
+pub spec fn is_cheapest_for<V: Owned + Equal>(
+  wants: Table<Want<V>>,
+  table: Table<V>,
+  cost: fn(V) -> Cost,
+) -> Bool {
+  meets(wants, table)
+    and (every at in 0..table.rules.size { table.decides_a_key(at) })
+    and every rival: Table<V> {
+      if meets(wants, rival) {
+        table.values().sum(value => Int(cost(value)))
+          <= rival.values().sum(value => Int(cost(value)))
+      }
+    }
 }
 
 // Refuses wants in which some key accepts no outcome at all.
