@@ -171,6 +171,33 @@ pub fn minimize_or_keep_with_bars<V: Owned + Key + Copy>(
   bar_cost: Cost,
   cost: fn(V) -> Cost = one_each,
 ) -> Choice<BarTable<V>> fails DifferentKeys | Impossible {
+  claim succeeds == (wants.space() == (old loaded).space() and can_be_met_with_bars(wants))
+  claim (fails DifferentKeys(_)) == (wants.space() != (old loaded).space())
+  claim if fails Impossible(why) {
+    why is :no_outcome(key) and every outcome: V? { not is_acceptable(wants.outcome(key), outcome) }
+  }
+
+  claim if succeeds {
+    (result is :kept(_))
+      == ((old loaded).meets(wants)
+        and (every at in 0..(old loaded).rules().size { (old loaded).decides_a_key(at) })
+        and (old loaded).cost(bar_cost, cost)
+          <= minimize_with_bars(wants, bar_cost, cost).cost(bar_cost, cost))
+  }
+
+  claim if succeeds {
+    match result {
+      :kept(table) => identical(table, old loaded)
+      :replaced(table) => identical(table, minimize_with_bars(wants, bar_cost, cost))
+    }
+  }
+
+  claim if succeeds { result.table().is_cheapest_for(wants, bar_cost, cost) }
+  claim if succeeds and (old loaded).rules().size < fewest.rival_limit {
+    result.table().cost(bar_cost, cost)
+      == minimize_with_bars(wants, bar_cost, cost).cost(bar_cost, cost)
+  }
+
   if wants.space() != loaded.space() { fail DifferentKeys {} }
   cheapest = minimize_with_bars(wants, bar_cost, cost)
   is_sound = is_right_and_all_used(wants, loaded.actions, (want, action) => {
@@ -205,6 +232,23 @@ pub spec fn BarTable.is_best_for<V: Owned + Equal>(
     and every rival: BarTable<V> {
       if rival.meets(wants) and rival.rules().size < fewest.rival_limit {
         fewest.is_as_cheap_with_bars(@values(), rival.values(), bar_cost, cost)
+      }
+    }
+}
+
+// As `is_best_for`, but by cost alone.
+pub spec fn BarTable.is_cheapest_for<V: Owned + Equal>(
+  self,
+  wants: Table<Want<V>>,
+  bar_cost: Cost,
+  cost: fn(V) -> Cost,
+) -> Bool {
+  @meets(wants)
+    and (every at in 0..@rules().size { @decides_a_key(at) })
+    and every rival: BarTable<V> {
+      if rival.meets(wants) and rival.rules().size < fewest.rival_limit {
+        fewest.total_cost(@values(), bar_cost, cost)
+          <= fewest.total_cost(rival.values(), bar_cost, cost)
       }
     }
 }

@@ -210,6 +210,50 @@ pub fn keep_prefixes(
   prefix.minimize_or_keep(wants, loaded, value => costs.get(value) else 0)
 }
 
+pub fn keep_ranges_with_bars(
+  wants: range.Table<Want<Int>>,
+  loaded: range.BarTable<Int>,
+  bar_cost: Cost,
+  costs: Costs,
+) -> Choice<range.BarTable<Int>> fails range.Clash | range.Impossible {
+  claim if succeeds and result is :kept(table) { table.rules() == loaded.rules() }
+  claim if succeeds {
+    every key: Int {
+      if wants.outcome(key) is none | some(:no_match) { result.table().outcome(key) is none }
+    }
+  }
+
+  claim if succeeds and result is :replaced(table) and loaded.meets(wants) {
+    total_with_bars(table.values(), bar_cost, costs)
+        < total_with_bars(loaded.values(), bar_cost, costs)
+      or any at in 0..loaded.rules().size { not loaded.decides_a_key(at) }
+  }
+
+  range.minimize_or_keep_with_bars(wants, loaded, bar_cost, value => costs.get(value) else 0)
+}
+
+pub fn keep_prefixes_with_bars(
+  wants: prefix.Table<Want<Int>>,
+  loaded: prefix.BarTable<Int>,
+  bar_cost: Cost,
+  costs: Costs,
+) -> Choice<prefix.BarTable<Int>> fails prefix.DifferentKeys | prefix.Impossible {
+  claim if succeeds and result is :kept(table) { table.rules() == loaded.rules() }
+  claim if succeeds {
+    every key: Text {
+      if wants.outcome(key) is none | some(:no_match) { result.table().outcome(key) is none }
+    }
+  }
+
+  claim if succeeds and result is :replaced(table) and loaded.meets(wants) {
+    total_with_bars(table.values(), bar_cost, costs)
+        < total_with_bars(loaded.values(), bar_cost, costs)
+      or any at in 0..loaded.rules().size { not loaded.decides_a_key(at) }
+  }
+
+  prefix.minimize_or_keep_with_bars(wants, loaded, bar_cost, value => costs.get(value) else 0)
+}
+
 // Wants that are minimized in the other style are still met, and nothing past the codes is matched.
 pub fn minimize_as_codes(wants: range.Table<Want<Int>>, codes: prefix.Codes) -> range.Table<Int> {
   claim if succeeds {

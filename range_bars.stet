@@ -190,10 +190,52 @@ pub fn minimize_or_keep_with_bars<V: Owned + Key + Copy>(
   bar_cost: Cost,
   cost: fn(V) -> Cost = one_each,
 ) -> Choice<BarTable<V>> fails Clash | Impossible {
+  claim succeeds == (not has_clash(wants.rules) and can_be_met(wants))
+  claim (fails Clash(_)) == has_clash(wants.rules)
+  claim if fails Clash(clash) { clash.is_in(wants.rules) }
+  claim if fails Impossible(e) {
+    every outcome: V? { not is_acceptable(wants.outcome(e.key), outcome) }
+  }
+
+  claim if succeeds {
+    (result is :kept(_))
+      == ((old loaded).meets(wants)
+        and (every at in 0..(old loaded).rules().size { (old loaded).decides_a_key(at) })
+        and (old loaded).cost(bar_cost, cost)
+          <= minimize_with_bars(wants, bar_cost, cost).cost(bar_cost, cost))
+  }
+
+  claim if succeeds {
+    match result {
+      :kept(table) => identical(table, old loaded)
+      :replaced(table) => identical(table, minimize_with_bars(wants, bar_cost, cost))
+    }
+  }
+
+  claim if succeeds { result.table().is_cheapest_for(wants, bar_cost, cost) }
+  claim if succeeds and (old loaded).rules().size < fewest.rival_limit {
+    result.table().cost(bar_cost, cost)
+      == minimize_with_bars(wants, bar_cost, cost).cost(bar_cost, cost)
+  }
+
+  claim if succeeds {
+    every key: Int { is_honored(wants, key, result.table().outcome(key)) }
+  }
+
   cheapest = minimize_with_bars(wants, bar_cost, cost)
   may_stay = unmet(wants, loaded.flattened()).is_empty()
     and loaded.cost(bar_cost, cost) <= cheapest.cost(bar_cost, cost)
     and loaded.unused_rules().is_empty()
+
+  // If either list isn't empty, its first item shows what's wrong with the table.
+  prove if unmet(wants, loaded.flattened()).first() is some(wrong) {
+    not is_acceptable(wants.outcome(wrong.low), loaded.outcome(wrong.low))
+  }
+
+  prove if loaded.unused_rules().first() is some(at) {
+    0 <= at < loaded.rules().size and not loaded.decides_a_key(at)
+  }
+
   if may_stay { :kept(loaded) } else { :replaced(cheapest) }
 }
 
@@ -214,6 +256,23 @@ pub spec fn BarTable.is_best_for<V: Owned + Equal>(
     and every rival: BarTable<V> {
       if rival.meets(wants) and rival.rules().size < fewest.rival_limit {
         fewest.is_as_cheap_with_bars(@values(), rival.values(), bar_cost, cost)
+      }
+    }
+}
+
+// As `is_best_for`, but by cost alone.
+pub spec fn BarTable.is_cheapest_for<V: Owned + Equal>(
+  self,
+  wants: Table<Want<V>>,
+  bar_cost: Cost,
+  cost: fn(V) -> Cost,
+) -> Bool {
+  @meets(wants)
+    and (every at in 0..@rules().size { @decides_a_key(at) })
+    and every rival: BarTable<V> {
+      if rival.meets(wants) and rival.rules().size < fewest.rival_limit {
+        fewest.total_cost(@values(), bar_cost, cost)
+          <= fewest.total_cost(rival.values(), bar_cost, cost)
       }
     }
 }

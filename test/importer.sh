@@ -49,6 +49,22 @@ pub fn barred_zone(zones: range.BarTable<Int>, key: Int, costs: [u32]) -> Int? {
   range.shrink_with_bars(zones, 1, value => costs[value]).lookup(key)
 }
 
+// Kept or replaced, these meet the wants.
+pub fn replan(wants: range.Table<Want<Text>>, loaded: range.Table<Text>) -> range.Table<Text> {
+  claim if succeeds { range.meets(wants, result) }
+
+  range.minimize_or_keep(wants, loaded).table()
+}
+
+pub fn reassign(
+  wants: prefix.Table<Want<Text>>,
+  loaded: prefix.BarTable<Text>,
+) -> fewest.Choice<prefix.BarTable<Text>> {
+  claim if succeeds { result.table().meets(wants) }
+
+  prefix.minimize_or_keep_with_bars(wants, loaded, 1, owner => if owner == "core" { 2 } else { 1 })
+}
+
 fn main() {
   routes = prefix.Table.new(:text, [prefix.Rule<Int> { prefix: "a", value: 1 }])
   zones = range.Table.new([range.Rule<Int> { low: 1, high: 2, value: 1 }])
@@ -63,9 +79,15 @@ fn main() {
   is_refused = { prefix.shrink_without_bars(owned).rules.is_empty() } catch _ { true }
   zone_two = barred_zone(range.BarTable.of(zones), 2, [5, 7]) else 0
   Console.print("{owned.lookup("src/vendor/x") else "nobody"} {is_refused} {zone_two}")
+
+  anything = range.Table.new([range.otherwise(Want<Text>.anything)])
+  replanned = replan(anything, range.Table.new([range.otherwise(Text("road"))])).rules.size
+  is_kept = reassign(prefix.Table<Want<Text>>.new(:paths('/'), []), owned) is :kept(_)
+  Console.print("{replanned} {is_kept}")
 }
 PROGRAM
 
 stet prove --thorough
 test "$(stet run src/main.stet)" = "1 1 road
-nobody true 1"
+nobody true 1
+0 false"
