@@ -11,6 +11,7 @@ import ../range
 
 data NotShrunk { name: Text }
 data MissedClash { name: Text }
+data WrongChoice { name: Text }
 
 fn main() {
   var rng = random.new(1)
@@ -35,6 +36,47 @@ fn main() {
   bar_subnets(edit rng, bits, 1_000_000)
   bar_gaps(edit rng, "separate ranges with bars", 20_000, 1, 1.0)
   bar_gaps(edit rng, "random ranges with bars", 5_000, 20, 0.3)
+  keep_routes(edit rng, bits, 250_000)
+  keep_ranges(edit rng, 500_000)
+}
+
+// Loads random routes in an order that minimizing wouldn't give, and then the same with one lost.
+fn keep_routes(edit rng: Rng, space: KeySpace, count: Size) {
+  var routes = Map<Text, Want<Int>>()
+  while routes.size < count {
+    routes[spell(edit rng, ["0", "1"], 24)] = :exactly(rng.below(500))
+  }
+
+  wants = prefix.Table.new(space, routes.map((region, value) => prefix.Rule<Want<Int>> {
+    prefix: region,
+    value,
+  }))
+
+  rules = prefix.minimize(wants).rules.reversed()
+  loaded = prefix.Table.new(space, rules)
+  short = prefix.BarTable.of(prefix.Table.new(space, rules[1..]))
+
+  start = Clock.monotonic()
+  :kept(kept) = prefix.minimize_or_keep(wants, loaded) else fail WrongChoice { name: "routes" }
+  report("loaded routes", count, kept.rules.size, start)
+  if kept.rules != rules or prefix.minimize_or_keep_with_bars(wants, short, 1) is :kept(_) {
+    fail WrongChoice { name: "routes" }
+  }
+}
+
+// The same, for separate ranges.
+fn keep_ranges(edit rng: Rng, count: Size) {
+  wants = range.Table.new(List.filled_by(count, at => want(at * 10, at * 10 + 4, rng.below(20))))
+  rules = range.minimize(wants).rules.reversed()
+  loaded = range.Table.new(rules)
+  short = range.BarTable.of(range.Table.new(rules[1..]))
+
+  start = Clock.monotonic()
+  :kept(kept) = range.minimize_or_keep(wants, loaded) else fail WrongChoice { name: "ranges" }
+  report("loaded ranges", count, kept.rules.size, start)
+  if kept.rules != rules or range.minimize_or_keep_with_bars(wants, short, 1) is :kept(_) {
+    fail WrongChoice { name: "ranges" }
+  }
 }
 
 // Allows 1,000 networks, and blocks subnets of them until there are `count` routes.

@@ -113,3 +113,27 @@ test "a table is kept just when it's right, as cheap and all used" (seed: u32) {
     if not may_stay { loaded = cheapest }
   }
 }
+
+test "letting regions accept more values reloads a table only when a cheaper one turns up" {
+  set_time_limit(120s)
+  var rng = random.new(1)
+  var accepted = List.filled_by(200, _ => List.filled(1, rng.below(4)))
+  var loaded = Table<Int>.new([]), kept_ties = 0
+  for round in 0..60 {
+    accepted[rng.below(200)].push_unique(rng.below(4))
+    wants = Table.new(List.filled_by(200, key => rule(key, key, Want.one_of(accepted[key]))))
+    cheapest = range.minimize(wants).rules
+    match range.minimize_or_keep(wants, loaded) {
+      :kept(table) => {
+        expect table.rules == loaded.rules and cheapest.size == loaded.rules.size
+        if cheapest != loaded.rules { kept_ties += 1 }
+      }
+      :replaced(table) => {
+        expect table.rules == cheapest and (round == 0 or cheapest.size < loaded.rules.size)
+        loaded = table
+      }
+    }
+  }
+
+  expect kept_ties > 0
+}
