@@ -1,5 +1,5 @@
 # fewest
-A Stet package that finds the cheapest table of prefix or range rules that gives every key an acceptable value, using broad rules with narrower exceptions on top. If you allow it, a rule can also say "no match": see "Bars". It can compare any two tables too.
+A Stet package that finds the cheapest table of prefix or range rules that gives every key an acceptable value, using broad rules with narrower exceptions on top. If you allow it, a rule can also say "no match": see "Bars". It can compare any two tables too, and keep the table that you've loaded while it's still as cheap.
 
 Add it to your project with `stet add PATH/TO/THIS/FOLDER local/fewest`.
 
@@ -78,6 +78,7 @@ Both modules have these.
 |-|-|
 | `Table.new(…)` | Makes a table, or says which rule is malformed. |
 | `minimize(wants, cost)` | Returns the cheapest table that meets the wants, or fails with `Impossible` or `range.Clash`. |
+| `minimize_or_keep(wants, loaded, cost)` | Keeps the loaded table or replaces it: see "Keeping a loaded table". |
 | `shrink(table, cost)` | Returns the cheapest table that resolves every key the same way. |
 | `compare(left, right)` | Returns the regions where two tables differ, with what each gives there. |
 | `violations(wants, table)` | Returns the regions where a table doesn't give what's wanted. For ranges, it may fail with `range.Clash`. |
@@ -121,6 +122,7 @@ A table that may have bars is a `BarTable`, and a `Table` never has any. In plac
 | `BarTable.new(…)` | As `Table.new`. A prefix with both a bar and a value is refused as `:two_values`. |
 | `BarTable.of(table)` | Returns a `Table`'s rules as a `BarTable`, so that you can pass it to the calls below. |
 | `minimize_with_bars(wants, bar_cost, cost)` | Returns the cheapest table, with or without bars. Of those it has the fewest rules, counting bars, and then the fewest bars. It fails only with `range.Clash`, or if a key has `:one_of([])`. |
+| `minimize_or_keep_with_bars(wants, loaded, bar_cost, cost)` | Keeps the loaded `BarTable` or replaces it: see "Keeping a loaded table". |
 | `shrink_with_bars(table, bar_cost, cost)` | Returns the best table, in that sense, that resolves every key the same way. |
 | `shrink_without_bars(table, cost)` | Returns the cheapest `Table` that does. With text or paths there may be none, and then it fails with a `:hole` that names two keys. |
 | `compare_with_bars(left, right)`, `violations_with_bars(wants, table)` | As `compare` and `violations`. |
@@ -129,6 +131,41 @@ A table that may have bars is a `BarTable`, and a `Table` never has any. In plac
 | `table.unused_rules()` | Returns the positions of the rules that decide no key. A bar that decides one is used, even if nothing lies under it. |
 
 `convert.to_ranges_with_bars` keeps bars as bars. `convert.to_prefixes_without_bars` writes out a range table's runs, and returns a `Table`.
+
+## Keeping a loaded table
+Several tables often tie, so `minimize` may give you a new one when the one on your devices is just as good. To avoid that reload, give the loaded table too.
+
+```stet
+import local/fewest { Want }
+import local/fewest/range
+
+fn main() {
+  wants = range.Table<Want<Text>>.new([
+    range.Rule { low: 0, high: 9, value: :exactly("road") },
+    range.Rule { low: 10, high: 19, value: :exactly("air") },
+  ])
+
+  loaded = range.Table<Text>.new([
+    range.Rule { low: 10, high: 19, value: "air" },
+    range.Rule { low: 0, high: 19, value: "road" },
+  ])
+
+  // Prints "nothing to load".
+  match range.minimize_or_keep(wants, loaded, carrier => if carrier == "air" { 5 } else { 1 }) {
+    :kept(_) => Console.print("nothing to load")
+    :replaced(table) => Console.print("load these {table.rules.size} rules")
+  }
+}
+```
+
+`prefix.minimize_or_keep` works the same way, in every key space. To allow bars in either style, call `minimize_or_keep_with_bars(wants, loaded, bar_cost, cost)` with a `BarTable`. They all return a `fewest.Choice`, whose `table()` is the table in either case.
+
+- **`:kept(table)`** has the rules that you gave, in their order. You get it if they meet the wants, their total at the costs that you give now is no more than the cheapest table's, and each decides some key. It doesn't matter if a table that ties has fewer rules or bars, or if your ranges overlap or end at keys that you don't care about. Nor need your prefixes be longest first, so unlike those from `minimize`, they may not work where the first match wins.
+- **`:replaced(table)`** has exactly what `minimize` or `minimize_with_bars` gives.
+
+No table that you get has an unused rule. So a loaded table that has one is replaced, even if that rule costs 0 and the table ties. `loaded.unused_rules()` finds them.
+
+A loaded table with another key space than the wants fails with `prefix.DifferentKeys`, before anything else. Wants that minimizing refuses fail in the same way, whatever is loaded. If the loaded table meets the wants, your cost function may be asked about any of its values, even one that no want names.
 
 ## How long it takes
 For prefixes of up to a few hundred bytes, the prefix search takes time roughly in proportion to their total size. A million random IPv4 routes take about 6 seconds and 1.3 GB, or 10 seconds under a default that accepts 500 values. Longer prefixes are slower if they have many different lengths or nest deeply. 10,000 texts of up to 8,000 bytes take 8 seconds, and 2,000 prefixes of up to 1,024 bits take 7.
@@ -140,6 +177,8 @@ The range search is between quadratic and cubic in the number of regions that li
 **With bars, gaps no longer keep the range search fast.** A rule can cross a gap, so all the regions count as side by side, and each gap as one more. With 20 values at random and a gap after three regions in ten, 5,000 take 1.5 seconds and 15,000 take a minute, where they take milliseconds without bars. On random rows that's up to three times what a value in each gap would take, and often less. It depends on the costs and the pattern:
 - A region that has a gap on both sides, and costs no more than a bar, needs no search. 500,000 of those take about half a second. With free bars, 5,000 of them with 20 values take 10 seconds.
 - The search is slowest where the same few regions repeat and their costs differ, and to find the fewest bars it treats a bar as slightly dearer than a rule of the same cost. So "a, b, gap" 1,300 times over takes 9 seconds, where a third value of the same cost in each gap would take 0.1.
+
+Minimizing with a loaded table takes about as long as minimizing and then calling `violations`, whether it's kept or replaced. For a million random IPv4 routes that's about one and a half times minimizing alone, and for 500,000 separate ranges about a quarter of a second, or half a second with bars.
 
 Checking 500,000 ranges for a clash takes up to about 0.15 seconds, whether they're separate, nested or overlapping. That's less than making their table does.
 
@@ -162,8 +201,14 @@ Checking 500,000 ranges for a clash takes up to about 0.15 seconds, whether they
 - `lookup`, `runs`, `compare_with_bars` and `violations_with_bars` do as above, with no match for a barred key. So do `BarTable.new`, `unused_rules`, `cost` and both conversions, and `to_ranges_with_bars` bars a code's number exactly when the code is barred. `BarTable.of` changes no outcome and adds no bar.
 - `minimize_with_bars` fails exactly when ranges clash or some key accepts no outcome, and names those ranges or such a key. If `prefix.shrink_without_bars` fails, every table without bars gets one of the two keys that it names wrong.
 - No table of fewer than 2^32 rules, with or without bars, is better than the floor of a search with bars: by cost, then by rules, and then by bars. Longer tables are left out because those three share one 128-bit number. The floor of `shrink_without_bars` is that of `minimize`, with no such limit.
-- Prefix rules come longest first, bars among them.
+- Prefix rules from minimizing and shrinking come longest first, bars among them, unless a loaded table is kept.
 - `minimize`, `shrink` and `shrink_without_bars` return a `Table`, whose type can't hold a bar.
+
+**Proved of loaded tables,** in both styles, with or without bars. Where these speak of what minimizing gives, they rest on the checks below.
+- A table is kept exactly when it meets the wants, each of its rules decides a key, and it costs no more than what minimizing gives.
+- A kept table is the very one that was given, and a replacement is the very one that minimizing gives.
+- Either one meets the wants, has no unused rule, and costs just what minimizing's table does. With bars, that the two costs are equal is proved for loaded tables of fewer than 2^32 rules.
+- A call fails exactly when the key spaces differ or minimizing would fail. Different key spaces come first and then a clash, and the ranges or keys that are named really are at fault. That they're the same ones that minimizing names is only tested.
 
 **Checked on every call,** by proved code. How a search gets from its floor to its rules isn't proved, and a wrong answer would be a panic. These hold with or without bars.
 - The table from `minimize` gives every key an acceptable value, and no match where none is wanted. A listed range is only overruled by an exception inside it.
@@ -176,6 +221,7 @@ Checking 500,000 ranges for a clash takes up to about 0.15 seconds, whether they
 - That those checks always pass, so that a table is returned whenever one exists, and that a conversion never panics. Range tables are compared with every possible table on six keys, and with a plain recurrence on up to 36. Prefix tables are compared with a search that tries every value on every prefix of ten small key spaces. Both get small costs, and costs up to the largest u32. Searches with bars are compared in the same ways, on rows of up to 24. Conversions get codes of up to 63 bits.
 - That the prefix search doesn't store a want's values again for each region inside it.
 - That separate ranges are minimized quickly with bars.
+- That the costs of a loaded table that's wrong aren't asked for.
 - That the check for clashes is fast on 500,000 ranges, and the words of its message.
 - The order of differences and of unused rules, that none is listed twice, that range rules nest, where a range rule starts and ends, how few prefixes a conversion takes, and which reason is given for refusing a rule or a conversion.
 
