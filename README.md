@@ -183,48 +183,57 @@ Minimizing with a loaded table takes about as long as minimizing and then callin
 Checking 500,000 ranges for a clash takes up to about 0.15 seconds, whether they're separate, nested or overlapping. That's less than making their table does.
 
 ## What's proved and what's tested
+The proofs are about calls that return. Minimizing and shrinking check their own answers, and would panic rather than give you a wrong table. That no call ever panics is only tested.
+
 **Proved,** in both styles and for every key:
+- `Table.new` fails exactly when a rule is malformed, and otherwise keeps your rules as they are.
 - `lookup` gives the value of the first range, or the longest prefix, that covers the key.
 - `compare` and `violations` report a key exactly when it differs or is wrong, and with the values that it really has.
 - `unused_rules` lists a rule exactly when it decides no key, and lists nothing else. `cost` adds up every rule.
-- `Table.new` refuses just the rules that are malformed.
+- `runs` gives every key what the table does, and its runs are in order and as long as they can be.
 - `range.check_wants`, `range.minimize` and `range.violations` report a clash exactly when there is one. The two ranges named do clash, and have the positions and bounds that are given.
 - If `range.violations` doesn't report a key, every listed range that has the key gets what it wants there, unless an exception inside that range has the key too.
-- A table of the `runs` of any wants has no clash. Nor has `to_ranges` of any prefix wants that `Table.new` accepts.
-- If `minimize` says that the wants are impossible, no table of that style meets them. Unless they clash, it says so for all the wants that "Wants and costs" calls impossible, before it starts to search. Any others can be met: for prefixes the proof gives a plain table that does it, and for ranges a rule for each key would.
-- Each search works out a floor, and no table that meets the wants costs less than that, or costs the same with fewer rules. That's by the caller's costs, in full, for `shrink` too.
+- Wants never clash if they come from `runs`, or from `to_ranges`.
+- Unless the wants clash, `minimize` fails exactly when they're impossible, as "Calls" describes. Every table of that style is then wrong for a key that the failure names.
+- Each search works out a lowest possible cost, by your costs. No table that meets the wants costs less, or costs the same with fewer rules. That your table reaches this bound is checked on every call.
 - The prefix rules from `minimize` and `shrink` come longest first.
-- `runs` gives every key what the table does, and its runs are in order and as long as they can be.
-- A conversion gives each code and its number the same value, or no match for both, and `to_ranges` matches no number past the codes. It's refused only for the reasons in NOTES.md, or if the keys aren't codes. So wants that are converted, minimized and converted back are still met for every code's number, going by the first range that has it.
+- A conversion gives each code and its number the same value, or no match for both, and `to_ranges` matches no number past the codes. So range wants that are converted, minimized and converted back are still met for every code's number. If those wants clash, that's only so of the first range that has the number.
+- A conversion is refused exactly when the keys aren't codes, a code's number wouldn't fit in an Int, or a range other than `range.otherwise` reaches past the codes.
 
-**Proved of tables with bars,** likewise:
-- `lookup`, `runs`, `compare_with_bars` and `violations_with_bars` do as above, with no match for a barred key. So do `BarTable.new`, `unused_rules`, `cost` and both conversions, and `to_ranges_with_bars` bars a code's number exactly when the code is barred. `BarTable.of` changes no outcome and adds no bar.
-- `minimize_with_bars` fails exactly when ranges clash or some key accepts no outcome, and names those ranges or such a key. If `prefix.shrink_without_bars` fails, every table without bars gets one of the two keys that it names wrong.
-- No table of fewer than 2^32 rules, with or without bars, is better than the floor of a search with bars: by cost, then by rules, and then by bars. Longer tables are left out because those three share one 128-bit number. The floor of `shrink_without_bars` is that of `minimize`, with no such limit.
+**Proved of tables with bars:**
+- `BarTable.new`, `lookup`, `compare_with_bars`, `violations_with_bars`, `unused_rules`, `cost`, `runs` and both conversions do as above, with no match for a barred key.
+- `to_ranges_with_bars` bars a code's number exactly when the code is barred. `BarTable.of` changes no outcome and adds no bar.
+- `minimize_with_bars` fails exactly when ranges clash or some key accepts no outcome, and names those ranges or such a key.
+- If `prefix.shrink_without_bars` fails, every table without bars is wrong for one of the two keys that the failure names.
+- No table, with or without bars, beats the bound that a search with bars works out: by cost, then by rules, and then by bars. `shrink_without_bars` has the same bound as `minimize`.
 - Prefix rules from minimizing and shrinking come longest first, bars among them, unless a loaded table is kept.
 - `minimize`, `shrink` and `shrink_without_bars` return a `Table`, whose type can't hold a bar.
 
-**Proved of loaded tables,** in both styles, with or without bars. Where these speak of what minimizing gives, they rest on the checks below.
+**Proved of loaded tables,** in both styles, with or without bars. What these say of minimizing's table rests on the checks below.
 - A table is kept exactly when it meets the wants, each of its rules decides a key, and it costs no more than what minimizing gives.
-- A kept table is the very one that was given, and a replacement is the very one that minimizing gives.
-- Either one meets the wants, has no unused rule, and costs just what minimizing's table does. With bars, that the two costs are equal is proved for loaded tables of fewer than 2^32 rules.
+- A kept table is the very one that you gave, and a replacement is the very one that minimizing gives.
+- Either one meets the wants, has no unused rule, and costs just what minimizing's table does.
 - A call fails exactly when the key spaces differ or minimizing would fail. Different key spaces come first and then a clash, and the ranges or keys that are named really are at fault. That they're the same ones that minimizing names is only tested.
 
-**Checked on every call,** by proved code. How a search gets from its floor to its rules isn't proved, and a wrong answer would be a panic. These hold with or without bars.
+**Checked on every call,** by proved code, with or without bars. How a search picks its rules isn't proved, so it checks these before it returns:
 - The table from `minimize` gives every key an acceptable value, and no match where none is wanted. A listed range is only overruled by an exception inside it.
 - The table from `shrink` resolves every key as the old one does.
 - Every rule in either, bar or not, decides some key.
-- Either table's cost, length and number of bars are those of the floor, so no table that the floor covers is cheaper.
-- The prefix search's tree is in order and has no fork missing, which its floor depends on.
+- Either table reaches the search's bound, so no table is better.
+- The prefix search has laid out its tree of prefixes correctly, which its bound depends on.
 
 **Only tested:**
-- That those checks always pass, so that a table is returned whenever one exists, and that a conversion never panics. Range tables are compared with every possible table on six keys, and with a plain recurrence on up to 36. Prefix tables are compared with a search that tries every value on every prefix of ten small key spaces. Both get small costs, and costs up to the largest u32. Searches with bars are compared in the same ways, on rows of up to 24. Conversions get codes of up to 63 bits.
-- That the prefix search doesn't store a want's values again for each region inside it.
-- That separate ranges are minimized quickly with bars.
+- That those checks always pass, so that you get a table whenever one exists. Range tables are compared with every possible table on six keys, and with a slow, plain search on up to 36, or 24 with bars. Prefix tables are compared with a search that tries every value on every prefix of ten small key spaces. Both get small costs, and costs up to the largest u32. Conversions get codes of up to 63 bits.
+- Time and memory, and only on some inputs: the check for clashes on 500,000 ranges, separate ranges with bars that each want exactly one value, and many prefixes inside a want that lists many values. REVIEWS.md has range wants that take far longer than "How long it takes" says.
 - That the costs of a loaded table that's wrong aren't asked for.
-- That the check for clashes is fast on 500,000 ranges, and the words of its message.
-- The order of differences and of unused rules, that none is listed twice, that range rules nest, where a range rule starts and ends, how few prefixes a conversion takes, and which reason is given for refusing a rule or a conversion.
+- The order of differences and of unused rules, and that none is listed twice.
+- That range rules nest, where they start and end, and how few prefixes a conversion takes.
+- Which rule, number or reason is named when a table or a conversion is refused, and the words of each message.
 
-**Where the proofs stop.** They take which texts are keys, and which keys a prefix covers, from the definitions at the end of key_space.stet. They're checked with Int as the type of the values, and with costs that are looked up in any Map, which stands for any cost function that depends only on the value and never panics. Floats are only tested. A program that imports the package can build on these claims, as test/importer.sh does.
+**Where the proofs stop.**
+- With bars, what's proved of the lowest cost leaves out tables of 2^32 rules or more, loaded ones included.
+- Which texts are keys, and which keys a prefix covers, is defined at the end of key_space.stet, and taken as given.
+- The proofs are checked for Int values, and for any cost function that depends only on the value and never panics. Floats are only tested.
+- A program that imports the package can build on these claims, as test/importer.sh does. Stet then proves those that it needs again, for that program's type of value. That fails today if you minimize prefixes with `u8` or `i8` values, and stops your release, so use a wider type.
 
 The claims are on the functions that they're about, and in proved.stet. Their lemmas are mostly in proofs/ and search/proofs/.
