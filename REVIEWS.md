@@ -42,3 +42,61 @@ README.md or NOTES.md tells of each of these, so I don't count them as bugs.
 - **A kept prefix table may be wrong on a device where the first match wins.** With the wants src core, src/vendor no match, the loaded table src core, src/vendor bar is kept in that order. Such a device would give src/vendor core. The ticket asks for this, but "kept" doesn't vouch for that device.
 - **Paths aren't normalized.** That table gives core to `src//vendor` and `src/x/../vendor/y`. If bars guard access, callers have to normalize first.
 - **Saying that the gaps don't matter makes separate ranges slow.** 30,000 separate ranges with 20 random values take 11 ms. If they end with `range.otherwise(:anything)`, as README.md suggests, they take 223 seconds, for a table that's a third shorter. That fits its times for regions side by side, but it doesn't say that these count as such.
+
+## 2027-01-09, of d01ea18
+I found three more bugs. Two stop an importer's release, one of them with plain Text values, and the third is small. I saw no wrong table, no panic and no new slow search.
+
+### What I tried
+The last review was mostly about the searches, so this one is mostly about importers and the other calls.
+- Releases of programs that import the package. One program that makes every call but `range.minimize_with_bars` and its keeping form, with 20 types of value, leaving out minimizing for floats and Sets. Then `range.minimize_with_bars` with 12 types, and single calls where a release failed. Also README.md's three examples, cost functions that can panic, and values with their own `equals`, which are all released.
+- 60,000 random pairs of prefix tables with bars, in all three key spaces. Each short key that differs is in exactly one region from `compare_with_bars`, and the regions are in order.
+- 200,000 random sets of range wants with bars. The rules nest, come after their exceptions, and end at keys that matter.
+- Times for `violations`, keeping, converting and minimizing: 100,000 routes under a default that accepts 5,000 Texts, 200,000 IPv6 hosts with a value each, 100,000 ranges converted to a million prefixes and back, 5,000 nested ranges, and regions that each accept many values. No call took over 8 seconds.
+
+### Bugs
+**1. A program that minimizes ranges with bars can't be released if its values are Texts.**
+- Input: a new program that has added the package, with this as its src/main.stet.
+  ```stet
+  import local/fewest { Want }
+  import local/fewest/range
+
+  fn main() {
+    wants = range.Table<Want<Text>>.new([range.Rule { low: 0, high: 9, value: :exactly("road") }])
+    Console.print("{range.minimize_with_bars(wants, 1).rules().size}")
+  }
+  ```
+- Right answer: `stet release` builds it. README.md allows any type that can be a Map's key, and all its examples have Text values. The same call is released with Int, u32, a Decimal or a plain variant. With Text, every call is released but this one and its keeping form.
+- What it did: `stet run` prints 1, but `stet release` ends with "FAILED: the claim at deps/local.fewest/range.stet:530 isn't proved", for `search_with_bars<Text>`. It does so every time, on an idle machine too, and `stet prove --thorough` doesn't help.
+- `range.minimize_or_keep_with_bars` fails in the same way, so that part of the ticket can't be shipped with Text values. `range.minimize_with_bars` also fails with `Text?`, `(u8, Text)` and a record that holds a Text.
+
+**2. Nor can programs whose values are bounded Texts, small ranged Ints or Durations.**
+- Input: as above, with this src/main.stet.
+  ```stet
+  import local/fewest { Want }
+  import local/fewest/prefix
+
+  type Name = Text where 1 <= it.size <= 40
+
+  fn main() {
+    wants = prefix.Table<Want<Name>>.new(:text, [prefix.Rule { prefix: "a", value: :exactly("core") }])
+    Console.print("{prefix.minimize(wants).rules.size}")
+  }
+  ```
+- Right answer: `stet release` builds it, since a Name can be a Map's key. README.md only warns of `u8` and `i8`, and only for prefixes.
+- What it did: `stet run` prints 1, but `stet release` ends with "FAILED: the claim at deps/local.fewest/fewest.stet:38 isn't proved", for `Want.accepts_some_value<Name>`. That's the claim in the last review's bug 2, so a cure for bytes alone isn't enough. These fail there:
+
+  | Type of value | Calls that stop a release |
+  |-|-|
+  | `Name`, as above | `prefix.minimize` and `prefix.shrink_without_bars`, and in both styles `minimize_with_bars` and `shrink_with_bars` |
+  | `type Port = Int where 0 <= it <= 47` | `prefix.minimize_with_bars`, `prefix.shrink_with_bars` |
+  | `Duration` | `prefix.minimize_with_bars`, `prefix.shrink_with_bars` |
+
+**3. A `Table`'s `cost` can't be called without a cost function.**
+- Input: `table.cost()`, on a `range.Table` or a `prefix.Table`.
+- Right answer: the number of rules. README.md says that a cost "is 1 if you leave it out", and a `BarTable`'s `cost(1)` does work that way.
+- What it did: `stet check` refuses it with "`table.cost` takes 1 argument, but this call passes 0".
+
+### For the owner to decide
+README.md or NOTES.md tells of each of these, so I don't count them as bugs.
+- **A malformed code slips past every rule, even the default.** For 11-digit codes, the wants are the empty prefix allow, and 1900 block. The minimized table gives no match to `190055501234`, which has a digit too many. A caller that only looks for block lets it through, and `lookup` doesn't tell it from a code that has no match. Should it?
+- **Wants that convert may minimize to a table that doesn't.** The wants 50-59 no match, `otherwise` road convert to two-digit codes. `range.minimize` gives a rule from the lowest Int to 49, and one from 60 to the highest. `convert.to_prefixes` refuses those with "no code spells -9223372036854775808", a number that you never wrote. Should a range that runs to an end of the Ints be cut at the codes, as `otherwise` is?
