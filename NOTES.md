@@ -15,6 +15,7 @@
 9. Minimizing and shrinking never give me a bar unless I allowed bars.
 10. If I'm told that my loaded table was kept, I have exactly the rules that I gave, in their order.
 11. Kept or replaced, the table meets my wants and costs just what minimizing without a loaded table would.
+12. If my program only calls the package, the package never stops its release, whatever my type of value. So no `pub` function may have a `proved require`, even in a private module: each importer would have to prove it, and all that it rests on.
 
 ## Other rules
 - A rule's cost depends only on its value, and not on its prefix or range. All bars have one cost, which may be 0.

@@ -11,7 +11,7 @@ data Extent { at: Int, low: Int, high: Int }
 data Reached { extent: Extent, outer: Extent? }
 
 // Returns the positions of two rules that clash, the earlier first.
-pub fn find<V: Owned + Copy + Equal>(rules: [Rule<V>]) -> (Int, Int)? {
+internal fn find<V: Owned + Copy + Equal>(rules: [Rule<V>]) -> (Int, Int)? {
   proved require every rule in rules { rule.low <= rule.high }
   claim if result is some((i, j)) { 0 <= i < j < rules.size and rules[i].clashes_with(rules[j]) }
   claim if result is none { not range.has_clash(rules) }

@@ -47,7 +47,7 @@ pub spec fn is_longest_match(space: KeySpace, prefixes: [Text], key: [u8], winne
 
 pub spec fn Index.winner(self, key: [u8]) -> Int? { longest_match(@space, @prefixes, key) }
 
-pub fn Index.new(take space: KeySpace, take prefixes: List<Text>) -> Index {
+internal fn Index.new(take space: KeySpace, take prefixes: List<Text>) -> Index {
   proved require every prefix in prefixes { space.has_prefix(prefix) }
   claim result.space == old space and result.prefixes == old prefixes
 
@@ -69,7 +69,7 @@ pub fn Index.find(self, key: [u8]) -> Int? {
 }
 
 // Returns the position of the next prefix out from the one at a position.
-pub fn Index.parent(self, at: Int) -> Int? {
+internal fn Index.parent(self, at: Int) -> Int? {
   proved require 0 <= at < @prefixes.size
 
   @find_shorter(@prefixes[at], @prefixes[at].size)
@@ -119,7 +119,7 @@ fn Index.find_sized(self, key: [u8], size: Int) -> Int? {
 pub fn Index.is_repeat(self, at: Int) -> Bool { @positions.get(@prefixes[at].bytes) != at }
 
 // Returns a key that the prefix at a position wins, or none if it wins no key.
-pub fn Index.own_key(self, at: Int) -> Text? {
+internal fn Index.own_key(self, at: Int) -> Text? {
   proved require 0 <= at < @prefixes.size
   claim if result is some(key) { @space.has_key(key) and @winner(key) == at }
   claim if result is some(key) { @space is :codes(_) or key == @prefixes[at] }

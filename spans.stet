@@ -52,7 +52,7 @@ pub spec fn resolves<V: Owned>(
 }
 
 // Returns the position of the span that holds a key.
-pub fn locate<T: Owned>(spans: [Span<T>], key: Int) -> Int {
+internal fn locate<T: Owned>(spans: [Span<T>], key: Int) -> Int {
   proved require is_tiling(spans)
   claim 0 <= result < spans.size and spans[result].low <= key <= spans[result].high
 
@@ -61,7 +61,7 @@ pub fn locate<T: Owned>(spans: [Span<T>], key: Int) -> Int {
 
 // Cuts the line wherever either tiling does. Each span is labeled with the positions of the two
 // that it lies in.
-pub fn overlay(left: [Span<Winner>], right: [Span<Winner>]) -> List<Span<(Int, Int)>> {
+internal fn overlay(left: [Span<Winner>], right: [Span<Winner>]) -> List<Span<(Int, Int)>> {
   proved require is_tiling(left) and is_tiling(right)
   claim is_tiling(result)
   claim every span in result {
@@ -95,7 +95,7 @@ pub spec fn lies_in(span: Span<(Int, Int)>, spans: [Span<Winner>], at: Int) -> B
 
 // Finds the winners among the rules from `start` up to `end`. It lays the first half over the
 // second, so it takes n log n steps however the rules overlap.
-pub fn resolve<V: Owned>(rules: [Rule<V>], start: Int, end: Int) -> List<Span<Winner>> {
+internal fn resolve<V: Owned>(rules: [Rule<V>], start: Int, end: Int) -> List<Span<Winner>> {
   proved require 0 <= start <= end <= rules.size
   proved require every rule in rules { rule.low <= rule.high }
   claim resolves(result, rules, start, end)

@@ -19,7 +19,6 @@ pub type Menu {
   cheapest: List<ValueId?>,
 }
   claim @cheapest.size == @demands.size
-  claim every demand in @demands { demand.has_no_repeats() }
   claim every at, demand in @demands {
     every value in demand.values {
       @cheapest[at] is some(least) and price_of(@prices, least) <= price_of(@prices, value)
@@ -27,7 +26,6 @@ pub type Menu {
   }
 
 pub fn Menu.new(demands: [Demand], prices: [RulePrice]) -> Menu {
-  proved require every demand in demands { demand.has_no_repeats() }
   claim result.demands == demands and result.prices == prices
 
   cheapest = demands.map(demand => cheapest_of(demand.values, prices))
@@ -126,7 +124,7 @@ pub spec fn price_of_change(prices: [RulePrice], inherited: ValueId?, own: Value
 }
 
 // Changes the bill's group but none of its prices, by giving each value of the old one an entry.
-pub fn Bill.regroup(edit self, menu: Menu, group: Group) {
+internal fn Bill.regroup(edit self, menu: Menu, group: Group) {
   proved require @is_sensible()
   claim @is_sensible() and @group == group
   claim @unmatched == old @unmatched and @matched == old @matched
@@ -152,7 +150,7 @@ pub fn Bill.regroup(edit self, menu: Menu, group: Group) {
   @group_saving = 0
 }
 
-pub fn Bill.add(edit self, menu: Menu, other: Bill, times: Int) {
+internal fn Bill.add(edit self, menu: Menu, other: Bill, times: Int) {
   proved require @is_sensible() and other.is_sensible() and times >= 0
   claim @is_sensible() and @is_sum(menu.demands, old self, other, times)
 
@@ -182,7 +180,7 @@ pub fn Bill.add(edit self, menu: Menu, other: Bill, times: Int) {
 
 // Turns the bill for a node's children into the node's own, given what its own key demands and the
 // group of that demand's values. Returns none if a rule on the node could never help.
-pub fn Bill.settle(edit self, menu: Menu, demand: Demand, group: Group) -> Plan? {
+internal fn Bill.settle(edit self, menu: Menu, demand: Demand, group: Group) -> Plan? {
   proved require @is_sensible()
   proved require demand.allows_any_value or every value: ValueId {
     demand.values.has(value) == is_member(menu.demands, group, value)

@@ -18,7 +18,6 @@ data Block { first: Int, last: Int }
 
 // As `line.cheapest`, though it may choose another of the tables that have the lowest price.
 pub fn cheapest(demands: [Demand], prices: [RulePrice]) -> List<Stroke> {
-  proved require every demand in demands { demand.has_no_repeats() }
   claim every rival: Painting {
     if rival.meets(demands) {
       result.sum(stroke => price_of(prices, stroke.value))

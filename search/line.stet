@@ -71,7 +71,6 @@ pub spec fn Painting.meets(self, demands: [Demand]) -> Bool {
 
 // Returns the cheapest rules that meet the demands, with each exception before its broader rule.
 pub fn cheapest(demands: [Demand], prices: [RulePrice]) -> List<Stroke> {
-  proved require every demand in demands { demand.has_no_repeats() }
   claim every rival: Painting {
     if rival.meets(demands) {
       result.sum(stroke => price_of(prices, stroke.value))

@@ -19,16 +19,23 @@ pub spec fn total_price<V: Owned>(values: [V], price: fn(V) -> RulePrice) -> Int
 }
 
 // A Want, in terms of ids.
-pub data Demand { values: List<ValueId>, allows_no_match: Bool, allows_any_value: Bool = false }
-  where allows_no_match or not allows_any_value
+pub type Demand {
+  pub readonly values: List<ValueId>,
+  pub readonly allows_no_match: Bool,
+  pub readonly allows_any_value: Bool = false,
+} where allows_no_match or not allows_any_value
+  claim is_ascending(@values)
+
+pub const no_match = Demand { values: [], allows_no_match: true }
+pub const anything = Demand { values: [], allows_no_match: true, allows_any_value: true }
 
 pub spec fn Demand.accepts(self, outcome: ValueId?) -> Bool {
   if outcome is some(value) { @allows_any_value or @values.has(value) } else { @allows_no_match }
 }
 
-pub spec fn Demand.has_no_repeats(self) -> Bool {
-  every j in 0..@values.size {
-    every i in 0..j { @values[i] < @values[j] }
+spec fn is_ascending(values: [ValueId]) -> Bool {
+  every j in 0..values.size {
+    every i in 0..j { values[i] < values[j] }
   }
 }
 
@@ -60,8 +67,7 @@ pub spec fn Palette.has_prices(self, prices: [RulePrice], price: fn(V) -> RulePr
 // The demand allows every outcome that the want does. So a table that meets some wants meets their
 // demands, and can't be cheaper than the best one that does.
 pub spec fn Palette.translates(self, want: Want<V>?, demand: Demand) -> Bool {
-  demand.has_no_repeats()
-    and (demand.allows_no_match or not is_acceptable(want, none))
+  (demand.allows_no_match or not is_acceptable(want, none))
     and (demand.allows_any_value or every value: V {
       if is_acceptable(want, value) { @ids.has(value) and demand.values.has(@id_of(value)) }
     })
@@ -78,16 +84,16 @@ pub fn Palette.demand<V: Owned + Key + Copy>(edit self, want: Want<V>?) -> Deman
   match want else :no_match {
     :exactly(value) => Demand { values: [@id(value)], allows_no_match: false }
     :one_of(values) => Demand { values: @sorted_ids(values), allows_no_match: false }
-    :no_match => Demand { values: [], allows_no_match: true }
+    :no_match => no_match
     :no_match_or(values) => Demand { values: @sorted_ids(values), allows_no_match: true }
-    :anything => Demand { values: [], allows_no_match: true, allows_any_value: true }
+    :anything => anything
   }
 }
 
 fn Palette.sorted_ids<V: Owned + Key + Copy>(edit self, values: [V]) -> List<ValueId> {
   claim @extends(old self)
   claim every value in values { @ids.has(value) and result.has(@id_of(value)) }
-  claim Demand { values: result, allows_no_match: false }.has_no_repeats()
+  claim is_ascending(result)
 
   var ids = List<ValueId>()
   for value in values {

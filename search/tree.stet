@@ -10,7 +10,7 @@ part proofs/tree_floor
 import ../key_space { Codes, KeySpace }
 import ../prefix_index { Index, longest_match }
 import ./bill { Bill, Menu, Plan, new_value, price_of_change }
-import ./palette { Demand, Price, RulePrice, ValueId, price_of }
+import ./palette { Demand, Price, RulePrice, ValueId, anything, no_match, price_of }
 import ./spending { spent, spent_on_one_more }
 import ./trie { Node }
 
@@ -23,9 +23,6 @@ type Search { index: read Index, nodes: List<Node>, demands: [Demand], prices: [
 
 // The plan for each node, and for its spare prefixes. No table has a lower price than `floor`.
 data Plans { own: List<Plan?>, spare: List<Plan?>, floor: Price }
-
-const no_match = Demand { values: [], allows_no_match: true }
-const anything = Demand { values: [], allows_no_match: true, allows_any_value: true }
 
 // Any table of prefixes, with ids for its values. Only claims use this.
 pub data Marking { prefixes: List<Text>, values: List<ValueId> }
@@ -49,8 +46,7 @@ pub spec fn demand_for(index: Index, demands: [Demand], key: [u8]) -> Demand {
 // Returns the cheapest rules that meet a demand for each of the index's prefixes, longest first.
 // There has to be some table that meets them.
 pub fn cheapest(index: Index, demands: [Demand], prices: [RulePrice]) -> List<Mark> {
-  proved require demands.size == index.prefixes.size
-  proved require every demand in demands { demand.has_no_repeats() }
+  require demands.size == index.prefixes.size
   claim result.is_sorted_by(mark => -mark.prefix.size)
   claim every rival: Marking {
     if rival.meets(index, demands) {

@@ -13,7 +13,7 @@ import ../key_space { KeySpace }
 pub data Node { prefix: Str, depth: Int, parent: ProofOnly<Int>, branches: List<u8> = [] }
 
 // Returns the root and the nodes that lead to `prefixes`, each followed by all that are below it.
-pub fn nodes(space: KeySpace, prefixes: [Text]) -> List<Node> {
+internal fn nodes(space: KeySpace, prefixes: [Text]) -> List<Node> {
   proved require every prefix in prefixes { space.has_prefix(prefix) }
   claim is_tree(space, result) and has_codes(space, result, prefixes)
 

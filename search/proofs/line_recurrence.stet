@@ -3,7 +3,7 @@
 part of line
 
 spec fn is_row(demands: [Demand]) -> Bool {
-  every demand in demands { demand.values.size > 0 and demand.has_no_repeats() }
+  every demand in demands { demand.values.size > 0 }
 }
 
 // The price of matching every piece from `start` up to `end`.
