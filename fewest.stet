@@ -35,7 +35,10 @@ pub fn Want.accepts<V: Owned + Equal>(self, outcome: V?) -> Bool {
 
 // Whether a rule could cover these keys at all.
 pub fn Want.accepts_some_value<V: Owned + Equal>(self) -> Bool {
-  claim result == any value: V { @accepts(value) }
+  // Importers prove this for their own types. The prover can't make up a value of each of those for
+  // `:anything`, and only sees that a byte will do if it's in an optional.
+  claim result
+    == (self is :anything or any outcome: V? { outcome is not none and @accepts(outcome) })
 
   prove if self is :one_of([first, ..]) | :no_match_or([first, ..]) | :exactly(first) {
     @accepts(first)

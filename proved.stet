@@ -10,6 +10,11 @@ import ./range
 // What a rule costs, by its value. Values that are left out are free.
 pub type Costs = Map<Int, Cost>
 
+// For a type that's known to have a value, `:anything` is no special case.
+pub proof fn some_value_is_accepted(want: Want<Int>) {
+  claim want.accepts_some_value() == any value: Int { want.accepts(value) }
+}
+
 pub fn minimize_ranges(wants: range.Table<Want<Int>>, costs: Costs) -> range.Table<Int>
     fails range.Clash | range.Impossible {
   claim if succeeds {

@@ -332,6 +332,7 @@ fn search_with_bars<V: Owned + Key + Copy>(
   claim result.is_best_for(wants, bar_cost, cost)
 
   restated = allowing_bars(wants)
+  proof restated_can_be_met(wants, restated)
   actions =
     checked_search(restated, action => price_with_bars(action, bar_cost, cost), may_fold: true)
   table = BarTable { actions }

@@ -38,9 +38,12 @@ proof fn bars_fill_holes<V: Owned + Copy + Equal>(
     }
   } by {
     want = restated.outcome(key) else :anything
-    prove want.accepts(Action<V>.bar) == is_acceptable(wants.outcome(key), none)
-    prove every value: V {
-      want.accepts(Action<V>.gives(value)) == is_acceptable(wants.outcome(key), value)
+    if wants.outcome(key) is some(:exactly(value) | :one_of([value, ..])) {
+      prove is_acceptable(wants.outcome(key), value)
+      prove want.accepts(Action<V>.gives(value))
+    } else {
+      prove is_acceptable(wants.outcome(key), none)
+      prove want.accepts(Action<V>.bar)
     }
   }
 }

@@ -22,3 +22,22 @@ proof fn meets_restated<V: Owned + Copy + Equal>(
   require is_restated(wants, restated)
   claim table.meets(wants) == meets(restated, table.actions)
 }
+
+// The prover finds this by itself for Int values, but not for an importer's Texts.
+proof fn restated_can_be_met<V: Owned + Copy + Equal>(
+  wants: Table<Want<V>>,
+  restated: Table<Want<Action<V>>>,
+) {
+  require can_be_met(wants), is_restated(wants, restated)
+  claim can_be_met(restated)
+
+  // Whichever outcome a key accepted, it still accepts no match or the same value.
+  prove every key: Int { has_an_outcome(restated.outcome(key)) } by {
+    want = restated.outcome(key) else :anything
+    prove has_an_outcome(wants.outcome(key))
+    prove want.accepts(none) == is_acceptable(wants.outcome(key), none)
+    prove every value: V {
+      want.accepts(Action<V>.gives(value)) == is_acceptable(wants.outcome(key), value)
+    }
+  }
+}

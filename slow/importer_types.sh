@@ -1,7 +1,7 @@
 #!/bin/sh
 # A program whose own claims rest on the package's has to prove those again, for its type of value.
 # This checks that it can, for the types that are given as arguments, or else for the usual ones.
-# Run it from the package's folder. It takes about a minute for each type.
+# Run it from the package's folder. It takes about half a minute for each type.
 set -e
 
 package=$PWD
