@@ -41,6 +41,12 @@ pub fn minimize_prefixes(wants: prefix.Table<Want<Int>>, costs: Costs) -> prefix
   prefix.minimize(wants, value => costs.get(value) else 0)
 }
 
+// Wherever costs are left out, each rule costs 1.
+pub proof fn rules_cost_one_each(ranges: range.Table<Int>, prefixes: prefix.Table<Int>, value: Int) {
+  claim ranges.cost() == ranges.rules.size and prefixes.cost() == prefixes.rules.size
+  claim Action<Int>.gives(value).cost(0) == 1
+}
+
 // Shrinking a table never makes it dearer.
 pub fn shrink_ranges(table: range.Table<Int>, costs: Costs) -> range.Table<Int> {
   claim total(result.values(), costs) <= total(table.values(), costs)
