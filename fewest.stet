@@ -116,7 +116,7 @@ pub spec fn is_as_cheap<V: Owned>(values: [V], rival: [V], cost: fn(V) -> Cost) 
 }
 
 // What one rule costs in a table that may have bars.
-pub fn Action.cost(self, bar_cost: Cost, cost: fn(V) -> Cost) -> Cost {
+pub fn Action.cost(self, bar_cost: Cost, cost: fn(V) -> Cost = one_each) -> Cost {
   match self {
     :gives(value) => cost(value)
     :bar => bar_cost

@@ -98,7 +98,7 @@ fn Table.map_values<V: Owned, W: Owned>(self, change: pure fn(V) -> W) -> Table<
 }
 
 // Adds up what the rules cost.
-pub fn Table.cost(self, cost: fn(V) -> Cost) -> Int {
+pub fn Table.cost(self, cost: fn(V) -> Cost = one_each) -> Int {
   claim result == @values().sum(value => Int(cost(value)))
 
   @rules.sum(rule => Int(cost(rule.value)))

@@ -42,7 +42,11 @@ pub fn minimize_prefixes(wants: prefix.Table<Want<Int>>, costs: Costs) -> prefix
 }
 
 // Wherever costs are left out, each rule costs 1.
-pub proof fn rules_cost_one_each(ranges: range.Table<Int>, prefixes: prefix.Table<Int>, value: Int) {
+pub proof fn rules_cost_one_each(
+  ranges: range.Table<Int>,
+  prefixes: prefix.Table<Int>,
+  value: Int,
+) {
   claim ranges.cost() == ranges.rules.size and prefixes.cost() == prefixes.rules.size
   claim Action<Int>.gives(value).cost(0) == 1
 }

@@ -115,7 +115,7 @@ pub spec fn Table.has_runs<V: Owned + Equal>(self, runs: [Rule<V>], highest: Int
 }
 
 // Adds up what the rules cost.
-pub fn Table.cost(self, cost: fn(V) -> Cost) -> Int {
+pub fn Table.cost(self, cost: fn(V) -> Cost = one_each) -> Int {
   claim result == @values().sum(value => Int(cost(value)))
 
   @rules.sum(rule => Int(cost(rule.value)))
