@@ -1,0 +1,45 @@
+// Checks that long rows which README.md says need no search don't get one. Each takes milliseconds,
+// where a search would take minutes.
+
+import tasks
+import ../fewest { Cost, Want }
+import ../range { BarTable, Rule, Table }
+import ./random_wants { Score }
+import ./range_model { rule }
+
+const limits = tasks.Limits { cpu: :total(2s), memory: 32 << 20 }
+
+// Gives each of the values to a short range, and the keys around those to the blanket.
+fn under_blanket(values: [Int], blanket: Int) -> List<Rule<Int>> {
+  List.filled_by(values.size, at => rule(10 * at + 5, 10 * at + 9, values[at]))
+    + [rule(0, 10 * values.size + 4, blanket)]
+}
+
+// Minimizing, shrinking and keeping all come to the score, within the limits.
+fn expect_quickly(rules: List<Rule<Int>>, costs: [Cost], score: Score) {
+  wants = Table.new(rules.map(each => rule(each.low, each.high, Want.exactly(each.value))))
+  given = Table.new(rules)
+  tables = tasks.isolated(limits, () => [
+    range.minimize(wants, value => costs[value]),
+    range.shrink(given, value => costs[value]),
+    range.shrink_without_bars(BarTable.of(given), value => costs[value]),
+  ])
+
+  for table in tables {
+    expect (table.cost(value => costs[value]), table.rules.size) == score
+  }
+
+  expect tasks.isolated(limits, () => {
+    range.minimize_or_keep(wants, tables[0], value => costs[value]) is :kept(_)
+  })
+}
+
+test "5,000 exceptions that are dearer than their blanket" {
+  (road, air) = (0, 1)
+  expect_quickly(under_blanket(List.filled(5000, air), road), [1, 5], (5005, 5001))
+}
+
+test "10,000 exceptions of 20 values, under a dearer blanket" {
+  costs = List.filled(20, Cost(1)) + [Cost(2)]
+  expect_quickly(under_blanket(List.filled_by(10_000, at => at % 20), 20), costs, (10_002, 10_001))
+}
