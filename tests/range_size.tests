@@ -1,10 +1,11 @@
 // Checks that long rows which README.md says need no search don't get one. Each takes milliseconds,
 // where a search would take minutes.
 
+import random
 import tasks
 import ../fewest { Cost, Want }
 import ../range { BarTable, Rule, Table }
-import ./random_wants { Score }
+import ./random_wants { Score, large_costs, random_costs }
 import ./range_model { rule }
 
 const limits = tasks.Limits { cpu: :total(2s), memory: 32 << 20 }
@@ -42,4 +43,24 @@ test "5,000 exceptions that are dearer than their blanket" {
 test "10,000 exceptions of 20 values, under a dearer blanket" {
   costs = List.filled(20, Cost(1)) + [Cost(2)]
   expect_quickly(under_blanket(List.filled_by(10_000, at => at % 20), 20), costs, (10_002, 10_001))
+}
+
+test "any costs are quick, if at most one value is dearer than the blanket" (
+  seed: u32,
+  are_large: Bool,
+  has_dearer: Bool,
+) {
+  set_time_limit(120s)
+  var rng = random.new(seed)
+  count = rng.between(2, 20)
+  costs =
+    (if are_large { large_costs(edit rng, count) } else { random_costs(edit rng, count) }).sorted()
+  blanket = if has_dearer { count - 2 } else { count - 1 }
+  others = List.filled_by(count, value => value).filter(value => value != blanket)
+  values = List.filled_by(1000, _ => others[rng.below(others.size)])
+
+  // The dearer value needs just one rule, if the blanket's value is laid on top between its ranges.
+  best = values.sum(value => Int(costs[min(value, blanket)]))
+    + Int(costs[max(blanket, values.max() else 0)])
+  expect_quickly(under_blanket(values, blanket), costs, (best, values.size + 1))
 }
