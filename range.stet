@@ -7,7 +7,7 @@ part range_bars, proofs/range_cheapest, proofs/range_restated
 import ./clashes
 import ./fewest { Action, Choice, Cost, Want, is_acceptable, is_as_cheap, one_each, outcome_of }
 import ./search/folding
-import ./search/line { Painting, Stroke }
+import ./search/line { Painting }
 import ./search/palette { Demand, Palette, RulePrice, ids_keep_prices, total_price }
 import ./search/pricing { lower_price_is_cheaper, price_with_bars, price_without_bars }
 import ./spans { Span, Winner }
@@ -510,8 +510,7 @@ fn search_without_bars<V: Owned + Key + Copy>(
     if meets(wants, rival) { is_as_cheap(result.values(), rival.values(), cost) }
   }
 
-  // Folding would change which of several equally good tables these callers have always had.
-  table = checked_search(wants, value => price_without_bars(cost(value)), may_fold: false)
+  table = checked_search(wants, value => price_without_bars(cost(value)))
   prove every rival: Table<V> {
     if meets(wants, rival) { is_as_cheap(table.values(), rival.values(), cost) }
   } by {
@@ -525,7 +524,6 @@ fn search_without_bars<V: Owned + Key + Copy>(
 fn checked_search<V: Owned + Key + Copy>(
   wants: Table<Want<V>>,
   price: fn(V) -> RulePrice,
-  may_fold: Bool,
 ) -> Table<V> {
   proved require can_be_met(wants)
   claim meets(wants, result)
@@ -536,9 +534,7 @@ fn checked_search<V: Owned + Key + Copy>(
     }
   }
 
-  table = Table.new(cheapest_rules(wants, price, may_fold)) catch _ {
-    panic("the search reversed a range")
-  }
+  table = Table.new(cheapest_rules(wants, price)) catch _ { panic("the search reversed a range") }
 
   if not unmet(wants, table).is_empty() { panic("the search gave a key the wrong outcome") }
   if not table.unused_rules().is_empty() { panic("the search left a rule that decides no key") }
@@ -551,7 +547,6 @@ data Piece { low: Int, high: Int, demand: Demand }
 fn cheapest_rules<V: Owned + Key + Copy>(
   wants: Table<Want<V>>,
   price: fn(V) -> RulePrice,
-  may_fold: Bool,
 ) -> List<Rule<V>> {
   claim every rival: Table<V> {
     if meets(wants, rival) {
@@ -562,12 +557,7 @@ fn cheapest_rules<V: Owned + Key + Copy>(
   (palette, pieces) = cut_into_pieces(wants)
   prices = palette.prices(price)
   demands = pieces.map(piece => piece.demand)
-  strokes = if may_fold {
-    folding.cheapest(demands, prices)
-  } else {
-    line.cheapest(demands, prices)
-  }
-
+  strokes = folding.cheapest(demands, prices)
   rules = strokes.map(stroke => Rule<V> {
     low: pieces[stroke.first].low,
     high: pieces[stroke.last].high,

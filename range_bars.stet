@@ -333,8 +333,7 @@ fn search_with_bars<V: Owned + Key + Copy>(
 
   restated = allowing_bars(wants)
   proof restated_can_be_met(wants, restated)
-  actions =
-    checked_search(restated, action => price_with_bars(action, bar_cost, cost), may_fold: true)
+  actions = checked_search(restated, action => price_with_bars(action, bar_cost, cost))
   table = BarTable { actions }
   proof meets_restated(wants, restated, table)
   prove every rival: BarTable<V> {

@@ -69,6 +69,7 @@ internal fn overlay(left: [Span<Winner>], right: [Span<Winner>]) -> List<Span<(I
   }
 
   var spans = List<Span<(Int, Int)>>(), low = Int.min_value(), i = 0, j = 0
+  spans.reserve(left.size + right.size)
   loop {
     invariant 0 <= i < left.size and left[i].low <= low <= left[i].high
     invariant 0 <= j < right.size and right[j].low <= low <= right[j].high

@@ -5,8 +5,8 @@
 // folded into one piece, which may in turn be folded into its neighbors.
 //
 // The search is slowest where a value alternates with a dearer one, since it can then leave out few
-// links. To break ties a bar is always a little dearer than a value of the same cost, so without
-// this, ranges with gaps between them would take cubic time.
+// links. So without this, a blanket whose exceptions have another cost would take cubic time. So
+// would ranges with gaps between them, since a bar is a little dearer than a value of its cost.
 
 part proofs/folding_floor
 
@@ -17,26 +17,29 @@ import ./palette { Demand, RulePrice, ValueId, price_of }
 data Block { first: Int, last: Int }
 
 // As `line.cheapest`, though it may choose another of the tables that have the lowest price.
-pub fn cheapest(demands: [Demand], prices: [RulePrice]) -> List<Stroke> {
+pub fn cheapest(take demands: List<Demand>, prices: [RulePrice]) -> List<Stroke> {
   claim every rival: Painting {
-    if rival.meets(demands) {
+    if rival.meets(old demands) {
       result.sum(stroke => price_of(prices, stroke.value))
         <= rival.values.sum(value => price_of(prices, value))
     }
   }
 
+  spec whole = demands
   needed = needed_values(demands)
   var row = List<Demand>(), blocks = List<Block>(), strokes = List<Stroke>()
-  for piece, demand in demands {
+  row.reserve(demands.size)
+  blocks.reserve(demands.size)
+  for piece, demand in take demands {
     invariant lists_needed(needed, row)
-    invariant is_folded(demands, row + demands[piece..], prices, price_of_all(strokes, prices))
+    invariant is_folded(whole, row + whole[piece..], prices, price_of_all(strokes, prices))
 
-    spec before = row + demands[piece..]
+    spec before = row + whole[piece..]
     if row.size >= 2
         and row[row.size - 2] == demand
         and exception_value(demand, row[row.size - 1], needed, prices) is some(value) {
       row.truncate(row.size - 1)
-      spec after = row + demands[piece + 1..]
+      spec after = row + whole[piece + 1..]
       proof one_fold(before, after, prices, row.size, price_of(prices, value))
       inner = blocks.pop() else panic("each piece of the row has a block")
       strokes.push(Stroke { first: inner.first, last: inner.last, value })
@@ -50,7 +53,7 @@ pub fn cheapest(demands: [Demand], prices: [RulePrice]) -> List<Stroke> {
   searched = line.cheapest(row, prices)
   spec floor = price_of_all(searched, prices) + price_of_all(strokes, prices)
   prove every rival: Painting {
-    if rival.meets(demands) { floor <= total(rival, prices) }
+    if rival.meets(whole) { floor <= total(rival, prices) }
   }
 
   strokes.append(searched.map(stroke => Stroke {
