@@ -5,7 +5,7 @@ import random
 import tasks
 import ../fewest { Cost, Want }
 import ../range { BarTable, Rule, Table }
-import ./random_wants { Score, large_costs, random_costs }
+import ./random_wants { BarScore, Score, large_costs, random_costs, score_with_bars }
 import ./range_model { rule }
 
 const limits = tasks.Limits { cpu: :total(2s), memory: 32 << 20 }
@@ -63,4 +63,30 @@ test "any costs are quick, if at most one value is dearer than the blanket" (
   best = values.sum(value => Int(costs[min(value, blanket)]))
     + Int(costs[max(blanket, values.max() else 0)])
   expect_quickly(under_blanket(values, blanket), costs, (best, values.size + 1))
+}
+
+// Gives each of the wants to a short range, with a gap on both sides.
+fn apart(wants: [Want<Int>]) -> Table<Want<Int>> {
+  Table.new(List.filled_by(wants.size, at => rule(10 * at, 10 * at + 4, wants[at])))
+}
+
+// Minimizes with bars, within the limits. The last of the costs is a bar's.
+fn quick_score(wants: Table<Want<Int>>, costs: [Cost]) -> BarScore {
+  table = tasks.isolated(limits, () => {
+    range.minimize_with_bars(wants, costs[costs.size - 1], value => costs[value])
+  })
+
+  score_with_bars(table.rules().map(each => each.value), costs)
+}
+
+test "with bars, 5,000 separate ranges that may go unmatched take no rules" {
+  value_count = each(1, 20)
+  wants = apart(List.filled_by(5000, at => Want.no_match_or([at % value_count])))
+  expect quick_score(wants, List.filled(21, Cost(1))) == (0, 0, 0)
+}
+
+test "with bars, 10,000 separate ranges take a rule for each that must match" {
+  wants =
+    List.filled_by(10_000, at => if at % 2 == 0 { Want.exactly(0) } else { :no_match_or([0]) })
+  expect quick_score(apart(wants), [1, 1]) == (5000, 5000, 0)
 }
