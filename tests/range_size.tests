@@ -1,14 +1,20 @@
 // Checks that long rows which README.md says need no search don't get one. Each takes milliseconds,
 // where a search would take minutes.
 
-import random
+import random { Rng }
 import tasks
 import ../fewest { Cost, Want }
 import ../range { BarTable, Rule, Table }
-import ./random_wants { BarScore, Score, large_costs, random_costs, score_with_bars }
+import ./random_wants { BarScore, Score, large_costs, random_costs, random_want, score_with_bars }
 import ./range_model { rule }
 
 const limits = tasks.Limits { cpu: :total(2s), memory: 32 << 20 }
+
+// Returns costs from the lowest up.
+fn drawn_costs(edit rng: Rng, count: Size, are_large: Bool) -> List<Cost> {
+  costs = if are_large { large_costs(edit rng, count) } else { random_costs(edit rng, count) }
+  costs.sorted()
+}
 
 // Gives each of the values to a short range, and the keys around those to the blanket.
 fn under_blanket(values: [Int], blanket: Int) -> List<Rule<Int>> {
@@ -53,8 +59,7 @@ test "any costs are quick, if at most one value is dearer than the blanket" (
   set_time_limit(120s)
   var rng = random.new(seed)
   count = rng.between(2, 20)
-  costs =
-    (if are_large { large_costs(edit rng, count) } else { random_costs(edit rng, count) }).sorted()
+  costs = drawn_costs(edit rng, count, are_large)
   blanket = if has_dearer { count - 2 } else { count - 1 }
   others = List.filled_by(count, value => value).filter(value => value != blanket)
   values = List.filled_by(1000, _ => others[rng.below(others.size)])
@@ -89,4 +94,47 @@ test "with bars, 10,000 separate ranges take a rule for each that must match" {
   wants =
     List.filled_by(10_000, at => if at % 2 == 0 { Want.exactly(0) } else { :no_match_or([0]) })
   expect quick_score(apart(wants), [1, 1]) == (5000, 5000, 0)
+}
+
+test "any separate ranges are quick, if those that must match cost no more than a bar" (
+  seed: u32,
+  are_large: Bool,
+) {
+  set_time_limit(120s)
+  var rng = random.new(seed)
+  count = rng.between(1, 6)
+  costs = drawn_costs(edit rng, count + 1, are_large)
+
+  // The search is slowest where a few wants repeat.
+  kinds = List.filled_by(rng.between(1, 4), _ => random_want(edit rng, count, 0.05))
+  wants = List.filled_by(1500, _ => kinds[rng.below(kinds.size)])
+
+  // Each range that must match gets a rule of its own, for the cheapest value that it accepts.
+  values = wants.filter_map(want => match want {
+    :exactly(value) => some(value)
+    :one_of(accepted) => accepted.min()
+    else => none
+  })
+
+  best = values.sum(value => Int(costs[value]))
+  expect quick_score(apart(wants), costs) == (best, values.size, 0)
+}
+
+test "exceptions that accept their blanket's value too are quick, whatever else they accept" (
+  seed: u32,
+  are_large: Bool,
+) {
+  set_time_limit(120s)
+  var rng = random.new(seed)
+  count = rng.between(2, 6)
+  costs = drawn_costs(edit rng, count + 1, are_large)
+  blanket = rng.below(count)
+  wants = Table.new(under_blanket(List.filled(1500, blanket), blanket).map(each => {
+    accepted = [blanket, rng.below(count)]
+    rule(each.low, each.high, if each.low == 0 { Want.exactly(blanket) } else { :one_of(accepted) })
+  }))
+
+  table = tasks.isolated(limits, () => range.minimize(wants, value => costs[value]))
+  expect table.rules == [rule(0, 15_004, blanket)]
+  expect quick_score(wants, costs) == (Int(costs[blanket]), 1, 0)
 }
