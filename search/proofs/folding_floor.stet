@@ -216,3 +216,20 @@ proof fn one_fold(before: [Demand], after: [Demand], prices: [RulePrice], inner:
     }
   }
 }
+
+// A table for a row is also one for that row with two pieces taken out.
+proof fn one_free_fold(before: [Demand], after: [Demand], prices: [RulePrice], inner: Int) {
+  require 1 <= inner < before.size - 1, after == before[..inner] + before[inner + 2..]
+  claim is_folded(before, after, prices, 0)
+
+  prove every rival: Painting {
+    if rival.meets(before) { is_within(after, prices, total(rival, prices)) }
+  } by {
+    winners = rival.winners[..inner] + rival.winners[inner + 2..]
+    shorter = Painting { values: rival.values, winners }
+    prove every piece, winner in winners { winner == rival.winners[unfolded(piece, inner)] }
+    prove is_layered(winners)
+    prove shorter.meets(after)
+    prove total(shorter, prices) == total(rival, prices)
+  }
+}
