@@ -138,3 +138,17 @@ test "exceptions that accept their blanket's value too are quick, whatever else 
   expect table.rules == [rule(0, 15_004, blanket)]
   expect quick_score(wants, costs) == (Int(costs[blanket]), 1, 0)
 }
+
+// The search does this row within the limit, but not the shorter one that folding would give it.
+test "an exception at its blanket's cost isn't folded where that would slow the search" {
+  period: List<Want<Int>> = [
+    :exactly(4),
+    :exactly(0),
+    :exactly(4),
+    :one_of([0, 1]),
+    :exactly(2),
+    :exactly(1),
+  ]
+  wants = Table.new(List.filled_by(4800, key => rule(key, key, period[key % period.size])))
+  expect tasks.isolated(limits, () => range.minimize(wants).rules.size) == 2401
+}
