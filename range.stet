@@ -510,7 +510,7 @@ fn search_without_bars<V: Owned + Key + Copy>(
     if meets(wants, rival) { is_as_cheap(result.values(), rival.values(), cost) }
   }
 
-  table = checked_search(wants, value => price_without_bars(cost(value)))
+  table = checked_search(wants, value => price_without_bars(cost(value)), folds_all_ties: false)
   prove every rival: Table<V> {
     if meets(wants, rival) { is_as_cheap(table.values(), rival.values(), cost) }
   } by {
@@ -524,6 +524,7 @@ fn search_without_bars<V: Owned + Key + Copy>(
 fn checked_search<V: Owned + Key + Copy>(
   wants: Table<Want<V>>,
   price: fn(V) -> RulePrice,
+  folds_all_ties: Bool,
 ) -> Table<V> {
   proved require can_be_met(wants)
   claim meets(wants, result)
@@ -534,7 +535,9 @@ fn checked_search<V: Owned + Key + Copy>(
     }
   }
 
-  table = Table.new(cheapest_rules(wants, price)) catch _ { panic("the search reversed a range") }
+  table = Table.new(cheapest_rules(wants, price, folds_all_ties)) catch _ {
+    panic("the search reversed a range")
+  }
 
   if not unmet(wants, table).is_empty() { panic("the search gave a key the wrong outcome") }
   if not table.unused_rules().is_empty() { panic("the search left a rule that decides no key") }
@@ -547,6 +550,7 @@ data Piece { low: Int, high: Int, demand: Demand }
 fn cheapest_rules<V: Owned + Key + Copy>(
   wants: Table<Want<V>>,
   price: fn(V) -> RulePrice,
+  folds_all_ties: Bool,
 ) -> List<Rule<V>> {
   claim every rival: Table<V> {
     if meets(wants, rival) {
@@ -557,7 +561,7 @@ fn cheapest_rules<V: Owned + Key + Copy>(
   (palette, pieces) = cut_into_pieces(wants)
   prices = palette.prices(price)
   demands = pieces.map(piece => piece.demand)
-  strokes = folding.cheapest(demands, prices)
+  strokes = folding.cheapest(demands, prices, folds_all_ties)
   rules = strokes.map(stroke => Rule<V> {
     low: pieces[stroke.first].low,
     high: pieces[stroke.last].high,

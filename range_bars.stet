@@ -333,7 +333,13 @@ fn search_with_bars<V: Owned + Key + Copy>(
 
   restated = allowing_bars(wants)
   proof restated_can_be_met(wants, restated)
-  actions = checked_search(restated, action => price_with_bars(action, bar_cost, cost))
+
+  // No gap cuts this row short, so folding ties saves time far more often than it loses any.
+  actions = checked_search(
+    restated,
+    action => price_with_bars(action, bar_cost, cost),
+    folds_all_ties: true,
+  )
   table = BarTable { actions }
   proof meets_restated(wants, restated, table)
   prove every rival: BarTable<V> {

@@ -20,30 +20,75 @@ data Block { first: Int, last: Int }
 // What becomes of a piece that's folded into the two around it.
 type Fold = same_outcome | exception(ValueId)
 
+// A shorter row, with a block for each of its pieces, and the rules that have been settled.
+data Folded { row: List<Demand>, blocks: List<Block>, strokes: List<Stroke> }
+
 // As `line.cheapest`, though it may choose another of the tables that have the lowest price.
-pub fn cheapest(take demands: List<Demand>, prices: [RulePrice]) -> List<Stroke> {
+//
+// A *tie* is an exception at just its blanket's price. Unlike the other pieces that are folded, it
+// lets the search leave out links, so a row can take longer without it. Unless `folds_all_ties`,
+// those are only folded if what's left is too short for that.
+pub fn cheapest(demands: [Demand], prices: [RulePrice], folds_all_ties: Bool) -> List<Stroke> {
   claim every rival: Painting {
-    if rival.meets(old demands) {
+    if rival.meets(demands) {
       result.sum(stroke => price_of(prices, stroke.value))
         <= rival.values.sum(value => price_of(prices, value))
     }
   }
 
-  spec whole = demands
+  var folded = fold_row(demands, prices, folds_ties: true)
+  if not folds_all_ties and could_take_longer(folded.row, demands) {
+    folded = fold_row(demands, prices, folds_ties: false)
+  }
+
+  searched = line.cheapest(folded.row, prices)
+  spec floor = price_of_all(searched, prices) + price_of_all(folded.strokes, prices)
+  prove every rival: Painting {
+    if rival.meets(demands) { floor <= total(rival, prices) }
+  }
+
+  var strokes = take folded.strokes
+  strokes.append(searched.map(stroke => Stroke {
+    ..stroke,
+    first: folded.blocks[stroke.first].first,
+    last: folded.blocks[stroke.last].last,
+  }))
+
+  strokes.sort_by_int(stroke => stroke.last)
+  strokes
+}
+
+// Whether searching one row with every link could take longer than searching another with few.
+fn could_take_longer(shorter: [Demand], whole: [Demand]) -> Bool {
+  // The 16 is measured: few pairs of choices can be linked, and a link is quick to try.
+  shorter.size < whole.size
+    and work(shorter, pieces => pieces * pieces) > 16 * work(whole, pieces => pieces)
+}
+
+// Adds up the work on each choice, which depends on how many pieces lie side by side with its own.
+fn work(demands: [Demand], per_choice: fn(i128) -> i128) -> i128 {
+  demands
+    .split_where(demand => demand.values.is_empty())
+    .sum(row => per_choice(row.size) * row.sum(demand => demand.values.size))
+}
+
+fn fold_row(demands: [Demand], prices: [RulePrice], folds_ties: Bool) -> Folded {
+  claim is_folded(demands, result.row, prices, price_of_all(result.strokes, prices))
+
   needed = needed_values(demands)
   var row = List<Demand>(), blocks = List<Block>(), strokes = List<Stroke>()
   row.reserve(demands.size)
   blocks.reserve(demands.size)
-  for piece, demand in take demands {
+  for piece, demand in demands {
     invariant lists_needed(needed, row)
-    invariant is_folded(whole, row + whole[piece..], prices, price_of_all(strokes, prices))
+    invariant is_folded(demands, row + demands[piece..], prices, price_of_all(strokes, prices))
 
-    spec before = row + whole[piece..]
+    spec before = row + demands[piece..]
     if row.size >= 2
         and row[row.size - 2] == demand
-        and fold_for(demand, row[row.size - 1], needed, prices) is some(how) {
+        and fold_for(demand, row[row.size - 1], needed, prices, folds_ties) is some(how) {
       row.truncate(row.size - 1)
-      spec after = row + whole[piece + 1..]
+      spec after = row + demands[piece + 1..]
       inner = blocks.pop() else panic("each piece of the row has a block")
       blocks[blocks.size - 1].last = piece
       if how is :exception(value) {
@@ -58,20 +103,7 @@ pub fn cheapest(take demands: List<Demand>, prices: [RulePrice]) -> List<Stroke>
     }
   }
 
-  searched = line.cheapest(row, prices)
-  spec floor = price_of_all(searched, prices) + price_of_all(strokes, prices)
-  prove every rival: Painting {
-    if rival.meets(whole) { floor <= total(rival, prices) }
-  }
-
-  strokes.append(searched.map(stroke => Stroke {
-    ..stroke,
-    first: blocks[stroke.first].first,
-    last: blocks[stroke.last].last,
-  }))
-
-  strokes.sort_by_int(stroke => stroke.last)
-  strokes
+  Folded { row, blocks, strokes }
 }
 
 // Returns the values that some piece accepts where it wouldn't accept no match. A bar isn't one.
@@ -87,7 +119,13 @@ fn needed_values(demands: [Demand]) -> Set<ValueId> {
 }
 
 // Returns how a piece can be folded into the `outer` on both its sides, if it can.
-fn fold_for(outer: Demand, inner: Demand, needed: Set<ValueId>, prices: [RulePrice]) -> Fold? {
+fn fold_for(
+  outer: Demand,
+  inner: Demand,
+  needed: Set<ValueId>,
+  prices: [RulePrice],
+  folds_ties: Bool,
+) -> Fold? {
   claim if result is some(:exception(value)) {
     can_fold(outer, inner, prices, price_of(prices, value))
       and not (outer.allows_no_match and needed.has(outer.values[0]))
@@ -102,5 +140,6 @@ fn fold_for(outer: Demand, inner: Demand, needed: Set<ValueId>, prices: [RulePri
   if outer.allows_no_match and (inner.allows_no_match or needed.has(blanket)) { return none }
 
   value = try inner.values.min_by(each => prices[each])
-  if prices[value] <= prices[blanket] { :exception(value) } else { none }
+  is_tie = prices[value] == prices[blanket]
+  if prices[value] < prices[blanket] or (is_tie and folds_ties) { :exception(value) } else { none }
 }
