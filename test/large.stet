@@ -36,6 +36,7 @@ fn main() {
   bar_subnets(edit rng, bits, 1_000_000)
   bar_gaps(edit rng, "separate ranges with bars", 20_000, 1, 1.0)
   bar_gaps(edit rng, "random ranges with bars", 5_000, 20, 0.3)
+  fold_ranges(edit rng, 250_000)
   keep_routes(edit rng, bits, 250_000)
   keep_ranges(edit rng, 500_000)
 }
@@ -115,6 +116,32 @@ fn bar_gaps(edit rng: Rng, name: Str, count: Size, value_count: Size, gaps: F64)
       or not range.violations_with_bars(wants, table).is_empty() {
     fail NotShrunk { name }
   }
+}
+
+// Minimizes exceptions under a blanket that most cost no more than, and then with bars, ranges of
+// which half may go unmatched. Neither needs a search, which would take days.
+fn fold_ranges(edit rng: Rng, count: Size) {
+  exceptions = List.filled_by(count, at => want(at * 10 + 5, at * 10 + 9, rng.below(20)))
+  covered = range.Table.new(exceptions + [want(0, count * 10 + 4, 20)])
+  optional = range.Table.new(List.filled_by(count * 2, at => range.Rule<Want<Int>> {
+    low: at * 10,
+    high: at * 10 + 4,
+    value: if at % 2 == 0 { :exactly(rng.below(20)) } else { :no_match_or([rng.below(20)]) },
+  }))
+
+  start = Clock.monotonic()
+  size = tasks.isolated(tasks.Limits { cpu: :total(30s) }, () => {
+    range.minimize(covered, value => if value == 0 {
+      5
+    } else if value < 10 {
+      1
+    } else {
+      2
+    }).rules.size + range.minimize_with_bars(optional, 1).rules().size
+  })
+
+  report("folded ranges", count * 3 + 1, size, start)
+  if size != count * 2 + 1 { fail NotShrunk { name: "folded ranges" } }
 }
 
 fn check_long_wants(edit rng: Rng, count: Size) {
