@@ -1,7 +1,7 @@
 # Notes
 
 ## Open questions
-- Should a loaded table be kept if one of its rules decides no key? It can still be as cheap, if that rule costs 0: say 0-9 a, 5-6 b, where b is free. The ticket says that cost alone decides, but rule 4 and SPEC.md say that every rule in the table that you get decides some key, and the ticket doesn't lift that. I kept rule 4, so such a table is replaced, at the price of one reload. To keep it, rule 4 would have to leave out kept tables.
+None.
 
 ## Rules that must always hold
 1. With or without bars, every key that I care about gets an outcome that I said was acceptable.
@@ -27,12 +27,12 @@
 - Two ranges of wants clash if they share a key, their wants differ by `==`, and the earlier isn't an exception to the later: wholly inside it, with fewer keys. Other ranges make no difference to that.
 - A clash is reported before `Impossible`. If there are several, any one may be named, but the same input always names the same one.
 - Wants from `convert.to_ranges` or from `runs()` never clash. In an alphabet of one symbol every prefix has the same range, so `to_ranges` keeps only the longest, whatever the table's values are.
-- A loaded table is kept if it meets the wants, costs no more than the cheapest table at the costs given now, and has no rule that decides no key. Its length, bars, order and ends make no other difference. Otherwise it's replaced by exactly the table that minimizing gives.
+- A loaded table is kept if it meets the wants, costs no more than the cheapest table at the costs given now, and has no rule that decides no key, even a free one. Its length, bars, order and ends make no other difference. Otherwise it's replaced by exactly the table that minimizing gives.
 - A loaded table with another key space is refused before anything else. Wants that minimizing refuses are refused in the same way, whatever is loaded.
 - The cost of a loaded table's values is only asked for if it meets the wants.
 - Unless a loaded table is kept: of the tables that cost the least, the one returned has the fewest rules, so no rule in it can be dropped, even one that costs 0. Bars count as rules, and of the tables that still tie, it has the fewest bars.
 - The fewest bars and the cheapest table both outrank speed.
-- The same input always gives the same table.
+- The same input always gives the same table. Which of several range tables that tie in cost, rules and bars is returned isn't promised otherwise.
 - Except in a kept table, a range rule that's returned, bar or not, starts and ends at keys that the user cares about, and comes after its exceptions.
 - Except in a kept table, prefix rules, bars among them, are returned longest first, so they also work where the first match wins.
 - A range whose `low` is above its `high` is refused. So is a prefix that no code starts with, or one that's given two different values. A plain repeat is accepted. The same goes for bars, and a prefix with both a bar and a value is refused as `:two_values`.

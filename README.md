@@ -50,7 +50,7 @@ Codes shrink furthest, since ten rules for `120` to `129` say the same as one fo
 ## Wants and costs
 A want is `:exactly(v)`, `:one_of([…])`, `:no_match`, `:no_match_or([…])` or `:anything`. If the keys that you left out don't matter, end with `range.otherwise(:anything)`, or give the empty prefix `:anything`.
 
-To be minimized or shrunk, values have to be of a type that can be a Map's key. The other calls only need `==`, so they take floats too. A cost is a function from a rule's value to a u32, and is 1 if you leave it out.
+To be minimized or shrunk, values have to be of a type that can be a Map's key. A program that only calls the package can be released with any such type. The other calls only need `==`, so they take floats too. A cost is a function from a rule's value to a u32, and is 1 if you leave it out.
 
 ## Overlapping wants
 An exception replaces the broader want for its keys, as a longer prefix does. Among ranges, an exception lies wholly inside the broader range, has fewer keys and is listed before it. The two may share an end.
@@ -83,7 +83,7 @@ Both modules have these.
 | `compare(left, right)` | Returns the regions where two tables differ, with what each gives there. |
 | `violations(wants, table)` | Returns the regions where a table doesn't give what's wanted. For ranges, it may fail with `range.Clash`. |
 | `table.lookup(key)` | Returns the key's value, or none. |
-| `table.rules`, `table.cost(cost)` | The rules, and their total cost. |
+| `table.rules`, `table.cost(cost)` | The rules, and their total cost. With no costs, that's the number of rules. |
 | `table.unused_rules()` | Returns the positions of the rules that decide no key. |
 
 Wants are impossible if a key has `:one_of([])`. With text or paths, they're also impossible if a key that must have no match is under one that must have a match, unless you allow bars.
@@ -170,12 +170,25 @@ A loaded table with another key space than the wants fails with `prefix.Differen
 ## How long it takes
 For prefixes of up to a few hundred bytes, the prefix search takes time roughly in proportion to their total size. A million random IPv4 routes take about 6 seconds and 1.3 GB, or 10 seconds under a default that accepts 500 values. Longer prefixes are slower if they have many different lengths or nest deeply. 10,000 texts of up to 8,000 bytes take 8 seconds, and 2,000 prefixes of up to 1,024 bits take 7.
 
-The range search is between quadratic and cubic in the number of regions that lie side by side with no unmatched key between them. 20,000 regions that are mostly a blanket and its exceptions take about 2 seconds. With 20 values at random, 5,000 take half a second and 20,000 take a minute and a half. Each value that a region accepts adds to the work: those 5,000 take 3 seconds if each accepts three values, and 1,000 exceptions to a want that accepts 200 take 6.
+The range search is between quadratic and cubic in the number of regions that lie side by side with no unmatched key between them. With 20 values at random, 5,000 take under a second and 20,000 take about a minute and a half. Each value that a region accepts adds to the work: those 5,000 take 3 seconds if each accepts three values, and 1,000 exceptions to a want that accepts 200 take 3 to 6.
+
+**A blanket with exceptions needs no search** if it wants exactly one value, the exceptions don't touch each other, and each accepts a value that costs no more than the blanket's. Or some may all want exactly the same dearer value. 10,000 such exceptions take milliseconds and 250,000 take about 0.15 seconds, to minimize or to shrink. But without bars, exceptions that cost just what their blanket does are still searched if the wants also have thousands of other regions side by side. They then count among those regions, and if they're mixed with a dearer value they can take minutes.
+
+**These range wants are slow.** Twice as many can take ten times as long, or more.
+
+| Wants | Time |
+|-|-|
+| Exceptions of several values that cost more than their blanket | With 20 values at random, 2,000 take 0.6 seconds and 10,000 take two and a half minutes. With two values in turn, 2,000 take 8 seconds. |
+| Separate ranges, where `:anything` will do for all other keys | They count as side by side. With 20 values, 5,000 take 0.8 seconds and 20,000 take two minutes. |
+| Exceptions under a dearer blanket that accepts either of two values | With 20 values, 2,000 take half a second and 10,000 take two minutes. |
+| Pairs of exceptions that touch, under a dearer blanket | With 20 values, 2,000 pairs take 2 seconds and 5,000 take a minute. |
+| With bars, exceptions that accept no match or a value that's dearer than their blanket | 2,000 take 18 seconds. |
+| With bars, separate ranges that each touch one that may go unmatched | 2,000 pairs take a minute. |
 
 **With bars,** a million random IPv4 routes take up to about a quarter more time and memory: 6 to 7 seconds and 1.2 GB, against 5 to 6 and 1.0. Bars that cost much less than rules can make the cheapest table longer, and the time grows with it. With free bars, a million scattered /32 routes with 500 values become 1.9 million rules, in twice the time. If they all have one value they become 11 million, in 75 seconds and 5.3 GB against 7 and 2.4.
 
 **With bars, gaps no longer keep the range search fast.** A rule can cross a gap, so all the regions count as side by side, and each gap as one more. With 20 values at random and a gap after three regions in ten, 5,000 take 1.5 seconds and 15,000 take a minute, where they take milliseconds without bars. On random rows that's up to three times what a value in each gap would take, and often less. It depends on the costs and the pattern:
-- A region that has a gap on both sides, and costs no more than a bar, needs no search. 500,000 of those take about half a second. With free bars, 5,000 of them with 20 values take 10 seconds.
+- A region that has a gap on both sides needs no search if it costs no more than a bar, or if it may go unmatched, whatever it costs. 500,000 of those take about half a second. With free bars, 5,000 that must match, with 20 values, take 10 seconds.
 - The search is slowest where the same few regions repeat and their costs differ, and to find the fewest bars it treats a bar as slightly dearer than a rule of the same cost. So "a, b, gap" 1,300 times over takes 9 seconds, where a third value of the same cost in each gap would take 0.1.
 
 Minimizing with a loaded table takes about as long as minimizing and then calling `violations`, whether it's kept or replaced. For a million random IPv4 routes that's about one and a half times minimizing alone, and for 500,000 separate ranges about a quarter of a second, or half a second with bars.
@@ -189,7 +202,7 @@ The proofs are about calls that return. Minimizing and shrinking check their own
 - `Table.new` fails exactly when a rule is malformed, and otherwise keeps your rules as they are.
 - `lookup` gives the value of the first range, or the longest prefix, that covers the key.
 - `compare` and `violations` report a key exactly when it differs or is wrong, and with the values that it really has.
-- `unused_rules` lists a rule exactly when it decides no key, and lists nothing else. `cost` adds up every rule.
+- `unused_rules` lists a rule exactly when it decides no key, and lists nothing else. `cost` adds up every rule, and with no costs it's the number of rules.
 - `runs` gives every key what the table does, and its runs are in order and as long as they can be.
 - `range.check_wants`, `range.minimize` and `range.violations` report a clash exactly when there is one. The two ranges named do clash, and have the positions and bounds that are given.
 - If `range.violations` doesn't report a key, every listed range that has the key gets what it wants there, unless an exception inside that range has the key too.
@@ -224,7 +237,8 @@ The proofs are about calls that return. Minimizing and shrinking check their own
 
 **Only tested:**
 - That those checks always pass, so that you get a table whenever one exists. Range tables are compared with every possible table on six keys, and with a slow, plain search on up to 36, or 24 with bars. Prefix tables are compared with a search that tries every value on every prefix of ten small key spaces. Both get small costs, and costs up to the largest u32. Conversions get codes of up to 63 bits.
-- Time and memory, and only on some inputs: the check for clashes on 500,000 ranges, separate ranges with bars that each want exactly one value, and many prefixes inside a want that lists many values. REVIEWS.md has range wants that take far longer than "How long it takes" says.
+- Time and memory, and only on some inputs: the check for clashes on 500,000 ranges, blankets with exceptions and separate ranges with bars that need no search, and many prefixes inside a want that lists many values. The other times were measured by hand.
+- That a program which only calls the package can be released. test/release.sh makes every call with ten types of value, and checks that the release proves none of the package's claims again.
 - That the costs of a loaded table that's wrong aren't asked for.
 - The order of differences and of unused rules, and that none is listed twice.
 - That range rules nest, where they start and end, and how few prefixes a conversion takes.
@@ -234,6 +248,6 @@ The proofs are about calls that return. Minimizing and shrinking check their own
 - With bars, what's proved of the lowest cost leaves out tables of 2^32 rules or more, loaded ones included.
 - Which texts are keys, and which keys a prefix covers, is defined at the end of key_space.stet, and taken as given.
 - The proofs are checked for Int values, and for any cost function that depends only on the value and never panics. Floats are only tested.
-- A program that imports the package can build on these claims, as test/importer.sh does. Stet then proves those that it needs again, for that program's type of value. That fails today if you minimize prefixes with `u8` or `i8` values, and stops your release, so use a wider type.
+- A program that imports the package can build on these claims, as test/importer.sh does. Stet then proves those that it needs again, for that program's type of value. slow/importer_types.sh tries that with texts, optional and bounded texts, pairs, records, bytes, small numbers and durations. With another type, one of those proofs could still fail, and would stop the release of a program whose own claims rest on it.
 
 The claims are on the functions that they're about, and in proved.stet. Their lemmas are mostly in proofs/ and search/proofs/.
