@@ -299,6 +299,10 @@ pub fn minimize<V: Owned + Key + Copy>(
     }
   }
 
+  claim if fails Impossible(why) {
+    if why is :no_outcome(key) { wants.outcome(key) is some(:one_of([])) }
+  }
+
   for at in 0..wants.rules.size {
     // No want is passed over, so the search is never given one that it can't meet.
     invariant every earlier in 0..at { is_clear(wants, earlier) }
@@ -467,6 +471,8 @@ fn obstacle<V: Owned + Copy + Equal>(wants: Table<Want<V>>, at: Int) -> Impossib
       if table.space() == wants.space() { why.rules_out(wants, table) }
     }
   }
+
+  claim if result is some(:no_outcome(key)) { wants.outcome(key) is some(:one_of([])) }
 
   want = wants.rules[at].value
   if want.accepts_some_value() { return none }

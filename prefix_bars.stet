@@ -298,7 +298,13 @@ pub fn shrink_without_bars<V: Owned + Key + Copy>(
     }
   }
 
-  minimize(table.as_wants(), cost)
+  // Each key accepts the outcome that it has now, so only a hole can be in the way.
+  wants = table.as_wants()
+  prove every key: Text { wants.outcome(key) is not some(:one_of([])) } by {
+    prove is_acceptable(wants.outcome(key), table.outcome(key))
+  }
+
+  minimize(wants, cost)
 }
 
 // A table with no bars has the same keys as this one, and resolves them the same way.
