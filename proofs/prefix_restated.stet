@@ -38,6 +38,8 @@ proof fn bars_fill_holes<V: Owned + Copy + Equal>(
     }
   } by {
     want = restated.outcome(key) else :anything
+
+    // Naming the outcome that the key accepts spares importers a search that fails for bytes.
     if wants.outcome(key) is some(:exactly(value) | :one_of([value, ..])) {
       prove is_acceptable(wants.outcome(key), value)
       prove want.accepts(Action<V>.gives(value))

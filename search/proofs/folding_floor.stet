@@ -200,6 +200,8 @@ proof fn one_fold(before: [Demand], after: [Demand], prices: [RulePrice], inner:
       dropped = winners[inner] else 0
       prove winners[inner] == dropped
       folded = fold(rival, inner, dropped, none)
+
+      // The inner piece's rule decides no other, so it can go.
       folded_is_cheaper(rival, prices, inner, dropped, none)
       dropping_keeps_layers(winners, folded.winners, inner, dropped)
       folded_meets(rival, before, after, inner, dropped, none)
