@@ -172,7 +172,7 @@ For prefixes of up to a few hundred bytes, the prefix search takes time roughly 
 
 The range search is between quadratic and cubic in the number of regions that lie side by side with no unmatched key between them. With 20 values at random, 5,000 take under a second and 20,000 take about a minute and a half. Each value that a region accepts adds to the work: those 5,000 take 3 seconds if each accepts three values, and 1,000 exceptions to a want that accepts 200 take 3 to 6.
 
-**A blanket with exceptions needs no search** if it wants exactly one value, the exceptions don't touch each other, and each accepts a value that costs no more than the blanket's. Or some may all want exactly the same dearer value. 10,000 such exceptions take milliseconds and 250,000 take about 0.15 seconds, to minimize or to shrink. But without bars, exceptions that cost just what their blanket does are still searched if the wants also have thousands of other regions side by side. They then count among those regions, and if they're mixed with a dearer value they can take minutes.
+**A blanket with exceptions needs no search** if it wants exactly one value, the exceptions don't touch each other, and each accepts a value that costs no more than the blanket's. Or some may all want exactly the same dearer value. 10,000 such exceptions take milliseconds and 250,000 take about 0.15 seconds, to minimize or to shrink. But without bars, exceptions that cost just what their blanket does are still searched if the wants also have a long row of other regions side by side, such as 1,200 along with 5,000 exceptions. They then count among those regions, and if they're mixed with a dearer value they can take minutes.
 
 **These range wants are slow.** Twice as many can take ten times as long, or more.
 
