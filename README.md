@@ -47,10 +47,14 @@ In **`prefix`**, keys are texts, and the longest prefix that covers a key decide
 
 Codes shrink furthest, since ten rules for `120` to `129` say the same as one for `12`. For any text they don't, because `12` and `12x` are keys too.
 
+A range whose `low` is above its `high` is refused. So is a prefix that no code starts with, or one that's given two different values, though a plain repeat is accepted. In a table of codes, a text that isn't one of the codes has no match, even under the empty prefix. Keys are compared byte for byte, so case isn't folded and paths aren't normalized. Tables with different key spaces aren't compared, even if their alphabets differ only in order.
+
 ## Wants and costs
 A want is `:exactly(v)`, `:one_of([…])`, `:no_match`, `:no_match_or([…])` or `:anything`. If the keys that you left out don't matter, end with `range.otherwise(:anything)`, or give the empty prefix `:anything`.
 
-To be minimized or shrunk, values have to be of a type that can be a Map's key. A program that only calls the package can be released with any such type. The other calls only need `==`, so they take floats too. A cost is a function from a rule's value to a u32, and is 1 if you leave it out.
+To be minimized or shrunk, values have to be of a type that can be a Map's key. A program that only calls the package can be released with any such type. The other calls only need `==`, so they take floats too. A cost is a function from a rule's value to a u32, and is 1 if you leave it out. Of the cheapest tables, you get one with the fewest rules.
+
+Values and wants are compared by `==`. So `compare` reports a key that has NaN in both tables, a prefix can't be given NaN twice, and `:one_of([a, b])` differs from `:one_of([b, a])`.
 
 ## Overlapping wants
 An exception replaces the broader want for its keys, as a longer prefix does. Among ranges, an exception lies wholly inside the broader range, has fewer keys and is listed before it. The two may share an end.
