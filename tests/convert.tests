@@ -94,6 +94,35 @@ test "keys that the other style doesn't have are refused" {
   expect to_ranges(prefix.Table<Int>.new(:text, [])) fails :not_codes
 }
 
+test "wants that end with `otherwise` convert, but the ranges that they minimize to may not" {
+  digits = prefix.codes("0123456789", 2)
+  wants = range.Table<Want<Text>>.new([
+    range_model.rule(50, 59, :no_match),
+    range.otherwise(:exactly("road")),
+  ])
+
+  expect prefix.minimize(to_prefixes(wants, digits)).rules
+    == [0, 1, 2, 3, 4, 6, 7, 8, 9].map(digit => prefix_model.rule("{digit}", Text("road")))
+
+  (lowest, highest) = (Int.min_value(), Int.max_value())
+  table = range.minimize(wants)
+  expect table.rules
+    == [range_model.rule(lowest, 49, "road"), range_model.rule(60, highest, "road")]
+  expect to_prefixes(table, digits) fails :no_such_code(number) and number == lowest
+}
+
+test "wants that clash still convert, and the first range wins" {
+  wants = range.Table<Want<Text>>.new([
+    range_model.rule(0, 99, :exactly("road")),
+    range_model.rule(50, 59, :no_match),
+  ])
+
+  expect range.check_wants(wants) fails range.Clash(clash)
+    and (clash.earlier.position, clash.later.position) == (0, 1)
+  expect prefix.minimize(to_prefixes(wants, prefix.codes("0123456789", 2))).rules
+    == [prefix_model.rule("", "road")]
+}
+
 // Spells a number by dividing it, which the conversions don't do.
 fn spelled(number: Int, alphabet: Str, length: Size) -> Text {
   var code = "", rest = number

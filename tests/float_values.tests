@@ -13,6 +13,19 @@ test "one rule doesn't give its prefix two values" {
   expect table.lookup("ab") is some(value) and value.is_nan()
 }
 
+test "a prefix can't be given NaN twice" {
+  rule = prefix_model.rule("a", nan)
+  expect prefix.Table.new(:text, [rule, rule]) fails :two_values("a")
+}
+
+test "a table differs from itself where it has NaN" {
+  ranges = range.Table.new([range_model.rule(0, 9, nan)])
+  expect range.compare(ranges, ranges).map(found => (found.low, found.high)) == [(0, 9)]
+
+  texts = prefix.Table.new(:text, [prefix_model.rule("a", nan)])
+  expect prefix.compare(texts, texts).map(found => found.prefix) == ["a"]
+}
+
 test "a range whose value is NaN is converted like any other" {
   rule = each(range_model.rule(0, 3, nan), range.otherwise(nan))
   table = to_prefixes(range.Table.new([rule]), prefix.codes("01", 3))

@@ -48,3 +48,15 @@ test "a refusal of ranges names the numbers at fault" {
   wants = [range_model.rule(0, 1, Want.exactly(1)), range_model.rule(low, high, want)]
   expect range_refusal(wants) == message
 }
+
+test "a refusal of a key space says what's wrong with it" {
+  texts = prefix.Table<Int>.new(:text, [])
+  expect prefix.compare(texts, prefix.Table<Int>.new(:paths('/'), [])) fails prefix.DifferentKeys(e)
+    and "{e}" == "the two tables have different key spaces"
+  expect convert.to_ranges(texts) fails convert.ConvertError(e)
+    and "{e}" == "only a key space of codes can be converted to or from ranges"
+
+  long_codes = prefix.Table<Int>.new(prefix.codes("01", 64), [])
+  expect convert.to_ranges(long_codes) fails convert.ConvertError(e)
+    and "{e}" == "the codes' numbers don't all fit in an Int"
+}

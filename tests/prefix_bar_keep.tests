@@ -58,6 +58,13 @@ test "another key space is refused first, and then impossible wants" {
   ) fails DifferentKeys {}
 }
 
+test "with bars, a wrong table's values needn't have a cost any more" {
+  costs: List<Cost> = [1]
+  loaded = [rule("a", Action.gives(7))]
+  expect chosen(:text, [rule("a", Want.exactly(0))], loaded, 1, value => costs[value])
+    == :replaced([rule("a", Action.gives(0))])
+}
+
 test "a table is kept just when it's right, as cheap and all used" (seed: u32) {
   set_time_limit(120s)
   var rng = random.new(seed)

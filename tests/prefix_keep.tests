@@ -67,6 +67,15 @@ test "a wrong table's values needn't have a cost any more" {
     == :replaced([rule("a", 0)])
 }
 
+test "totals beyond the largest cost are compared in full" {
+  wants = [exactly("a", "x"), exactly("b", "y")]
+  loaded = [plain("b", "y"), plain("a", "x")]
+  expect chosen(:text, wants, loaded, _ => u32.max_value()) == :kept(loaded)
+  expect Table.new(:text, loaded).cost(_ => u32.max_value()) == 8_589_934_590
+  expect chosen(:text, wants, loaded[..] + [plain("ab", "x")], _ => u32.max_value())
+    == :replaced([plain("a", "x"), plain("b", "y")])
+}
+
 test "a table is kept just when it's right, as cheap and all used" (seed: u32) {
   set_time_limit(120s)
   var rng = random.new(seed)

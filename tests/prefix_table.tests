@@ -1,4 +1,5 @@
 import random
+import ../fewest { Want }
 import ../prefix { Alphabet, Table }
 import ./prefix_model { rule, worlds }
 
@@ -27,6 +28,11 @@ test "a prefix that no code starts with is refused" {
 test "a prefix may be repeated, but only with the same value" {
   expect Table.new(:text, [rule("a", 1), rule("a", 1)]).lookup("a") == 1
   expect Table.new(:text, [rule("a", 1), rule("b", 1), rule("a", 2)]) fails :two_values("a")
+}
+
+test "a repeated want has to list its values in the same order" {
+  wants = [rule("a", Want<Text>.one_of(["x", "y"])), rule("a", Want<Text>.one_of(["y", "x"]))]
+  expect Table.new(:text, wants) fails :two_values("a")
 }
 
 test "an alphabet is one or more different ASCII characters" {

@@ -43,6 +43,13 @@ test "wants that clash or are impossible are refused, whatever is loaded" {
   expect chosen([rule(5, 5, Want<Text>.one_of([]))], loaded, 1) fails Impossible { key: 5 }
 }
 
+test "with bars, a wrong table's values needn't have a cost any more" {
+  costs: List<Cost> = [1]
+  loaded = [rule(0, 9, Action.gives(7))]
+  expect chosen([rule(0, 9, Want.exactly(0))], loaded, 1, value => costs[value])
+    == :replaced([rule(0, 9, Action.gives(0))])
+}
+
 // Goes key by key, over wants for the keys from 0 up.
 fn is_right(wants: [Want<Int>], rules: [Rule<Action<Int>>]) -> Bool {
   for key in -1..=wants.size {
