@@ -2,9 +2,9 @@
 
 pub module
 
-part range_bars, proofs/range_cheapest, proofs/range_restated
+part range/bars, range/clashes
+part proofs/range_cheapest, proofs/range_clashes, proofs/range_restated
 
-import ./clashes
 import ./fewest { Action, Choice, Cost, Want, is_acceptable, is_as_cheap, one_each, outcome_of }
 import ./search/folding
 import ./search/line { Painting }
@@ -169,65 +169,6 @@ pub fn compare<V: Owned + Copy + Equal>(left: Table<V>, right: Table<V>) -> List
   }
 
   differences(left, right, (a, b) => a == b)
-}
-
-// A range in a table of wants, and its position there, counted from 0.
-pub data Listed { position: Int, low: Int, high: Int }
-
-Listed is Shown {
-  fn text(self) -> Text { "the range from {@low} to {@high} at position {@position}" }
-}
-
-// Two ranges want different things of the same key, and the earlier isn't an exception to the
-// later. Nothing says which was meant, and to go by the first could match a key that's barred.
-pub data Clash { earlier: Listed, later: Listed }
-
-Clash is Shown {
-  fn text(self) -> Text {
-    "{@earlier} clashes with {@later}: "
-      + "an exception must lie inside the broader range and be listed before it"
-  }
-}
-
-// Refuses wants in which two ranges clash. If the first range really should win, make a table of
-// the wants' `runs()`.
-pub fn check_wants<V: Owned + Copy + Equal>(wants: Table<Want<V>>) fails Clash {
-  claim fails == has_clash(wants.rules)
-  claim if fails Clash(clash) { clash.is_in(wants.rules) }
-
-  if clashes.find(wants.rules) is some((earlier, later)) {
-    fail Clash { earlier: wants.listed(earlier), later: wants.listed(later) }
-  }
-}
-
-fn Table.listed(self, position: Int) -> Listed {
-  Listed { position, low: @rules[position].low, high: @rules[position].high }
-}
-
-// One range lies wholly inside the other, and has fewer keys.
-pub spec fn Rule.is_exception_to(self, broad: Rule<V>) -> Bool {
-  broad.low <= @low and @high <= broad.high and @high - @low < broad.high - broad.low
-}
-
-pub spec fn Rule.clashes_with<V: Owned + Equal>(self, later: Rule<V>) -> Bool {
-  max(@low, later.low) <= min(@high, later.high)
-    and @value != later.value
-    and not @is_exception_to(later)
-}
-
-pub spec fn has_clash<V: Owned + Equal>(rules: [Rule<V>]) -> Bool {
-  any j in 0..rules.size {
-    any i in 0..j { rules[i].clashes_with(rules[j]) }
-  }
-}
-
-// The two ranges are where it says, with those bounds, and they do clash.
-pub spec fn Clash.is_in<V: Owned + Equal>(self, rules: [Rule<V>]) -> Bool {
-  (i, j) = (@earlier.position, @later.position)
-  0 <= i < j < rules.size
-    and (@earlier.low, @earlier.high) == (rules[i].low, rules[i].high)
-    and (@later.low, @later.high) == (rules[j].low, rules[j].high)
-    and rules[i].clashes_with(rules[j])
 }
 
 // Returns the ranges of keys to which a table doesn't give what's wanted, lowest first. Wants that

@@ -1,8 +1,65 @@
-// Finds two ranges that clash in a list of wants, in n log n steps however they overlap.
+// Says when two ranges in a table of wants clash, and finds two that do.
 
-part proofs/clashes
+part of range
 
-import ./range { Rule }
+// A range in a table of wants, and its position there, counted from 0.
+pub data Listed { position: Int, low: Int, high: Int }
+
+Listed is Shown {
+  fn text(self) -> Text { "the range from {@low} to {@high} at position {@position}" }
+}
+
+// Two ranges want different things of the same key, and the earlier isn't an exception to the
+// later. Nothing says which was meant, and to go by the first could match a key that's barred.
+pub data Clash { earlier: Listed, later: Listed }
+
+Clash is Shown {
+  fn text(self) -> Text {
+    "{@earlier} clashes with {@later}: "
+      + "an exception must lie inside the broader range and be listed before it"
+  }
+}
+
+// Refuses wants in which two ranges clash. If the first range really should win, make a table of
+// the wants' `runs()`.
+pub fn check_wants<V: Owned + Copy + Equal>(wants: Table<Want<V>>) fails Clash {
+  claim fails == has_clash(wants.rules)
+  claim if fails Clash(clash) { clash.is_in(wants.rules) }
+
+  if find_clash(wants.rules) is some((earlier, later)) {
+    fail Clash { earlier: wants.listed(earlier), later: wants.listed(later) }
+  }
+}
+
+fn Table.listed(self, position: Int) -> Listed {
+  Listed { position, low: @rules[position].low, high: @rules[position].high }
+}
+
+// One range lies wholly inside the other, and has fewer keys.
+pub spec fn Rule.is_exception_to(self, broad: Rule<V>) -> Bool {
+  broad.low <= @low and @high <= broad.high and @high - @low < broad.high - broad.low
+}
+
+pub spec fn Rule.clashes_with<V: Owned + Equal>(self, later: Rule<V>) -> Bool {
+  max(@low, later.low) <= min(@high, later.high)
+    and @value != later.value
+    and not @is_exception_to(later)
+}
+
+pub spec fn has_clash<V: Owned + Equal>(rules: [Rule<V>]) -> Bool {
+  any j in 0..rules.size {
+    any i in 0..j { rules[i].clashes_with(rules[j]) }
+  }
+}
+
+// The two ranges are where it says, with those bounds, and they do clash.
+pub spec fn Clash.is_in<V: Owned + Equal>(self, rules: [Rule<V>]) -> Bool {
+  (i, j) = (@earlier.position, @later.position)
+  0 <= i < j < rules.size
+    and (@earlier.low, @earlier.high) == (rules[i].low, rules[i].high)
+    and (@later.low, @later.high) == (rules[j].low, rules[j].high)
+    and rules[i].clashes_with(rules[j])
+}
 
 // A rule's keys, and its position in the list.
 data Extent { at: Int, low: Int, high: Int }
@@ -10,11 +67,12 @@ data Extent { at: Int, low: Int, high: Int }
 // A rule that the sweep has reached. `outer` is the first that covers it with another value.
 data Reached { extent: Extent, outer: Extent? }
 
-// Returns the positions of two rules that clash, the earlier first.
-internal fn find<V: Owned + Copy + Equal>(rules: [Rule<V>]) -> (Int, Int)? {
+// Returns the positions of two rules that clash, the earlier first. It takes n log n steps however
+// the rules overlap.
+fn find_clash<V: Owned + Copy + Equal>(rules: [Rule<V>]) -> (Int, Int)? {
   proved require every rule in rules { rule.low <= rule.high }
   claim if result is some((i, j)) { 0 <= i < j < rules.size and rules[i].clashes_with(rules[j]) }
-  claim if result is none { not range.has_clash(rules) }
+  claim if result is none { not has_clash(rules) }
 
   // An earlier rule may stick out of a later one at either end, and a sweep only has to see one.
   sweep(rules) else sweep(rules.map(rule => mirrored(rule)))

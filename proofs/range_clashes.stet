@@ -1,6 +1,6 @@
 // What the sweep for clashes knows of the rules that it has visited.
 
-part of clashes
+part of range
 
 spec fn is_extent<V: Owned>(rules: [Rule<V>], extent: Extent) -> Bool {
   0 <= extent.at < rules.size
