@@ -2,7 +2,7 @@
 
 pub module
 
-part range/bars, range/clashes
+part range/bars, range/clashes, range/compare, range/search
 part proofs/range_cheapest, proofs/range_clashes, proofs/range_restated
 
 import ./fewest { Action, Choice, Cost, Want, is_acceptable, is_as_cheap, one_each, outcome_of }
@@ -155,120 +155,6 @@ pub fn Table.unused_rules(self) -> List<Int> {
 
 pub spec fn Table.decides_a_key(self, at: Int) -> Bool {
   any key: Int { @decider(key) == at }
-}
-
-// The keys from `low` to `high` all resolve to `left` in one table, and to `right` in the other.
-pub data Difference<L: Owned, R: Owned> { low: Int, high: Int, left: L?, right: R? }
-
-// Returns the ranges of keys that two tables resolve differently, lowest first. Each is as long as
-// it can be.
-pub fn compare<V: Owned + Copy + Equal>(left: Table<V>, right: Table<V>) -> List<Difference<V, V>> {
-  claim are_accurate(result, left, right)
-  claim every key: Int {
-    includes(result, key) == (left.outcome(key) != right.outcome(key))
-  }
-
-  differences(left, right, (a, b) => a == b)
-}
-
-// Returns the ranges of keys to which a table doesn't give what's wanted, lowest first. Wants that
-// clash are refused.
-pub fn violations<V: Owned + Copy + Equal>(
-  wants: Table<Want<V>>,
-  table: Table<V>,
-) -> List<Difference<Want<V>, V>> fails Clash {
-  claim fails == has_clash(wants.rules)
-  claim if fails Clash(clash) { clash.is_in(wants.rules) }
-  claim if succeeds { are_accurate(result, wants, table) }
-  claim if succeeds {
-    every key: Int {
-      includes(result, key) == not is_acceptable(wants.outcome(key), table.outcome(key))
-    }
-  }
-
-  claim if succeeds {
-    every key: Int { includes(result, key) or honors(wants, table, key) }
-  }
-
-  check_wants(wants)
-  unmet(wants, table)
-}
-
-// Goes by the first range that has each key, since `shrink` makes wants of rules that may clash.
-fn unmet<V: Owned + Copy + Equal>(
-  wants: Table<Want<V>>,
-  table: Table<V>,
-) -> List<Difference<Want<V>, V>> {
-  differences(wants, table, (want, outcome) => is_acceptable(want, outcome))
-}
-
-pub spec fn includes<L: Owned, R: Owned>(found: [Difference<L, R>], key: Int) -> Bool {
-  any each in found { each.low <= key <= each.high }
-}
-
-// Each difference says what the two tables really give all of its keys.
-pub spec fn are_accurate<L: Owned + Equal, R: Owned + Equal>(
-  found: [Difference<L, R>],
-  left: Table<L>,
-  right: Table<R>,
-) -> Bool {
-  every each in found {
-    each.low <= each.high and every key: Int {
-      if each.low <= key <= each.high {
-        each.left == left.outcome(key) and each.right == right.outcome(key)
-      }
-    }
-  }
-}
-
-fn differences<L: Owned + Copy + Equal, R: Owned + Copy + Equal>(
-  left: Table<L>,
-  right: Table<R>,
-  agree: pure fn(L?, R?) -> Bool,
-) -> List<Difference<L, R>> {
-  claim are_accurate(result, left, right)
-  claim every key: Int {
-    includes(result, key) == not agree(left.outcome(key), right.outcome(key))
-  }
-
-  var found = List<Difference<L, R>>()
-  overlaps = spans.overlay(left.spans, right.spans)
-  for done, span in overlaps {
-    invariant are_accurate(found, left, right)
-    invariant every key: Int {
-      includes(found, key)
-        == (done > 0
-          and key <= overlaps[done - 1].high
-          and not agree(left.outcome(key), right.outcome(key)))
-    }
-
-    next = Difference<L, R> {
-      low: span.low,
-      high: span.high,
-      left: left.value_in(span.label.0),
-      right: right.value_in(span.label.1),
-    }
-
-    if not agree(next.left, next.right) { push_or_join(edit found, next) }
-  }
-
-  found
-}
-
-// Adds a difference, or lengthens the last one if the new one just carries it on.
-fn push_or_join<L: Owned + Equal, R: Owned + Equal>(
-  edit found: List<Difference<L, R>>,
-  take next: Difference<L, R>,
-) {
-  if edit found.last() is some(last)
-      and last.high < next.low
-      and last.high + 1 == next.low
-      and last.left == next.left
-      and last.right == next.right {
-    last.high = next.high
-  } else {
-    found.push(next)
-  }
 }
 
 // No table can meet the wants, because this key has to have one of no values.
@@ -438,106 +324,4 @@ pub fn shrink<V: Owned + Key + Copy>(table: Table<V>, cost: fn(V) -> Cost = one_
   }
 
   search_without_bars(table.map_values(value => Want<V>.exactly(value)), cost)
-}
-
-fn search_without_bars<V: Owned + Key + Copy>(
-  wants: Table<Want<V>>,
-  cost: fn(V) -> Cost,
-) -> Table<V> {
-  proved require can_be_met(wants)
-  claim meets(wants, result)
-  claim every at in 0..result.rules.size { result.decides_a_key(at) }
-  claim every rival: Table<V> {
-    if meets(wants, rival) { is_as_cheap(result.values(), rival.values(), cost) }
-  }
-
-  table = checked_search(wants, value => price_without_bars(cost(value)), folds_all_ties: false)
-  prove every rival: Table<V> {
-    if meets(wants, rival) { is_as_cheap(table.values(), rival.values(), cost) }
-  } by {
-    lower_price_is_cheaper(table.values(), rival.values(), cost)
-  }
-
-  table
-}
-
-// Nothing proves that the search puts its rules in the right places, so proved code checks that.
-fn checked_search<V: Owned + Key + Copy>(
-  wants: Table<Want<V>>,
-  price: fn(V) -> RulePrice,
-  folds_all_ties: Bool,
-) -> Table<V> {
-  proved require can_be_met(wants)
-  claim meets(wants, result)
-  claim every at in 0..result.rules.size { result.decides_a_key(at) }
-  claim every rival: Table<V> {
-    if meets(wants, rival) {
-      total_price(result.values(), price) <= total_price(rival.values(), price)
-    }
-  }
-
-  table = Table.new(cheapest_rules(wants, price, folds_all_ties)) catch _ {
-    panic("the search reversed a range")
-  }
-
-  if not unmet(wants, table).is_empty() { panic("the search gave a key the wrong outcome") }
-  if not table.unused_rules().is_empty() { panic("the search left a rule that decides no key") }
-  table
-}
-
-// Keys that have the same demand. Any keys between them that don't have it accept anything.
-data Piece { low: Int, high: Int, demand: Demand }
-
-fn cheapest_rules<V: Owned + Key + Copy>(
-  wants: Table<Want<V>>,
-  price: fn(V) -> RulePrice,
-  folds_all_ties: Bool,
-) -> List<Rule<V>> {
-  claim every rival: Table<V> {
-    if meets(wants, rival) {
-      total_price(result.map(rule => rule.value), price) <= total_price(rival.values(), price)
-    }
-  }
-
-  (palette, pieces) = cut_into_pieces(wants)
-  prices = palette.prices(price)
-  demands = pieces.map(piece => piece.demand)
-  strokes = folding.cheapest(demands, prices, folds_all_ties)
-  rules = strokes.map(stroke => Rule<V> {
-    low: pieces[stroke.first].low,
-    high: pieces[stroke.last].high,
-    value: palette.value(stroke.value),
-  })
-
-  prove every rival: Table<V> {
-    if meets(wants, rival) {
-      total_price(rules.map(rule => rule.value), price) <= total_price(rival.values(), price)
-    }
-  } by {
-    rival_paints(wants, palette, pieces, rival)
-    ids = strokes.map(stroke => stroke.value)
-    ids_keep_prices(palette, prices, ids, rules.map(rule => rule.value), rival.values(), price)
-  }
-
-  rules
-}
-
-fn cut_into_pieces<V: Owned + Key + Copy>(wants: Table<Want<V>>) -> (Palette<V>, List<Piece>) {
-  claim are_pieces_of(wants, result.0, result.1)
-
-  var palette = Palette<V>.new(), pieces = List<Piece>()
-  for at, span in wants.spans {
-    invariant are_pieces_of(wants, palette, pieces)
-    invariant every piece in pieces { at > 0 and piece.low <= wants.spans[at - 1].high }
-
-    demand = palette.demand(wants.value_in(at))
-    if demand.allows_any_value { continue }
-    if edit pieces.last() is some(last) and last.demand == demand {
-      last.high = span.high
-    } else {
-      pieces.push(Piece { low: span.low, high: span.high, demand })
-    }
-  }
-
-  (palette, pieces)
 }

@@ -105,58 +105,6 @@ pub fn BarTable.unused_rules(self) -> List<Int> {
 
 pub spec fn BarTable.decides_a_key(self, at: Int) -> Bool { @actions.decides_a_key(at) }
 
-// As `compare`. A barred key doesn't differ from one that no rule covers.
-pub fn compare_with_bars<V: Owned + Copy + Equal>(
-  left: BarTable<V>,
-  right: BarTable<V>,
-) -> List<Difference<V, V>> {
-  claim every each in result {
-    each.low <= each.high and every key: Int {
-      if each.low <= key <= each.high {
-        each.left == left.outcome(key) and each.right == right.outcome(key)
-      }
-    }
-  }
-
-  claim every key: Int {
-    includes(result, key) == (left.outcome(key) != right.outcome(key))
-  }
-
-  compare(left.flattened(), right.flattened())
-}
-
-// As `violations`. A barred key has no match.
-pub fn violations_with_bars<V: Owned + Copy + Equal>(
-  wants: Table<Want<V>>,
-  table: BarTable<V>,
-) -> List<Difference<Want<V>, V>> fails Clash {
-  claim fails == has_clash(wants.rules)
-  claim if fails Clash(clash) { clash.is_in(wants.rules) }
-  claim if succeeds {
-    every each in result {
-      each.low <= each.high and every key: Int {
-        if each.low <= key <= each.high {
-          each.left == wants.outcome(key) and each.right == table.outcome(key)
-        }
-      }
-    }
-  }
-
-  claim if succeeds {
-    every key: Int {
-      includes(result, key) == not is_acceptable(wants.outcome(key), table.outcome(key))
-    }
-  }
-
-  claim if succeeds {
-    every key: Int {
-      includes(result, key) or is_honored(wants, key, table.outcome(key))
-    }
-  }
-
-  violations(wants, table.flattened())
-}
-
 // As `minimize`, but the table may have bars, each of which costs `bar_cost`. Of the shortest
 // tables that cost the least, it has the fewest bars. A gap between regions slows the search as
 // much as another region would.
@@ -321,49 +269,4 @@ fn BarTable.as_wants<V: Owned + Copy + Equal>(self) -> Table<Want<V>> {
   }
 
   @actions.map_values(action => action.as_want())
-}
-
-fn search_with_bars<V: Owned + Key + Copy>(
-  wants: Table<Want<V>>,
-  bar_cost: Cost,
-  cost: fn(V) -> Cost,
-) -> BarTable<V> {
-  proved require can_be_met(wants)
-  claim result.is_best_for(wants, bar_cost, cost)
-
-  restated = allowing_bars(wants)
-  proof restated_can_be_met(wants, restated)
-
-  // No gap cuts this row short, so folding ties saves time far more often than it loses any.
-  actions = checked_search(
-    restated,
-    action => price_with_bars(action, bar_cost, cost),
-    folds_all_ties: true,
-  )
-  table = BarTable { actions }
-  proof meets_restated(wants, restated, table)
-  prove every rival: BarTable<V> {
-    if rival.meets(wants) and rival.rules().size < fewest.rival_limit {
-      fewest.is_as_cheap_with_bars(table.values(), rival.values(), bar_cost, cost)
-    }
-  } by {
-    meets_restated(wants, restated, rival)
-    pricing.lower_price_is_cheaper_with_bars(table.values(), rival.values(), bar_cost, cost)
-  }
-
-  table
-}
-
-// Restates wants with a bar as one more value. It may also go on the keys that they leave out.
-fn allowing_bars<V: Owned + Copy + Equal>(wants: Table<Want<V>>) -> Table<Want<Action<V>>> {
-  claim is_restated(wants, result)
-
-  var rules = wants.rules.map(rule => Rule<Want<Action<V>>> {
-    low: rule.low,
-    high: rule.high,
-    value: fewest.allowing_bars(rule.value),
-  })
-
-  rules.push(otherwise(fewest.allowing_bars(Want<V>.no_match)))
-  Table.new(rules) catch _ { panic("the wants' ranges are in order") }
 }
