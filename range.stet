@@ -1,8 +1,11 @@
 // Tables of rules over ranges of Ints, in which the first rule that covers a key decides it.
+//
+// This file has the Table. The calls that take one are in range/, with a file for each job.
 
 pub module
 
-part range/bars, range/clashes, range/compare, range/search
+part range/bars, range/clashes, range/compare, range/goals
+part range/impossible, range/keep, range/minimize, range/search
 part proofs/range_cheapest, proofs/range_clashes, proofs/range_restated
 
 import ./fewest { Action, Choice, Cost, Want, is_acceptable, is_as_cheap, one_each, outcome_of }
@@ -155,173 +158,4 @@ pub fn Table.unused_rules(self) -> List<Int> {
 
 pub spec fn Table.decides_a_key(self, at: Int) -> Bool {
   any key: Int { @decider(key) == at }
-}
-
-// No table can meet the wants, because this key has to have one of no values.
-pub data Impossible { key: Int }
-
-Impossible is Shown {
-  fn text(self) -> Text { "no outcome is acceptable for the key {@key}" }
-}
-
-// Returns the cheapest table that gives every key what `wants` does, and the shortest of those that
-// cost the same. A key that `wants` doesn't cover gets no match. Wants that clash are refused.
-pub fn minimize<V: Owned + Key + Copy>(
-  wants: Table<Want<V>>,
-  cost: fn(V) -> Cost = one_each,
-) -> Table<V> fails Clash | Impossible {
-  claim succeeds == (not has_clash(wants.rules) and can_be_met(wants))
-  claim (fails Clash(_)) == has_clash(wants.rules)
-  claim if fails Clash(clash) { clash.is_in(wants.rules) }
-  claim if succeeds { meets(wants, result) }
-  claim if succeeds {
-    every key: Int { honors(wants, result, key) }
-  }
-
-  claim if succeeds {
-    every rival: Table<V> {
-      if meets(wants, rival) { is_as_cheap(result.values(), rival.values(), cost) }
-    }
-  }
-
-  claim if succeeds {
-    every at in 0..result.rules.size { result.decides_a_key(at) }
-  }
-
-  claim if fails Impossible(e) {
-    every outcome: V? { not is_acceptable(wants.outcome(e.key), outcome) }
-  }
-
-  check_wants(wants)
-  check_outcomes(wants)
-  search_without_bars(wants, cost)
-}
-
-// Keeps the loaded table if it meets the wants, is as cheap as any that does, and has no unused
-// rule. Otherwise replaces it with the table from `minimize`. It refuses the same wants as that.
-pub fn minimize_or_keep<V: Owned + Key + Copy>(
-  wants: Table<Want<V>>,
-  take loaded: Table<V>,
-  cost: fn(V) -> Cost = one_each,
-) -> Choice<Table<V>> fails Clash | Impossible {
-  claim succeeds == (not has_clash(wants.rules) and can_be_met(wants))
-  claim (fails Clash(_)) == has_clash(wants.rules)
-  claim if fails Clash(clash) { clash.is_in(wants.rules) }
-  claim if fails Impossible(e) {
-    every outcome: V? { not is_acceptable(wants.outcome(e.key), outcome) }
-  }
-
-  claim if succeeds {
-    (result is :kept(_)) == is_cheapest_for(wants, old loaded, cost)
-  }
-
-  claim if succeeds {
-    match result {
-      :kept(table) => identical(table, old loaded)
-      :replaced(table) => identical(table, minimize(wants, cost))
-    }
-  }
-
-  claim if succeeds { is_cheapest_for(wants, result.table(), cost) }
-  claim if succeeds {
-    result.table().cost(cost) == minimize(wants, cost).cost(cost)
-  }
-
-  claim if succeeds {
-    every key: Int { honors(wants, result.table(), key) }
-  }
-
-  cheapest = minimize(wants, cost)
-  may_stay = unmet(wants, loaded).is_empty()
-    and loaded.cost(cost) <= cheapest.cost(cost)
-    and loaded.unused_rules().is_empty()
-
-  // A table that's listed as wrong for some keys is wrong for the lowest of them.
-  prove if unmet(wants, loaded).first() is some(wrong) {
-    not is_acceptable(wants.outcome(wrong.low), loaded.outcome(wrong.low))
-  }
-
-  prove if loaded.unused_rules().first() is some(at) {
-    0 <= at < loaded.rules.size and not loaded.decides_a_key(at)
-  }
-
-  if may_stay { :kept(loaded) } else { :replaced(cheapest) }
-}
-
-// The table meets the wants, each of its rules decides a key, and no other table costs less.
-pub spec fn is_cheapest_for<V: Owned + Equal>(
-  wants: Table<Want<V>>,
-  table: Table<V>,
-  cost: fn(V) -> Cost,
-) -> Bool {
-  meets(wants, table)
-    and (every at in 0..table.rules.size { table.decides_a_key(at) })
-    and every rival: Table<V> {
-      if meets(wants, rival) {
-        table.values().sum(value => Int(cost(value)))
-          <= rival.values().sum(value => Int(cost(value)))
-      }
-    }
-}
-
-// Refuses wants in which some key accepts no outcome at all.
-fn check_outcomes<V: Owned + Copy + Equal>(wants: Table<Want<V>>) fails Impossible {
-  claim succeeds == can_be_met(wants)
-  claim if fails Impossible(e) {
-    every outcome: V? { not is_acceptable(wants.outcome(e.key), outcome) }
-  }
-
-  for at, span in wants.spans {
-    invariant every key: Int {
-      if at > 0 and key <= wants.spans[at - 1].high { has_an_outcome(wants.outcome(key)) }
-    }
-
-    if wants.value_in(at) is some(:one_of([])) {
-      prove not has_an_outcome(wants.outcome(span.low))
-      fail Impossible { key: span.low }
-    }
-  }
-}
-
-// The table gives every key an acceptable outcome.
-pub spec fn meets<V: Owned + Equal>(wants: Table<Want<V>>, table: Table<V>) -> Bool {
-  every key: Int { is_acceptable(wants.outcome(key), table.outcome(key)) }
-}
-
-// Every listed range that has the key gets what it wants there, unless an exception inside it has
-// the key too. Unlike `meets`, this doesn't take it that the first range wins.
-pub spec fn honors<V: Owned + Equal>(wants: Table<Want<V>>, table: Table<V>, key: Int) -> Bool {
-  is_honored(wants, key, table.outcome(key))
-}
-
-pub spec fn is_honored<V: Owned + Equal>(wants: Table<Want<V>>, key: Int, outcome: V?) -> Bool {
-  every at, listed in wants.rules {
-    if listed.low <= key <= listed.high and not listed.value.accepts(outcome) {
-      any inner in wants.rules[..at] {
-        inner.low <= key <= inner.high and inner.is_exception_to(listed)
-      }
-    }
-  }
-}
-
-// Each key can have a rule of its own, so it's enough that each accepts some outcome.
-pub spec fn can_be_met<V: Owned + Equal>(wants: Table<Want<V>>) -> Bool {
-  every key: Int { has_an_outcome(wants.outcome(key)) }
-}
-
-pub spec fn has_an_outcome<V: Owned + Equal>(want: Want<V>?) -> Bool {
-  if want is some(given) { given.accepts(none) or given.accepts_some_value() }
-}
-
-// Returns the cheapest table that resolves every key as this one does.
-pub fn shrink<V: Owned + Key + Copy>(table: Table<V>, cost: fn(V) -> Cost = one_each) -> Table<V> {
-  claim every key: Int { result.outcome(key) == table.outcome(key) }
-  claim every at in 0..result.rules.size { result.decides_a_key(at) }
-  claim every rival: Table<V> {
-    if every key: Int { rival.outcome(key) == table.outcome(key) } {
-      is_as_cheap(result.values(), rival.values(), cost)
-    }
-  }
-
-  search_without_bars(table.map_values(value => Want<V>.exactly(value)), cost)
 }

@@ -104,169 +104,3 @@ pub fn BarTable.unused_rules(self) -> List<Int> {
 }
 
 pub spec fn BarTable.decides_a_key(self, at: Int) -> Bool { @actions.decides_a_key(at) }
-
-// As `minimize`, but the table may have bars, each of which costs `bar_cost`. Of the shortest
-// tables that cost the least, it has the fewest bars. A gap between regions slows the search as
-// much as another region would.
-pub fn minimize_with_bars<V: Owned + Key + Copy>(
-  wants: Table<Want<V>>,
-  bar_cost: Cost,
-  cost: fn(V) -> Cost = one_each,
-) -> BarTable<V> fails Clash | Impossible {
-  claim succeeds == (not has_clash(wants.rules) and can_be_met(wants))
-  claim (fails Clash(_)) == has_clash(wants.rules)
-  claim if fails Clash(clash) { clash.is_in(wants.rules) }
-  claim if succeeds { result.is_best_for(wants, bar_cost, cost) }
-  claim if succeeds {
-    every key: Int { is_honored(wants, key, result.outcome(key)) }
-  }
-
-  claim if fails Impossible(e) {
-    every outcome: V? { not is_acceptable(wants.outcome(e.key), outcome) }
-  }
-
-  check_wants(wants)
-  check_outcomes(wants)
-  search_with_bars(wants, bar_cost, cost)
-}
-
-// As `minimize_or_keep`, but the loaded table may have bars, and so may the one that replaces it,
-// which is from `minimize_with_bars`.
-pub fn minimize_or_keep_with_bars<V: Owned + Key + Copy>(
-  wants: Table<Want<V>>,
-  take loaded: BarTable<V>,
-  bar_cost: Cost,
-  cost: fn(V) -> Cost = one_each,
-) -> Choice<BarTable<V>> fails Clash | Impossible {
-  claim succeeds == (not has_clash(wants.rules) and can_be_met(wants))
-  claim (fails Clash(_)) == has_clash(wants.rules)
-  claim if fails Clash(clash) { clash.is_in(wants.rules) }
-  claim if fails Impossible(e) {
-    every outcome: V? { not is_acceptable(wants.outcome(e.key), outcome) }
-  }
-
-  claim if succeeds {
-    (result is :kept(_))
-      == ((old loaded).meets(wants)
-        and (every at in 0..(old loaded).rules().size { (old loaded).decides_a_key(at) })
-        and (old loaded).cost(bar_cost, cost)
-          <= minimize_with_bars(wants, bar_cost, cost).cost(bar_cost, cost))
-  }
-
-  claim if succeeds {
-    match result {
-      :kept(table) => identical(table, old loaded)
-      :replaced(table) => identical(table, minimize_with_bars(wants, bar_cost, cost))
-    }
-  }
-
-  claim if succeeds { result.table().is_cheapest_for(wants, bar_cost, cost) }
-  claim if succeeds and (old loaded).rules().size < fewest.rival_limit {
-    result.table().cost(bar_cost, cost)
-      == minimize_with_bars(wants, bar_cost, cost).cost(bar_cost, cost)
-  }
-
-  claim if succeeds {
-    every key: Int { is_honored(wants, key, result.table().outcome(key)) }
-  }
-
-  cheapest = minimize_with_bars(wants, bar_cost, cost)
-  may_stay = unmet(wants, loaded.flattened()).is_empty()
-    and loaded.cost(bar_cost, cost) <= cheapest.cost(bar_cost, cost)
-    and loaded.unused_rules().is_empty()
-
-  // If either list isn't empty, its first item shows what's wrong with the table.
-  prove if unmet(wants, loaded.flattened()).first() is some(wrong) {
-    not is_acceptable(wants.outcome(wrong.low), loaded.outcome(wrong.low))
-  }
-
-  prove if loaded.unused_rules().first() is some(at) {
-    0 <= at < loaded.rules().size and not loaded.decides_a_key(at)
-  }
-
-  if may_stay { :kept(loaded) } else { :replaced(cheapest) }
-}
-
-// The table gives every key an acceptable outcome.
-pub spec fn BarTable.meets<V: Owned + Equal>(self, wants: Table<Want<V>>) -> Bool {
-  every key: Int { is_acceptable(wants.outcome(key), @outcome(key)) }
-}
-
-// The table meets the wants, each of its rules decides a key, and no other table beats it.
-pub spec fn BarTable.is_best_for<V: Owned + Equal>(
-  self,
-  wants: Table<Want<V>>,
-  bar_cost: Cost,
-  cost: fn(V) -> Cost,
-) -> Bool {
-  @meets(wants)
-    and (every at in 0..@rules().size { @decides_a_key(at) })
-    and every rival: BarTable<V> {
-      if rival.meets(wants) and rival.rules().size < fewest.rival_limit {
-        fewest.is_as_cheap_with_bars(@values(), rival.values(), bar_cost, cost)
-      }
-    }
-}
-
-// As `is_best_for`, but by cost alone.
-pub spec fn BarTable.is_cheapest_for<V: Owned + Equal>(
-  self,
-  wants: Table<Want<V>>,
-  bar_cost: Cost,
-  cost: fn(V) -> Cost,
-) -> Bool {
-  @meets(wants)
-    and (every at in 0..@rules().size { @decides_a_key(at) })
-    and every rival: BarTable<V> {
-      if rival.meets(wants) and rival.rules().size < fewest.rival_limit {
-        fewest.total_cost(@values(), bar_cost, cost)
-          <= fewest.total_cost(rival.values(), bar_cost, cost)
-      }
-    }
-}
-
-// Returns the cheapest table, with or without bars, that resolves every key as this one does.
-pub fn shrink_with_bars<V: Owned + Key + Copy>(
-  table: BarTable<V>,
-  bar_cost: Cost,
-  cost: fn(V) -> Cost = one_each,
-) -> BarTable<V> {
-  claim every key: Int { result.outcome(key) == table.outcome(key) }
-  claim every at in 0..result.rules().size { result.decides_a_key(at) }
-  claim every rival: BarTable<V> {
-    if rival.rules().size < fewest.rival_limit
-        and every key: Int { rival.outcome(key) == table.outcome(key) } {
-      fewest.is_as_cheap_with_bars(result.values(), rival.values(), bar_cost, cost)
-    }
-  }
-
-  search_with_bars(table.as_wants(), bar_cost, cost)
-}
-
-// Returns the cheapest table with no bars that resolves every key as this one does.
-pub fn shrink_without_bars<V: Owned + Key + Copy>(
-  table: BarTable<V>,
-  cost: fn(V) -> Cost = one_each,
-) -> Table<V> {
-  claim every key: Int { result.outcome(key) == table.outcome(key) }
-  claim every at in 0..result.rules.size { result.decides_a_key(at) }
-  claim every rival: Table<V> {
-    if every key: Int { rival.outcome(key) == table.outcome(key) } {
-      is_as_cheap(result.values(), rival.values(), cost)
-    }
-  }
-
-  search_without_bars(table.as_wants(), cost)
-}
-
-// Returns wants that only this table's outcomes meet.
-fn BarTable.as_wants<V: Owned + Copy + Equal>(self) -> Table<Want<V>> {
-  claim can_be_met(result)
-  claim every key: Int {
-    every outcome: V? {
-      is_acceptable(result.outcome(key), outcome) == (outcome == @outcome(key))
-    }
-  }
-
-  @actions.map_values(action => action.as_want())
-}
