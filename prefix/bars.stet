@@ -71,75 +71,6 @@ pub fn BarTable.unused_rules(self) -> List<Int> {
 
 pub spec fn BarTable.decides_a_key(self, at: Int) -> Bool { @actions.decides_a_key(at) }
 
-// As `compare`. A barred key doesn't differ from one that no rule covers.
-pub fn compare_with_bars<V: Owned + Copy + Equal>(
-  left: BarTable<V>,
-  right: BarTable<V>,
-) -> List<Difference<V, V>> fails DifferentKeys {
-  claim fails == (left.space() != right.space())
-  claim if succeeds {
-    every each in result {
-      each.has(left.space(), each.example) and every key: Text {
-        if each.has(left.space(), key) {
-          each.left == left.outcome(key) and each.right == right.outcome(key)
-        }
-      }
-    }
-  }
-
-  claim if succeeds {
-    every key: Text {
-      includes(left.space(), result, key) == (left.outcome(key) != right.outcome(key))
-    }
-  }
-
-  if left.space() != right.space() { fail DifferentKeys {} }
-  differences(left.actions, right.actions, (a, b) => outcome_of(a) == outcome_of(b))
-    .map(each => with_outcomes(each, outcome_of(each.left), outcome_of(each.right)))
-}
-
-// As `violations`. A barred key has no match.
-pub fn violations_with_bars<V: Owned + Copy + Equal>(
-  wants: Table<Want<V>>,
-  table: BarTable<V>,
-) -> List<Difference<Want<V>, V>> fails DifferentKeys {
-  claim fails == (wants.space() != table.space())
-  claim if succeeds {
-    every each in result {
-      each.has(wants.space(), each.example) and every key: Text {
-        if each.has(wants.space(), key) {
-          each.left == wants.outcome(key) and each.right == table.outcome(key)
-        }
-      }
-    }
-  }
-
-  claim if succeeds {
-    every key: Text {
-      includes(wants.space(), result, key)
-        == not is_acceptable(wants.outcome(key), table.outcome(key))
-    }
-  }
-
-  if wants.space() != table.space() { fail DifferentKeys {} }
-  differences(wants, table.actions, (want, action) => is_acceptable(want, outcome_of(action)))
-    .map(each => with_outcomes(each, each.left, outcome_of(each.right)))
-}
-
-fn with_outcomes<A: Owned, B: Owned, L: Owned, R: Owned>(
-  region: Difference<L, R>,
-  take left: A?,
-  take right: B?,
-) -> Difference<A, B> {
-  Difference {
-    prefix: region.prefix,
-    exceptions: region.exceptions,
-    example: region.example,
-    left,
-    right,
-  }
-}
-
 // As `minimize`, but the table may have bars, each of which costs `bar_cost`. Of the shortest
 // tables that cost the least, it has the fewest bars.
 pub fn minimize_with_bars<V: Owned + Key + Copy>(
@@ -322,43 +253,4 @@ fn BarTable.as_wants<V: Owned + Copy + Equal>(self) -> Table<Want<V>> {
   }
 
   @actions.map_values(action => action.as_want())
-}
-
-fn search_with_bars<V: Owned + Key + Copy>(
-  wants: Table<Want<V>>,
-  bar_cost: Cost,
-  cost: fn(V) -> Cost,
-) -> BarTable<V> {
-  proved require can_be_met_with_bars(wants)
-  claim result.is_best_for(wants, bar_cost, cost) and is_longest_first(result.rules())
-
-  restated = allowing_bars(wants)
-  proof bars_fill_holes(wants, restated)
-  actions = checked_search(restated, action => price_with_bars(action, bar_cost, cost))
-  table = BarTable { actions }
-  proof meets_restated(wants, restated, table)
-  prove every rival: BarTable<V> {
-    if rival.meets(wants) and rival.rules().size < fewest.rival_limit {
-      fewest.is_as_cheap_with_bars(table.values(), rival.values(), bar_cost, cost)
-    }
-  } by {
-    meets_restated(wants, restated, rival)
-    pricing.lower_price_is_cheaper_with_bars(table.values(), rival.values(), bar_cost, cost)
-  }
-
-  table
-}
-
-// Restates wants with a bar as one more value. It may also go on the keys that they leave out.
-fn allowing_bars<V: Owned + Copy + Equal>(wants: Table<Want<V>>) -> Table<Want<Action<V>>> {
-  claim is_restated(wants, result)
-
-  var rules = wants.rules.map(rule => Rule<Want<Action<V>>> {
-    prefix: rule.prefix,
-    value: fewest.allowing_bars(rule.value),
-  })
-
-  // If the wants list the empty prefix too, the index goes by theirs, which comes first.
-  rules.push(Rule { prefix: "", value: fewest.allowing_bars(Want<V>.no_match) })
-  Table { index: Index.new(wants.space(), rules.map(rule => rule.prefix)), rules }
 }
