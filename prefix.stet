@@ -1,8 +1,11 @@
 // Tables of rules over prefixes of texts, in which the longest prefix that covers a key decides it.
+//
+// This file has the Table. The calls that take one are in prefix/, with a file for each job.
 
 pub module
 
-part prefix/bars, prefix/compare, prefix/search
+part prefix/bars, prefix/compare, prefix/goals
+part prefix/impossible, prefix/keep, prefix/minimize, prefix/search
 part proofs/prefix_cheapest, proofs/prefix_possible, proofs/prefix_restated
 
 import ./fewest { Action, Choice, Cost, Want, is_acceptable, is_as_cheap, one_each, outcome_of }
@@ -124,213 +127,4 @@ pub fn Table.unused_rules(self) -> List<Int> {
 
 pub spec fn Table.decides_a_key(self, at: Int) -> Bool {
   any key: Text { @decider(key) == at }
-}
-
-// Why no table of prefixes can meet some wants.
-pub type Impossible =
-  // This key has to have one of no values.
-  | no_outcome(Text)
-  // The first key must have a match and the second none, but any rule for the first covers both.
-  | hole(Text, Text)
-
-Impossible is Shown {
-  fn text(self) -> Text {
-    match self {
-      :no_outcome(key) => "no outcome is acceptable for the key \"{key}\""
-      :hole(outer, inner) =>
-        "\"{inner}\" must have no match, but any rule for \"{outer}\" covers it"
-    }
-  }
-}
-
-// Returns the cheapest table that gives every key what `wants` does, and the shortest of those that
-// cost the same. A key that `wants` doesn't cover gets no match. The rules come longest first, so
-// they also work where the first match wins.
-pub fn minimize<V: Owned + Key + Copy>(
-  wants: Table<Want<V>>,
-  cost: fn(V) -> Cost = one_each,
-) -> Table<V> fails Impossible {
-  claim succeeds == can_be_met(wants)
-  claim if succeeds { meets(wants, result) and is_longest_first(result.rules) }
-  claim if succeeds {
-    every rival: Table<V> {
-      if meets(wants, rival) { is_as_cheap(result.values(), rival.values(), cost) }
-    }
-  }
-
-  claim if succeeds {
-    every at in 0..result.rules.size { result.decides_a_key(at) }
-  }
-
-  claim if fails Impossible(why) {
-    every table: Table<V> {
-      if table.space() == wants.space() { why.rules_out(wants, table) }
-    }
-  }
-
-  claim if fails Impossible(why) {
-    if why is :no_outcome(key) { wants.outcome(key) is some(:one_of([])) }
-  }
-
-  for at in 0..wants.rules.size {
-    // No want is passed over, so the search is never given one that it can't meet.
-    invariant every earlier in 0..at { is_clear(wants, earlier) }
-
-    if obstacle(wants, at) is some(why) { fail why }
-  }
-
-  proof nothing_is_missed(wants)
-  search_without_bars(wants, cost)
-}
-
-// Keeps the loaded table if it meets the wants, is as cheap as any that does, and has no unused
-// rule. Otherwise replaces it with the table from `minimize`. A kept table's rules stay in their
-// order, which needn't be longest first.
-pub fn minimize_or_keep<V: Owned + Key + Copy>(
-  wants: Table<Want<V>>,
-  take loaded: Table<V>,
-  cost: fn(V) -> Cost = one_each,
-) -> Choice<Table<V>> fails DifferentKeys | Impossible {
-  claim succeeds == (wants.space() == (old loaded).space() and can_be_met(wants))
-  claim (fails DifferentKeys(_)) == (wants.space() != (old loaded).space())
-  claim if fails Impossible(why) {
-    every table: Table<V> {
-      if table.space() == wants.space() { why.rules_out(wants, table) }
-    }
-  }
-
-  claim if succeeds {
-    (result is :kept(_)) == is_cheapest_for(wants, old loaded, cost)
-  }
-
-  claim if succeeds {
-    match result {
-      :kept(table) => identical(table, old loaded)
-      :replaced(table) => identical(table, minimize(wants, cost))
-    }
-  }
-
-  claim if succeeds { is_cheapest_for(wants, result.table(), cost) }
-  claim if succeeds {
-    result.table().cost(cost) == minimize(wants, cost).cost(cost)
-  }
-
-  if wants.space() != loaded.space() { fail DifferentKeys {} }
-  cheapest = minimize(wants, cost)
-  may_stay = is_right_and_all_used(wants, loaded, (want, outcome) => is_acceptable(want, outcome))
-    and loaded.cost(cost) <= cheapest.cost(cost)
-  if may_stay { :kept(loaded) } else { :replaced(cheapest) }
-}
-
-// The table meets the wants, each of its rules decides a key, and no other table costs less.
-pub spec fn is_cheapest_for<V: Owned + Equal>(
-  wants: Table<Want<V>>,
-  table: Table<V>,
-  cost: fn(V) -> Cost,
-) -> Bool {
-  meets(wants, table)
-    and (every at in 0..table.rules.size { table.decides_a_key(at) })
-    and every rival: Table<V> {
-      if meets(wants, rival) {
-        table.values().sum(value => Int(cost(value)))
-          <= rival.values().sum(value => Int(cost(value)))
-      }
-    }
-}
-
-// The table has the same keys as the wants, and gives each an acceptable outcome.
-pub spec fn meets<V: Owned + Equal>(wants: Table<Want<V>>, table: Table<V>) -> Bool {
-  table.space() == wants.space()
-    and every key: Text { is_acceptable(wants.outcome(key), table.outcome(key)) }
-}
-
-// No rule comes after a shorter one, which would hide it where the first match wins.
-pub spec fn is_longest_first<V: Owned>(rules: [Rule<V>]) -> Bool {
-  every j in 0..rules.size {
-    every i in 0..j { rules[i].prefix.size >= rules[j].prefix.size }
-  }
-}
-
-// Any rule that matches a key also matches the keys that it covers, so if the key must have a match
-// they all have to accept some value. `plain_table_meets` shows that nothing else can be in the
-// way.
-pub spec fn can_be_met<V: Owned + Equal>(wants: Table<Want<V>>) -> Bool {
-  every outer: Text {
-    every inner: Text {
-      if not is_acceptable(wants.outcome(outer), none)
-          and wants.space().has_key(inner)
-          and wants.space().is_cover_of(outer, inner) {
-        wants.outcome(inner) is some(want) and want.accepts_some_value()
-      }
-    }
-  }
-}
-
-// Returns the cheapest table that resolves every key as this one does.
-pub fn shrink<V: Owned + Key + Copy>(table: Table<V>, cost: fn(V) -> Cost = one_each) -> Table<V> {
-  claim result.space() == table.space() and is_longest_first(result.rules)
-  claim every key: Text { result.outcome(key) == table.outcome(key) }
-  claim every at in 0..result.rules.size { result.decides_a_key(at) }
-  claim every rival: Table<V> {
-    if rival.space() == table.space()
-        and every key: Text { rival.outcome(key) == table.outcome(key) } {
-      is_as_cheap(result.values(), rival.values(), cost)
-    }
-  }
-
-  wants = table.map_values(value => Want<V>.exactly(value))
-  proof nothing_is_missed(wants)
-  search_without_bars(wants, cost)
-}
-
-// Returns why the want at a position can't be met, if it can't.
-fn obstacle<V: Owned + Copy + Equal>(wants: Table<Want<V>>, at: Int) -> Impossible? {
-  proved require 0 <= at < wants.rules.size
-  claim if result is none { is_clear(wants, at) } else { not can_be_met(wants) }
-  claim if result is some(why) {
-    every table: Table<V> {
-      if table.space() == wants.space() { why.rules_out(wants, table) }
-    }
-  }
-
-  claim if result is some(:no_outcome(key)) { wants.outcome(key) is some(:one_of([])) }
-
-  want = wants.rules[at].value
-  if want.accepts_some_value() { return none }
-  key = try wants.index.own_key(at)
-  if not want.accepts(none) { return :no_outcome(key) }
-
-  // Around a code there's no trouble, since a shorter prefix isn't a key and so wants nothing.
-  var inner = at
-  while wants.index.parent(inner) is some(outer) {
-    invariant 0 <= inner < wants.rules.size
-      and wants.space().is_cover_of(wants.index.prefixes[inner], key)
-    invariant every passed in wants.index.prefixes {
-      if wants.space().is_cover_of(passed, key)
-          and passed.size >= wants.index.prefixes[inner].size {
-        is_acceptable(wants.outcome(passed), none)
-      }
-    }
-
-    decreases wants.index.prefixes[inner].size
-
-    prefix = wants.index.prefixes[outer]
-    if not is_acceptable(wants.lookup(prefix), none) { return :hole(prefix, key) }
-    inner = outer
-  }
-
-  none
-}
-
-// Whether a table gets wrong one of the keys that the failure names.
-pub spec fn Impossible.rules_out<V: Owned + Equal>(
-  self,
-  wants: Table<Want<V>>,
-  table: Table<V>,
-) -> Bool {
-  match self {
-    :no_outcome(key) => not is_acceptable(wants.outcome(key), table.outcome(key))
-    :hole(outer, inner) => not is_acceptable(wants.outcome(outer), table.outcome(outer))
-      or not is_acceptable(wants.outcome(inner), table.outcome(inner))
-  }
 }

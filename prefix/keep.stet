@@ -1,0 +1,87 @@
+// Keeps the prefix table that's loaded while it's as cheap as any, and otherwise replaces it.
+
+part of prefix
+
+// Keeps the loaded table if it meets the wants, is as cheap as any that does, and has no unused
+// rule. Otherwise replaces it with the table from `minimize`. A kept table's rules stay in their
+// order, which needn't be longest first.
+pub fn minimize_or_keep<V: Owned + Key + Copy>(
+  wants: Table<Want<V>>,
+  take loaded: Table<V>,
+  cost: fn(V) -> Cost = one_each,
+) -> Choice<Table<V>> fails DifferentKeys | Impossible {
+  claim succeeds == (wants.space() == (old loaded).space() and can_be_met(wants))
+  claim (fails DifferentKeys(_)) == (wants.space() != (old loaded).space())
+  claim if fails Impossible(why) {
+    every table: Table<V> {
+      if table.space() == wants.space() { why.rules_out(wants, table) }
+    }
+  }
+
+  claim if succeeds {
+    (result is :kept(_)) == is_cheapest_for(wants, old loaded, cost)
+  }
+
+  claim if succeeds {
+    match result {
+      :kept(table) => identical(table, old loaded)
+      :replaced(table) => identical(table, minimize(wants, cost))
+    }
+  }
+
+  claim if succeeds { is_cheapest_for(wants, result.table(), cost) }
+  claim if succeeds {
+    result.table().cost(cost) == minimize(wants, cost).cost(cost)
+  }
+
+  if wants.space() != loaded.space() { fail DifferentKeys {} }
+  cheapest = minimize(wants, cost)
+  may_stay = is_right_and_all_used(wants, loaded, (want, outcome) => is_acceptable(want, outcome))
+    and loaded.cost(cost) <= cheapest.cost(cost)
+  if may_stay { :kept(loaded) } else { :replaced(cheapest) }
+}
+
+// As `minimize_or_keep`, but the loaded table may have bars, and so may the one that replaces it,
+// which is from `minimize_with_bars`.
+pub fn minimize_or_keep_with_bars<V: Owned + Key + Copy>(
+  wants: Table<Want<V>>,
+  take loaded: BarTable<V>,
+  bar_cost: Cost,
+  cost: fn(V) -> Cost = one_each,
+) -> Choice<BarTable<V>> fails DifferentKeys | Impossible {
+  claim succeeds == (wants.space() == (old loaded).space() and can_be_met_with_bars(wants))
+  claim (fails DifferentKeys(_)) == (wants.space() != (old loaded).space())
+  claim if fails Impossible(why) {
+    why is :no_outcome(key) and every outcome: V? { not is_acceptable(wants.outcome(key), outcome) }
+  }
+
+  claim if succeeds {
+    (result is :kept(_))
+      == ((old loaded).meets(wants)
+        and (every at in 0..(old loaded).rules().size { (old loaded).decides_a_key(at) })
+        and (old loaded).cost(bar_cost, cost)
+          <= minimize_with_bars(wants, bar_cost, cost).cost(bar_cost, cost))
+  }
+
+  claim if succeeds {
+    match result {
+      :kept(table) => identical(table, old loaded)
+      :replaced(table) => identical(table, minimize_with_bars(wants, bar_cost, cost))
+    }
+  }
+
+  claim if succeeds { result.table().is_cheapest_for(wants, bar_cost, cost) }
+  claim if succeeds and (old loaded).rules().size < fewest.rival_limit {
+    result.table().cost(bar_cost, cost)
+      == minimize_with_bars(wants, bar_cost, cost).cost(bar_cost, cost)
+  }
+
+  if wants.space() != loaded.space() { fail DifferentKeys {} }
+  cheapest = minimize_with_bars(wants, bar_cost, cost)
+  is_sound = is_right_and_all_used(wants, loaded.actions, (want, action) => {
+    is_acceptable(want, outcome_of(action))
+  })
+
+  may_stay = is_sound and loaded.cost(bar_cost, cost) <= cheapest.cost(bar_cost, cost)
+  if may_stay { :kept(loaded) } else { :replaced(cheapest) }
+}
