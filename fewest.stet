@@ -68,6 +68,14 @@ pub fn outcome_of<V: Owned + Copy>(action: Action<V>?) -> V? {
   if action is some(:gives(value)) { some(value) } else { none }
 }
 
+// As `is_acceptable`, given the action of the rule that decides the key, if one does.
+internal fn is_acceptable_action<V: Owned + Copy + Equal>(
+  want: Want<V>?,
+  action: Action<V>?,
+) -> Bool {
+  is_acceptable(want, outcome_of(action))
+}
+
 // The want that only this action's outcome meets.
 internal fn Action.as_want<V: Owned + Copy>(self) -> Want<V> {
   match self {

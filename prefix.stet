@@ -11,6 +11,7 @@ part proofs/prefix_cheapest, proofs/prefix_possible, proofs/prefix_restated
 import ./fewest { Action, Choice, Cost, Want, is_acceptable, is_as_cheap, one_each, outcome_of }
 import ./key_space
 import ./prefix_index { Index }
+import ./prefix_overlay { Overlay }
 import ./search/palette { Demand, Palette, RulePrice, ids_keep_prices, total_price }
 import ./search/pricing { lower_price_is_cheaper, price_with_bars, price_without_bars }
 import ./search/tree { Marking }
@@ -92,8 +93,11 @@ pub fn Table.lookup<V: Owned + Copy>(self, key: Str) -> V? {
   claim identical(result, @outcome(key))
 
   if not @index.space.is_key(key) { return none }
-  @rules[try @index.find(key)].value
+  @value_of(@index.find(key))
 }
+
+// Returns the value of the rule at a position, if there is a position.
+fn Table.value_of<V: Owned + Copy>(self, rule: Int?) -> V? { @rules[try rule].value }
 
 // Returns the same prefixes with other values.
 fn Table.map_values<V: Owned, W: Owned>(self, change: pure fn(V) -> W) -> Table<W> {

@@ -235,14 +235,3 @@ proof fn child_covers(index: Index, inside: [List<Text>], outer: Int, inner: Int
     child_covers(index, inside, outer, parent, key)
   }
 }
-
-// Keys that one index can't tell apart can't be told apart by some of its prefixes either.
-pub proof fn same_winner(whole: Index, part: Index, a: Text, b: Text) {
-  require whole.space == part.space and every prefix in part.prefixes { whole.prefixes.has(prefix) }
-  require whole.winner(a) == whole.winner(b)
-  claim part.winner(a) == part.winner(b)
-
-  prove every prefix in part.prefixes {
-    part.space.is_cover_of(prefix, a) == part.space.is_cover_of(prefix, b)
-  }
-}

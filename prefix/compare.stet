@@ -77,7 +77,7 @@ pub fn violations<V: Owned + Copy + Equal>(
   }
 
   if wants.space() != table.space() { fail DifferentKeys {} }
-  differences(wants, table, (want, outcome) => is_acceptable(want, outcome))
+  differences(wants, table, is_acceptable)
 }
 
 // As `violations`. A barred key has no match.
@@ -104,7 +104,7 @@ pub fn violations_with_bars<V: Owned + Copy + Equal>(
   }
 
   if wants.space() != table.space() { fail DifferentKeys {} }
-  differences(wants, table.actions, (want, action) => is_acceptable(want, outcome_of(action)))
+  differences(wants, table.actions, fewest.is_acceptable_action)
     .map(each => with_outcomes(each, each.left, outcome_of(each.right)))
 }
 
@@ -149,8 +149,6 @@ pub spec fn are_accurate<L: Owned + Equal, R: Owned + Equal>(
   }
 }
 
-// Keys that have the same longest prefix among both tables' resolve alike in each table, so it's
-// enough to look up one key for each prefix.
 fn differences<L: Owned + Copy + Equal, R: Owned + Copy + Equal>(
   left: Table<L>,
   right: Table<R>,
@@ -162,37 +160,27 @@ fn differences<L: Owned + Copy + Equal, R: Owned + Copy + Equal>(
     includes(left.space(), result, key) == not agree(left.outcome(key), right.outcome(key))
   }
 
-  both = Index.new(left.space(), left.index.prefixes + right.index.prefixes)
-  exceptions = both.exceptions()
+  overlay = Overlay.new(left.index, right.index)
+  exceptions = overlay.both.exceptions()
   var found = List<Difference<L, R>>()
-  for at, prefix in both.prefixes {
+  for at, prefix in overlay.both.prefixes {
     invariant are_accurate(found, left, right)
     invariant every each in found { not agree(each.left, each.right) }
     invariant every key: Text {
-      if both.winner(key) is some(winner)
+      if overlay.both.winner(key) is some(winner)
           and winner < at
           and not agree(left.outcome(key), right.outcome(key)) {
         includes(left.space(), found, key)
       }
     }
 
-    example = both.own_key(at) else continue
-    prove every key: Text {
-      if both.winner(key) == at {
-        left.index.winner(key) == left.index.winner(example)
-          and right.index.winner(key) == right.index.winner(example)
-      }
-    } by {
-      prefix_index.same_winner(both, left.index, key, example)
-      prefix_index.same_winner(both, right.index, key, example)
-    }
-
-    (in_left, in_right) = (left.lookup(example), right.lookup(example))
+    region = overlay.region(at) else continue
+    (in_left, in_right) = (left.value_of(region.left), right.value_of(region.right))
     if not agree(in_left, in_right) {
       found.push(Difference {
         prefix,
         exceptions: exceptions[at].sorted(),
-        example,
+        example: take region.example,
         left: in_left,
         right: in_right,
       })
@@ -203,8 +191,8 @@ fn differences<L: Owned + Copy + Equal, R: Owned + Copy + Equal>(
   found
 }
 
-// Whether a table suits the wants for every key, and each of its rules decides one. The keys that
-// `differences` looks up are enough to tell both, which saves the time of `unused_rules`.
+// Whether a table suits the wants for every key, and each of its rules decides one. One pass over
+// the regions tells both, which is quicker than `differences` and then `unused_rules`.
 fn is_right_and_all_used<W: Owned + Copy, V: Owned + Copy>(
   wants: Table<W>,
   table: Table<V>,
@@ -215,37 +203,23 @@ fn is_right_and_all_used<W: Owned + Copy, V: Owned + Copy>(
     == ((every key: Text { suits(wants.outcome(key), table.outcome(key)) })
       and every at in 0..table.rules.size { table.decides_a_key(at) })
 
-  both = Index.new(wants.space(), wants.index.prefixes + table.index.prefixes)
+  overlay = Overlay.new(wants.index, table.index)
   var is_used = List.filled(table.rules.size, false)
-  for at in 0..both.prefixes.size {
+  for at in 0..overlay.both.prefixes.size {
     invariant every rule in 0..table.rules.size {
       if is_used[rule] { table.decides_a_key(rule) }
     }
 
     invariant every key: Text {
-      if wants.space().has_key(key) and both.winner(key) is some(winner) and winner < at {
+      if wants.space().has_key(key) and overlay.both.winner(key) is some(winner) and winner < at {
         suits(wants.outcome(key), table.outcome(key))
           and if table.decider(key) is some(rule) { is_used[rule] }
       }
     }
 
-    example = both.own_key(at) else continue
-    prove every key: Text {
-      if both.winner(key) == at {
-        wants.index.winner(key) == wants.index.winner(example)
-          and table.index.winner(key) == table.index.winner(example)
-      }
-    } by {
-      prefix_index.same_winner(both, wants.index, key, example)
-      prefix_index.same_winner(both, table.index, key, example)
-    }
-
-    decider = table.index.find(example)
-    if not suits(wants.lookup(example), decider.map(rule => table.rules[rule].value)) {
-      return false
-    }
-
-    if decider is some(rule) { is_used[rule] = true }
+    region = overlay.region(at) else continue
+    if not suits(wants.value_of(region.left), table.value_of(region.right)) { return false }
+    if region.right is some(rule) { is_used[rule] = true }
   }
 
   not is_used.has(false)

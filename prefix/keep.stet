@@ -36,8 +36,8 @@ pub fn minimize_or_keep<V: Owned + Key + Copy>(
 
   if wants.space() != loaded.space() { fail DifferentKeys {} }
   cheapest = minimize(wants, cost)
-  may_stay = is_right_and_all_used(wants, loaded, (want, outcome) => is_acceptable(want, outcome))
-    and loaded.cost(cost) <= cheapest.cost(cost)
+  may_stay =
+    is_right_and_all_used(wants, loaded, is_acceptable) and loaded.cost(cost) <= cheapest.cost(cost)
   if may_stay { :kept(loaded) } else { :replaced(cheapest) }
 }
 
@@ -78,10 +78,7 @@ pub fn minimize_or_keep_with_bars<V: Owned + Key + Copy>(
 
   if wants.space() != loaded.space() { fail DifferentKeys {} }
   cheapest = minimize_with_bars(wants, bar_cost, cost)
-  is_sound = is_right_and_all_used(wants, loaded.actions, (want, action) => {
-    is_acceptable(want, outcome_of(action))
-  })
-
-  may_stay = is_sound and loaded.cost(bar_cost, cost) <= cheapest.cost(bar_cost, cost)
+  may_stay = is_right_and_all_used(wants, loaded.actions, fewest.is_acceptable_action)
+    and loaded.cost(bar_cost, cost) <= cheapest.cost(bar_cost, cost)
   if may_stay { :kept(loaded) } else { :replaced(cheapest) }
 }

@@ -78,9 +78,10 @@ fn checked_search<V: Owned + Key + Copy>(
 
   rules = cheapest_rules(wants, price)
   table = Table.new(wants.space(), rules) catch _ { panic("the search made a bad rule") }
-  wrong = differences(wants, table, (want, outcome) => is_acceptable(want, outcome))
-  if not wrong.is_empty() { panic("the search gave a key the wrong outcome") }
-  if not table.unused_rules().is_empty() { panic("the search left a rule that decides no key") }
+  if not is_right_and_all_used(wants, table, is_acceptable) {
+    panic("the search gave a key the wrong outcome, or left a rule that decides no key")
+  }
+
   table
 }
 
