@@ -56,7 +56,7 @@ pub fn violations<V: Owned + Copy + Equal>(
   }
 
   check_wants(wants)
-  unmet(wants, table)
+  differences(wants, table, is_acceptable)
 }
 
 // As `violations`. A barred key has no match.
@@ -89,14 +89,6 @@ pub fn violations_with_bars<V: Owned + Copy + Equal>(
   }
 
   violations(wants, table.flattened())
-}
-
-// Goes by the first range that has each key, since `shrink` makes wants of rules that may clash.
-fn unmet<V: Owned + Copy + Equal>(
-  wants: Table<Want<V>>,
-  table: Table<V>,
-) -> List<Difference<Want<V>, V>> {
-  differences(wants, table, (want, outcome) => is_acceptable(want, outcome))
 }
 
 pub spec fn includes<L: Owned, R: Owned>(found: [Difference<L, R>], key: Int) -> Bool {
@@ -166,4 +158,26 @@ fn push_or_join<L: Owned + Equal, R: Owned + Equal>(
   } else {
     found.push(next)
   }
+}
+
+// Whether a table suits the wants for every key, and each of its rules decides one. It goes by the
+// first range that has each key, since `shrink` makes wants of rules that may clash.
+fn is_right_and_all_used<W: Owned + Copy + Equal, V: Owned + Copy + Equal>(
+  wants: Table<W>,
+  table: Table<V>,
+  suits: pure fn(W?, V?) -> Bool,
+) -> Bool {
+  claim result
+    == ((every key: Int { suits(wants.outcome(key), table.outcome(key)) })
+      and every at in 0..table.rules.size { table.decides_a_key(at) })
+
+  // If either list isn't empty, its first item shows what's wrong with the table.
+  if differences(wants, table, suits).first() is some(wrong) {
+    prove not suits(wants.outcome(wrong.low), table.outcome(wrong.low))
+    return false
+  }
+
+  unused = table.unused_rules()
+  prove if unused.first() is some(at) { 0 <= at < table.rules.size and not table.decides_a_key(at) }
+  unused.is_empty()
 }

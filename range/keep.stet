@@ -37,19 +37,8 @@ pub fn minimize_or_keep<V: Owned + Key + Copy>(
   }
 
   cheapest = minimize(wants, cost)
-  may_stay = unmet(wants, loaded).is_empty()
-    and loaded.cost(cost) <= cheapest.cost(cost)
-    and loaded.unused_rules().is_empty()
-
-  // A table that's listed as wrong for some keys is wrong for the lowest of them.
-  prove if unmet(wants, loaded).first() is some(wrong) {
-    not is_acceptable(wants.outcome(wrong.low), loaded.outcome(wrong.low))
-  }
-
-  prove if loaded.unused_rules().first() is some(at) {
-    0 <= at < loaded.rules.size and not loaded.decides_a_key(at)
-  }
-
+  may_stay =
+    is_right_and_all_used(wants, loaded, is_acceptable) and loaded.cost(cost) <= cheapest.cost(cost)
   if may_stay { :kept(loaded) } else { :replaced(cheapest) }
 }
 
@@ -94,18 +83,7 @@ pub fn minimize_or_keep_with_bars<V: Owned + Key + Copy>(
   }
 
   cheapest = minimize_with_bars(wants, bar_cost, cost)
-  may_stay = unmet(wants, loaded.flattened()).is_empty()
+  may_stay = is_right_and_all_used(wants, loaded.actions, fewest.is_acceptable_action)
     and loaded.cost(bar_cost, cost) <= cheapest.cost(bar_cost, cost)
-    and loaded.unused_rules().is_empty()
-
-  // If either list isn't empty, its first item shows what's wrong with the table.
-  prove if unmet(wants, loaded.flattened()).first() is some(wrong) {
-    not is_acceptable(wants.outcome(wrong.low), loaded.outcome(wrong.low))
-  }
-
-  prove if loaded.unused_rules().first() is some(at) {
-    0 <= at < loaded.rules().size and not loaded.decides_a_key(at)
-  }
-
   if may_stay { :kept(loaded) } else { :replaced(cheapest) }
 }

@@ -87,8 +87,10 @@ fn checked_search<V: Owned + Key + Copy>(
     panic("the search reversed a range")
   }
 
-  if not unmet(wants, table).is_empty() { panic("the search gave a key the wrong outcome") }
-  if not table.unused_rules().is_empty() { panic("the search left a rule that decides no key") }
+  if not is_right_and_all_used(wants, table, is_acceptable) {
+    panic("the search gave a key the wrong outcome, or left a rule that decides no key")
+  }
+
   table
 }
 
