@@ -42,7 +42,7 @@ pub spec fn is_cheapest_for<V: Owned + Equal>(
     }
 }
 
-// As `is_best_for`, but by cost alone.
+// The table meets the wants, each of its rules decides a key, and no other table costs less.
 pub spec fn BarTable.is_cheapest_for<V: Owned + Equal>(
   self,
   wants: Table<Want<V>>,
@@ -59,8 +59,8 @@ pub spec fn BarTable.is_cheapest_for<V: Owned + Equal>(
     }
 }
 
-// The table meets the wants, each of its rules decides a key, and no other table beats it.
-pub spec fn BarTable.is_best_for<V: Owned + Equal>(
+// As `is_cheapest_for`, and no table of the same cost has fewer rules, or as many and fewer bars.
+pub spec fn BarTable.is_cheapest_and_shortest_for<V: Owned + Equal>(
   self,
   wants: Table<Want<V>>,
   bar_cost: Cost,
@@ -73,4 +73,14 @@ pub spec fn BarTable.is_best_for<V: Owned + Equal>(
         fewest.is_as_cheap_with_bars(@values(), rival.values(), bar_cost, cost)
       }
     }
+}
+
+// The earlier name of `is_cheapest_and_shortest_for`, which importers' claims may still use.
+pub spec fn BarTable.is_best_for<V: Owned + Equal>(
+  self,
+  wants: Table<Want<V>>,
+  bar_cost: Cost,
+  cost: fn(V) -> Cost,
+) -> Bool {
+  @is_cheapest_and_shortest_for(wants, bar_cost, cost)
 }

@@ -57,10 +57,7 @@ pub fn minimize_or_keep_with_bars<V: Owned + Key + Copy>(
 
   claim if succeeds {
     (result is :kept(_))
-      == ((old loaded).meets(wants)
-        and (every at in 0..(old loaded).rules().size { (old loaded).decides_a_key(at) })
-        and (old loaded).cost(bar_cost, cost)
-          <= minimize_with_bars(wants, bar_cost, cost).cost(bar_cost, cost))
+      == (old loaded).may_be_kept(wants, minimize_with_bars(wants, bar_cost, cost), bar_cost, cost)
   }
 
   claim if succeeds {
@@ -81,4 +78,19 @@ pub fn minimize_or_keep_with_bars<V: Owned + Key + Copy>(
   may_stay = is_right_and_all_used(wants, loaded.actions, fewest.is_acceptable_action)
     and loaded.cost(bar_cost, cost) <= cheapest.cost(bar_cost, cost)
   if may_stay { :kept(loaded) } else { :replaced(cheapest) }
+}
+
+// The table meets the wants, each of its rules decides a key, and it costs no more than the one
+// that would replace it. `is_cheapest_for` says less, since it leaves out the longest rivals.
+pub spec fn BarTable.may_be_kept<V: Owned + Equal>(
+  self,
+  wants: Table<Want<V>>,
+  replacement: BarTable<V>,
+  bar_cost: Cost,
+  cost: fn(V) -> Cost,
+) -> Bool {
+  @meets(wants)
+    and (every at in 0..@rules().size { @decides_a_key(at) })
+    and fewest.total_cost(@values(), bar_cost, cost)
+      <= fewest.total_cost(replacement.values(), bar_cost, cost)
 }

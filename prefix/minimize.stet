@@ -51,7 +51,7 @@ pub fn minimize_with_bars<V: Owned + Key + Copy>(
 ) -> BarTable<V> fails Impossible {
   claim succeeds == can_be_met_with_bars(wants)
   claim if succeeds {
-    result.is_best_for(wants, bar_cost, cost) and is_longest_first(result.rules())
+    result.is_cheapest_and_shortest_for(wants, bar_cost, cost) and is_longest_first(result.rules())
   }
 
   claim if fails Impossible(why) {

@@ -29,7 +29,8 @@ fn search_with_bars<V: Owned + Key + Copy>(
   cost: fn(V) -> Cost,
 ) -> BarTable<V> {
   proved require can_be_met_with_bars(wants)
-  claim result.is_best_for(wants, bar_cost, cost) and is_longest_first(result.rules())
+  claim result.is_cheapest_and_shortest_for(wants, bar_cost, cost)
+    and is_longest_first(result.rules())
 
   restated = allowing_bars(wants)
   proof bars_fill_holes(wants, restated)

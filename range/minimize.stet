@@ -46,7 +46,7 @@ pub fn minimize_with_bars<V: Owned + Key + Copy>(
   claim succeeds == (not has_clash(wants.rules) and can_be_met(wants))
   claim (fails Clash(_)) == has_clash(wants.rules)
   claim if fails Clash(clash) { clash.is_in(wants.rules) }
-  claim if succeeds { result.is_best_for(wants, bar_cost, cost) }
+  claim if succeeds { result.is_cheapest_and_shortest_for(wants, bar_cost, cost) }
   claim if succeeds {
     every key: Int { is_honored(wants, key, result.outcome(key)) }
   }

@@ -29,7 +29,7 @@ fn search_with_bars<V: Owned + Key + Copy>(
   cost: fn(V) -> Cost,
 ) -> BarTable<V> {
   proved require can_be_met(wants)
-  claim result.is_best_for(wants, bar_cost, cost)
+  claim result.is_cheapest_and_shortest_for(wants, bar_cost, cost)
 
   restated = allowing_bars(wants)
   proof restated_can_be_met(wants, restated)

@@ -1,6 +1,6 @@
 #!/bin/sh
-# A program that imports the package proves parts of it again, for its own types and closures. This
-# checks that it can, and that it can build on the package's claims.
+# A program whose own claims rest on the package's has to prove those again, for its own types and
+# closures. This checks that it can. release.sh has a program that only calls the package.
 set -e
 
 package=$PWD
@@ -39,8 +39,15 @@ pub fn plan(wants: range.Table<Want<Text>>) -> range.Table<Text> {
 
 pub fn owners(wants: prefix.Table<Want<Text>>) -> prefix.BarTable<Text> {
   claim if succeeds { result.meets(wants) }
+  claim if succeeds { result.is_best_for(wants, 1, fewest.one_each) }
 
   prefix.minimize_with_bars(wants, 1)
+}
+
+pub fn plan_with_bars(wants: range.Table<Want<Int>>) -> range.BarTable<Int> {
+  claim if succeeds { result.is_best_for(wants, 1, fewest.one_each) }
+
+  range.minimize_with_bars(wants, 1)
 }
 
 pub fn barred_zone(zones: range.BarTable<Int>, key: Int, costs: [u32]) -> Int? {
