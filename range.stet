@@ -10,7 +10,7 @@ part proofs/range_cheapest, proofs/range_clashes, proofs/range_restated
 
 import ./fewest { Action, Choice, Cost, Want, is_acceptable, is_as_cheap, one_each, outcome_of }
 import ./search/folding
-import ./search/line { Painting }
+import ./search/line { Painting, Stroke }
 import ./search/palette { Demand, Palette, RulePrice, ids_keep_prices, total_price }
 import ./search/pricing { lower_price_is_cheaper, price_with_bars, price_without_bars }
 import ./spans { Span, Winner }

@@ -13,7 +13,7 @@ fn search_without_bars<V: Owned + Key + Copy>(
     if meets(wants, rival) { is_as_cheap(result.values(), rival.values(), cost) }
   }
 
-  table = checked_search(wants, value => price_without_bars(cost(value)))
+  table = checked_table(wants, cheapest_rules(wants, value => price_without_bars(cost(value))))
   prove every rival: Table<V> {
     if meets(wants, rival) { is_as_cheap(table.values(), rival.values(), cost) }
   } by {
@@ -34,8 +34,8 @@ fn search_with_bars<V: Owned + Key + Copy>(
 
   restated = allowing_bars(wants)
   proof bars_fill_holes(wants, restated)
-  actions = checked_search(restated, action => price_with_bars(action, bar_cost, cost))
-  table = BarTable { actions }
+  rules = cheapest_rules(restated, action => price_with_bars(action, bar_cost, cost))
+  table = BarTable { actions: checked_table(restated, rules) }
   proof meets_restated(wants, restated, table)
   prove every rival: BarTable<V> {
     if rival.meets(wants) and rival.rules().size < fewest.rival_limit {
@@ -64,20 +64,14 @@ fn allowing_bars<V: Owned + Copy + Equal>(wants: Table<Want<V>>) -> Table<Want<A
 }
 
 // Nothing proves that the search puts its rules in the right places, so proved code checks that.
-fn checked_search<V: Owned + Key + Copy>(
+fn checked_table<V: Owned + Copy + Equal>(
   wants: Table<Want<V>>,
-  price: fn(V) -> RulePrice,
+  take rules: List<Rule<V>>,
 ) -> Table<V> {
   proved require can_be_met(wants)
-  claim meets(wants, result) and is_longest_first(result.rules)
+  claim identical(result.rules, old rules) and meets(wants, result)
   claim every at in 0..result.rules.size { result.decides_a_key(at) }
-  claim every rival: Table<V> {
-    if meets(wants, rival) {
-      total_price(result.values(), price) <= total_price(rival.values(), price)
-    }
-  }
 
-  rules = cheapest_rules(wants, price)
   table = Table.new(wants.space(), rules) catch _ { panic("the search made a bad rule") }
   if not is_right_and_all_used(wants, table, is_acceptable) {
     panic("the search gave a key the wrong outcome, or left a rule that decides no key")

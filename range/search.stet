@@ -13,7 +13,9 @@ fn search_without_bars<V: Owned + Key + Copy>(
     if meets(wants, rival) { is_as_cheap(result.values(), rival.values(), cost) }
   }
 
-  table = checked_search(wants, value => price_without_bars(cost(value)), folds_all_ties: false)
+  rules =
+    cheapest_rules(wants, value => price_without_bars(cost(value)), folding.cheapest_without_bars)
+  table = checked_table(wants, rules)
   prove every rival: Table<V> {
     if meets(wants, rival) { is_as_cheap(table.values(), rival.values(), cost) }
   } by {
@@ -33,14 +35,12 @@ fn search_with_bars<V: Owned + Key + Copy>(
 
   restated = allowing_bars(wants)
   proof restated_can_be_met(wants, restated)
-
-  // No gap cuts this row short, so folding ties saves time far more often than it loses any.
-  actions = checked_search(
+  rules = cheapest_rules(
     restated,
     action => price_with_bars(action, bar_cost, cost),
-    folds_all_ties: true,
+    folding.cheapest_with_bars,
   )
-  table = BarTable { actions }
+  table = BarTable { actions: checked_table(restated, rules) }
   proof meets_restated(wants, restated, table)
   prove every rival: BarTable<V> {
     if rival.meets(wants) and rival.rules().size < fewest.rival_limit {
@@ -69,24 +69,15 @@ fn allowing_bars<V: Owned + Copy + Equal>(wants: Table<Want<V>>) -> Table<Want<A
 }
 
 // Nothing proves that the search puts its rules in the right places, so proved code checks that.
-fn checked_search<V: Owned + Key + Copy>(
+fn checked_table<V: Owned + Copy + Equal>(
   wants: Table<Want<V>>,
-  price: fn(V) -> RulePrice,
-  folds_all_ties: Bool,
+  take rules: List<Rule<V>>,
 ) -> Table<V> {
   proved require can_be_met(wants)
-  claim meets(wants, result)
+  claim identical(result.rules, old rules) and meets(wants, result)
   claim every at in 0..result.rules.size { result.decides_a_key(at) }
-  claim every rival: Table<V> {
-    if meets(wants, rival) {
-      total_price(result.values(), price) <= total_price(rival.values(), price)
-    }
-  }
 
-  table = Table.new(cheapest_rules(wants, price, folds_all_ties)) catch _ {
-    panic("the search reversed a range")
-  }
-
+  table = Table.new(rules) catch _ { panic("the search reversed a range") }
   if not is_right_and_all_used(wants, table, is_acceptable) {
     panic("the search gave a key the wrong outcome, or left a rule that decides no key")
   }
@@ -97,10 +88,11 @@ fn checked_search<V: Owned + Key + Copy>(
 // Keys that have the same demand. Any keys between them that don't have it accept anything.
 data Piece { low: Int, high: Int, demand: Demand }
 
+// Cuts the wants into pieces for one of the searches in `folding`, and returns its rules as ranges.
 fn cheapest_rules<V: Owned + Key + Copy>(
   wants: Table<Want<V>>,
   price: fn(V) -> RulePrice,
-  folds_all_ties: Bool,
+  search: fn([Demand], [RulePrice]) -> List<Stroke>,
 ) -> List<Rule<V>> {
   claim every rival: Table<V> {
     if meets(wants, rival) {
@@ -111,7 +103,7 @@ fn cheapest_rules<V: Owned + Key + Copy>(
   (palette, pieces) = cut_into_pieces(wants)
   prices = palette.prices(price)
   demands = pieces.map(piece => piece.demand)
-  strokes = folding.cheapest(demands, prices, folds_all_ties)
+  strokes = search(demands, prices)
   rules = strokes.map(stroke => Rule<V> {
     low: pieces[stroke.first].low,
     high: pieces[stroke.last].high,

@@ -7,7 +7,12 @@
 //
 // The search is slowest where a value alternates with a dearer one, since it can then leave out few
 // links. So without this, a blanket whose exceptions have another cost would take cubic time. So
-// would ranges with gaps between them, since a bar is a little dearer than a value of its cost.
+// would ranges with gaps between them if bars are allowed, since a bar reaches this module as one
+// more value, which is a little dearer than a value of its cost.
+//
+// One kind of fold can lose time. An exception at just its blanket's price lets the search leave
+// out links, so the shorter row without it can take longer than the whole one. `cheapest_with_bars`
+// and `cheapest_without_bars` differ only in when they run that risk.
 
 part proofs/folding_floor
 
@@ -20,31 +25,51 @@ data Block { first: Int, last: Int }
 // What becomes of a piece that's folded into the two around it.
 type Fold = same_outcome | exception(ValueId)
 
+// Which exceptions to fold, by how their price compares with their blanket's.
+type Exceptions = cheaper | cheaper_or_same_price
+
 // A shorter row, with a block for each of its pieces, and the rules that have been settled.
 data Folded { row: List<Demand>, blocks: List<Block>, strokes: List<Stroke> }
 
 // As `line.cheapest`, though it may choose another of the tables that have the lowest price.
 //
-// A *tie* is an exception at just its blanket's price. Unlike the other pieces that are folded, it
-// lets the search leave out links, so a row can take longer without it. Unless `folds_all_ties`,
-// those are only folded if what's left is too short for that.
-pub fn cheapest(demands: [Demand], prices: [RulePrice], folds_all_ties: Bool) -> List<Stroke> {
-  claim every rival: Painting {
+// A bar can go on a gap, so no gap cuts this row into short ones. Folding all that it can then
+// saves time far more often than it loses any.
+pub fn cheapest_with_bars(demands: [Demand], prices: [RulePrice]) -> List<Stroke> {
+  claim has_lowest_price(result, demands, prices)
+
+  search_rest(demands, prices, fold_row(demands, prices, :cheaper_or_same_price))
+}
+
+// The same, for a row in which no value stands for a bar. If folding all that it can leaves a row
+// that could take longer, it starts again, and leaves same-price exceptions to the search.
+pub fn cheapest_without_bars(demands: [Demand], prices: [RulePrice]) -> List<Stroke> {
+  claim has_lowest_price(result, demands, prices)
+
+  var folded = fold_row(demands, prices, :cheaper_or_same_price)
+  if could_take_longer(folded.row, demands) { folded = fold_row(demands, prices, :cheaper) }
+  search_rest(demands, prices, folded)
+}
+
+// No table that meets the demands has a lower price than the strokes.
+pub spec fn has_lowest_price(strokes: [Stroke], demands: [Demand], prices: [RulePrice]) -> Bool {
+  every rival: Painting {
     if rival.meets(demands) {
-      result.sum(stroke => price_of(prices, stroke.value))
+      strokes.sum(stroke => price_of(prices, stroke.value))
         <= rival.values.sum(value => price_of(prices, value))
     }
   }
+}
 
-  var folded = fold_row(demands, prices, folds_ties: true)
-  if not folds_all_ties and could_take_longer(folded.row, demands) {
-    folded = fold_row(demands, prices, folds_ties: false)
-  }
+// Searches the shorter row, and returns its rules and the settled ones, as rules for the whole row.
+fn search_rest(whole: [Demand], prices: [RulePrice], take folded: Folded) -> List<Stroke> {
+  proved require is_folded(whole, folded.row, prices, price_of_all(folded.strokes, prices))
+  claim has_lowest_price(result, whole, prices)
 
   searched = line.cheapest(folded.row, prices)
   spec floor = price_of_all(searched, prices) + price_of_all(folded.strokes, prices)
   prove every rival: Painting {
-    if rival.meets(demands) { floor <= total(rival, prices) }
+    if rival.meets(whole) { floor <= total(rival, prices) }
   }
 
   var strokes = take folded.strokes
@@ -60,7 +85,10 @@ pub fn cheapest(demands: [Demand], prices: [RulePrice], folds_all_ties: Bool) ->
 
 // Whether searching one row with every link could take longer than searching another with few.
 fn could_take_longer(shorter: [Demand], whole: [Demand]) -> Bool {
-  // The 16 is measured: few pairs of choices can be linked, and a link is quick to try.
+  // The 16 allows for how few pairs of choices can be linked, and how quick a link is to try. It
+  // was measured on 12,000 random rows that repeat a few wants, without bars: none took longer than
+  // it did with no folding, and together they took half as long. Another number could also change
+  // which of several equally good tables a caller gets.
   shorter.size < whole.size
     and work(shorter, pieces => pieces * pieces) > 16 * work(whole, pieces => pieces)
 }
@@ -72,7 +100,7 @@ fn work(demands: [Demand], per_choice: fn(i128) -> i128) -> i128 {
     .sum(row => per_choice(row.size) * row.sum(demand => demand.values.size))
 }
 
-fn fold_row(demands: [Demand], prices: [RulePrice], folds_ties: Bool) -> Folded {
+fn fold_row(demands: [Demand], prices: [RulePrice], exceptions: Exceptions) -> Folded {
   claim is_folded(demands, result.row, prices, price_of_all(result.strokes, prices))
 
   needed = needed_values(demands)
@@ -86,7 +114,7 @@ fn fold_row(demands: [Demand], prices: [RulePrice], folds_ties: Bool) -> Folded 
     spec before = row + demands[piece..]
     if row.size >= 2
         and row[row.size - 2] == demand
-        and fold_for(demand, row[row.size - 1], needed, prices, folds_ties) is some(how) {
+        and fold_for(demand, row[row.size - 1], needed, prices, exceptions) is some(how) {
       row.truncate(row.size - 1)
       spec after = row + demands[piece + 1..]
       inner = blocks.pop() else panic("each piece of the row has a block")
@@ -106,7 +134,7 @@ fn fold_row(demands: [Demand], prices: [RulePrice], folds_ties: Bool) -> Folded 
   Folded { row, blocks, strokes }
 }
 
-// Returns the values that some piece accepts where it wouldn't accept no match. A bar isn't one.
+// Returns the values that are accepted by some piece that must have a match.
 fn needed_values(demands: [Demand]) -> Set<ValueId> {
   claim lists_needed(result, demands)
 
@@ -124,7 +152,7 @@ fn fold_for(
   inner: Demand,
   needed: Set<ValueId>,
   prices: [RulePrice],
-  folds_ties: Bool,
+  exceptions: Exceptions,
 ) -> Fold? {
   claim if result is some(:exception(value)) {
     can_fold(outer, inner, prices, price_of(prices, value))
@@ -140,6 +168,10 @@ fn fold_for(
   if outer.allows_no_match and (inner.allows_no_match or needed.has(blanket)) { return none }
 
   value = try inner.values.min_by(each => prices[each])
-  is_tie = prices[value] == prices[blanket]
-  if prices[value] < prices[blanket] or (is_tie and folds_ties) { :exception(value) } else { none }
+  is_cheap_enough = match exceptions {
+    :cheaper => prices[value] < prices[blanket]
+    :cheaper_or_same_price => prices[value] <= prices[blanket]
+  }
+
+  if is_cheap_enough { :exception(value) } else { none }
 }
