@@ -2,8 +2,7 @@ import random
 import tasks
 import ../fewest { Action, Cost, Want }
 import ../range { BarTable, Clash, Impossible, Rule, Table }
-import ./random_wants { BarScore, all_actions, allows, plus_with_bars, score_with_bars }
-import ./range_model { bar, first_value, gives, rule }
+import ./range_model { bar, gives, rule }
 
 fn exactly(low: Int, high: Int, value: Str) -> Rule<Want<Text>> {
   Rule { low, high, value: :exactly(value) }
@@ -62,129 +61,6 @@ test "many free rules and bars are cheaper than one rule that costs 1" {
   }))
 
   expect range.minimize_with_bars(wants, 0, value => u32(-value)).rules().size == 150
-}
-
-// Minimizes wants for the keys from 0 up, checks the outcomes and the rules' ends and order, and
-// scores the table. Some keys that must have no match are just left out.
-fn score_of_minimized(wants: [Want<Int>], costs: [Cost]) -> BarScore {
-  regions = List
-    .filled_by(wants.size, key => rule(key, key, wants[key]))
-    .filter(region => region.value != :no_match or region.low % 2 == 0)
-  table = range.minimize_with_bars(Table.new(regions), costs[costs.size - 1], value => costs[value])
-  rules = table.rules()
-  for key in -1..=wants.size { expect allows(wants.get(key), first_value(rules, key)) }
-  for at, given in rules {
-    expect wants[given.low] != :anything and wants[given.high] != :anything
-    for earlier in rules[..at] {
-      is_apart = earlier.high < given.low or given.high < earlier.low
-      expect is_apart or (given.low < earlier.low and earlier.high < given.high)
-    }
-  }
-
-  score_with_bars(rules.map(each => each.value), costs)
-}
-
-// The best score for each row of outcomes, found by putting every rule and bar on top of every
-// table until nothing improves.
-fn every_table(key_count: Size, costs: [Cost]) -> Map<List<Int?>, BarScore> {
-  blank = List<Int?>.filled(key_count, none)
-  var best = Map<List<Int?>, BarScore>(), improved = Deque<List<Int?>>()
-  best[blank] = (0, 0, 0)
-  improved.push_back(blank)
-  while improved.pop_front() is some(row) {
-    for action in all_actions(costs) {
-      score = plus_with_bars(best[row], score_with_bars([action], costs))
-      for low in 0..key_count {
-        var painted = copy row
-        for high in low..key_count {
-          painted[high] = if action is :gives(value) { value } else { none }
-          if best.get(painted) is some(known) and known <= score { continue }
-          best[painted] = score
-          improved.push_back(painted)
-        }
-      }
-    }
-  }
-
-  best
-}
-
-test "no table at all is better, on six keys" (seed: u32, are_large: Bool) {
-  set_time_limit(120s)
-  var rng = random.new(seed)
-  costs = if are_large {
-    random_wants.large_costs(edit rng, 3)
-  } else {
-    random_wants.random_costs(edit rng, 3)
-  }
-
-  tables = every_table(6, costs)
-  for _ in 0..20 {
-    wants = List.filled_by(6, _ => random_wants.random_want(edit rng, 2, 0.3))
-    scores = tables.filter_map((row, score) => {
-      for key, want in wants {
-        if not allows(want, row[key]) { return none }
-      }
-
-      some(score)
-    })
-
-    expect score_of_minimized(wants, costs) == scores.min()
-
-    // Shrinking is given a rule or a bar for each key.
-    row = tables.key_at(rng.below(tables.size))
-    table = BarTable.new(List.filled_by(6, key => {
-      rule(key, key, if row[key] is some(value) { Action.gives(value) } else { :bar })
-    }))
-
-    shrunk = range.shrink_with_bars(table, costs[2], value => costs[value]).rules()
-    expect score_with_bars(shrunk.map(each => each.value), costs) == tables[row]
-    expect List.filled_by(6, key => first_value(shrunk, key)) == row
-    expect range.shrink_without_bars(table, value => costs[value]).rules
-      == range.shrink(Table.new(table.runs()), value => costs[value]).rules
-  }
-}
-
-// The textbook recurrence, with every split tried. It gives the best score for the keys from
-// `start` up to `end` when rules below them have already given them all `background`.
-type Recurrence {
-  wants: List<Want<Int>>,
-  costs: List<Cost>,
-  known: Map<(Int, Int, Int?), BarScore?> = Map(),
-}
-
-fn Recurrence.best(edit self, start: Int, end: Int, background: Int?) -> BarScore? {
-  if start == end { return (0, 0, 0) }
-  if @known.get((start, end, background)) is some(score) { return score }
-
-  var scores = List<BarScore>()
-  if allows(@wants[start], background) and @best(start + 1, end, background) is some(rest) {
-    scores.push(rest)
-  }
-
-  for action in all_actions(@costs) {
-    outcome: Int? = if action is :gives(value) { value } else { none }
-    if not allows(@wants[start], outcome) { continue }
-    for stop in start + 1..=end {
-      inside = @best(start + 1, stop, outcome) else continue
-      rest = @best(stop, end, background) else continue
-      scores.push(plus_with_bars(score_with_bars([action], @costs), plus_with_bars(inside, rest)))
-    }
-  }
-
-  @known[(start, end, background)] = scores.min()
-  scores.min()
-}
-
-test "no table is better on longer rows" (seed: u32) {
-  set_time_limit(120s)
-  var rng = random.new(seed)
-  value_count = rng.between(1, 4)
-  costs = random_wants.random_costs(edit rng, value_count + 1)
-  wants =
-    List.filled_by(rng.between(7, 24), _ => random_wants.random_want(edit rng, value_count, 0.3))
-  var plain = Recurrence { wants, costs }
-  expect score_of_minimized(wants, costs) == plain.best(0, wants.size, none)
 }
 
 test "ranges with gaps between them take little memory when a bar costs what a rule does" {

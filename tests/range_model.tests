@@ -29,6 +29,11 @@ pub fn bar_table_of<V: Owned + Copy>(strokes: [Stroke<Action<V>>]) -> BarTable<V
   BarTable.new(table_of(strokes).rules)
 }
 
+// The same rules, as those of a table that may have bars.
+pub fn as_actions<V: Owned + Copy>(rules: [Rule<V>]) -> List<Rule<Action<V>>> {
+  rules.map(each => rule(each.low, each.high, Action<V>.gives(each.value)))
+}
+
 pub fn first_value<V: Owned + Copy>(rules: [Rule<Action<V>>], key: Int) -> V? {
   match try first_match(rules, key) {
     :gives(value) => some(value)
