@@ -111,6 +111,11 @@ pub fn World.is_all_used<V: Owned + Copy>(self, rules: [Rule<V>]) -> Bool {
   Set.of(@keys().filter_map(key => @best_rule(rules, key)?.prefix)).size == rules.size
 }
 
+// The same rules, as those of a table that may have bars.
+pub fn as_actions<V: Owned + Copy>(rules: [Rule<V>]) -> List<Rule<Action<V>>> {
+  rules.map(each => rule(each.prefix, Action<V>.gives(each.value)))
+}
+
 pub fn rule<V: Owned>(start: Str, take value: V) -> Rule<V> { Rule { prefix: start, value } }
 
 pub fn gives(start: Str, value: Str) -> Rule<Action<Text>> {
