@@ -3,12 +3,8 @@
 import random
 import ../fewest { Action, Choice, Cost, Want, one_each }
 import ../prefix { BarTable, DifferentKeys, KeySpace, Rule, Table }
-import ./prefix_model { bar, gives, odd_worlds, rule, worlds }
+import ./prefix_model { bar, exactly, gives, no_match, odd_worlds, rule, worlds }
 import ./random_wants { all_actions, allows, random_costs, random_want, score_with_bars }
-
-fn exactly(start: Str, value: Str) -> Rule<Want<Text>> { rule(start, Want<Text>.exactly(value)) }
-
-fn no_match(start: Str) -> Rule<Want<Text>> { rule(start, Want<Text>.no_match) }
 
 fn chosen<V: Owned + Key + Copy>(
   space: KeySpace,

@@ -1,10 +1,6 @@
 import ../fewest { Action, Cost, Want }
 import ../prefix { BarTable, Rule, Table }
-import ./prefix_model { bar, gives, rule }
-
-fn exactly(start: Str, value: Str) -> Rule<Want<Text>> { rule(start, Want<Text>.exactly(value)) }
-
-fn no_match(start: Str) -> Rule<Want<Text>> { rule(start, Want<Text>.no_match) }
+import ./prefix_model { bar, exactly, gives, no_match, rule }
 
 test "a bar makes a hole in paths, which is impossible without one" {
   wants = Table.new(:paths('/'), [

@@ -3,12 +3,8 @@
 import random
 import ../fewest { Choice, Cost, Want, one_each }
 import ../prefix { DifferentKeys, KeySpace, Rule, Table }
-import ./prefix_model { odd_worlds, rule, worlds }
+import ./prefix_model { exactly, no_match, odd_worlds, rule, worlds }
 import ./random_wants { allows, random_costs, random_want, score_of }
-
-fn exactly(start: Str, value: Str) -> Rule<Want<Text>> { rule(start, Want<Text>.exactly(value)) }
-
-fn no_match(start: Str) -> Rule<Want<Text>> { rule(start, Want<Text>.no_match) }
 
 fn plain(start: Str, value: Str) -> Rule<Text> { Rule { prefix: start, value } }
 

@@ -1,13 +1,11 @@
 import random
 import ../fewest { Want }
 import ../prefix { KeySpace, Rule, Table }
-import ./prefix_model { rule, worlds }
+import ./prefix_model { exactly, rule, worlds }
 
 fn minimized(space: KeySpace, wants: List<Rule<Want<Int>>>) -> List<Rule<Int>> {
   prefix.minimize(Table.new(space, wants)).rules
 }
-
-fn exactly(start: Str, value: Int) -> Rule<Want<Int>> { rule(start, Want.exactly(value)) }
 
 test "a blanket rule replaces most of its parts, and its exception comes first" {
   wants = [exactly("00", 1), exactly("01", 1), exactly("10", 2), exactly("11", 1)]

@@ -1,7 +1,7 @@
 // Slow, plain versions of what prefix tables do, and small inputs to try them on.
 
 import random { Rng }
-import ../fewest { Action }
+import ../fewest { Action, Want }
 import ../prefix { KeySpace, Rule }
 
 // A small key space. Its prefixes are the texts of up to `depth` symbols.
@@ -117,6 +117,12 @@ pub fn as_actions<V: Owned + Copy>(rules: [Rule<V>]) -> List<Rule<Action<V>>> {
 }
 
 pub fn rule<V: Owned>(start: Str, take value: V) -> Rule<V> { Rule { prefix: start, value } }
+
+pub fn exactly<V: Owned>(start: Str, take value: V) -> Rule<Want<V>> {
+  Rule { prefix: start, value: :exactly(value) }
+}
+
+pub fn no_match(start: Str) -> Rule<Want<Text>> { Rule { prefix: start, value: :no_match } }
 
 pub fn gives(start: Str, value: Str) -> Rule<Action<Text>> {
   Rule { prefix: start, value: :gives(value) }

@@ -4,11 +4,7 @@ import random
 import ../fewest { Action, Choice, Cost, Want, one_each }
 import ../range { BarTable, Clash, Impossible, Rule, Table }
 import ./random_wants { all_actions, allows, random_costs, random_want, score_with_bars }
-import ./range_model { bar, first_value, gives, is_all_used, rule }
-
-fn exactly(low: Int, high: Int, value: Str) -> Rule<Want<Text>> {
-  Rule { low, high, value: :exactly(value) }
-}
+import ./range_model { bar, exactly, first_value, gives, is_all_used, rule }
 
 fn chosen<V: Owned + Key + Copy>(
   wants: List<Rule<Want<V>>>,

@@ -2,11 +2,7 @@ import random
 import tasks
 import ../fewest { Action, Cost, Want }
 import ../range { BarTable, Clash, Impossible, Rule, Table }
-import ./range_model { bar, gives, rule }
-
-fn exactly(low: Int, high: Int, value: Str) -> Rule<Want<Text>> {
-  Rule { low, high, value: :exactly(value) }
-}
+import ./range_model { bar, exactly, gives, rule }
 
 fn minimized(wants: List<Rule<Want<Text>>>, bar_cost: Cost) -> List<Rule<Action<Text>>> {
   range.minimize_with_bars(Table.new(wants), bar_cost).rules()

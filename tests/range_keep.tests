@@ -4,11 +4,7 @@ import random
 import ../fewest { Choice, Cost, Want, one_each }
 import ../range { Clash, Impossible, Rule, Table }
 import ./random_wants { allows, random_costs, random_want, score_of }
-import ./range_model { first_match, rule }
-
-fn exactly(low: Int, high: Int, value: Str) -> Rule<Want<Text>> {
-  Rule { low, high, value: :exactly(value) }
-}
+import ./range_model { exactly, first_match, rule }
 
 fn plain(low: Int, high: Int, value: Str) -> Rule<Text> { Rule { low, high, value } }
 

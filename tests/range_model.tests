@@ -1,6 +1,6 @@
 // Slow, plain versions of what range tables do, and small inputs to try them on.
 
-import ../fewest { Action }
+import ../fewest { Action, Want }
 import ../range { BarTable, Rule, Table }
 
 // With so few keys and values, generated rules often overlap and agree.
@@ -59,6 +59,10 @@ fn keys_of<V: Owned>(given: Rule<V>) -> Set<Int> {
 }
 
 pub fn rule<V: Owned>(low: Int, high: Int, take value: V) -> Rule<V> { Rule { low, high, value } }
+
+pub fn exactly<V: Owned>(low: Int, high: Int, take value: V) -> Rule<Want<V>> {
+  Rule { low, high, value: :exactly(value) }
+}
 
 pub fn gives(low: Int, high: Int, value: Str) -> Rule<Action<Text>> {
   Rule { low, high, value: :gives(value) }
