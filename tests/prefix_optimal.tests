@@ -50,7 +50,7 @@ fn Exhaustive.best_below(edit self, start: Str, outcome: Int?) -> Score? {
 }
 
 // Minimizes with bars if they have a cost, and otherwise without.
-fn minimized(wants: Table<Want<Int>>, costs: Costs) -> List<Rule<Action<Int>>> {
+pub fn minimized(wants: Table<Want<Int>>, costs: Costs) -> List<Rule<Action<Int>>> {
   if costs.bar is some(bar_cost) {
     prefix.minimize_with_bars(wants, bar_cost, value => costs.values[value]).rules()
   } else {

@@ -8,7 +8,7 @@ import ./range_model { as_actions, first_value, rule }
 import ./scores { Costs, Score, large_costs, plus, random_costs, small_costs, value_given }
 
 // Minimizes with bars if they have a cost, and otherwise without.
-fn minimized(wants: Table<Want<Int>>, costs: Costs) -> List<Rule<Action<Int>>> {
+pub fn minimized(wants: Table<Want<Int>>, costs: Costs) -> List<Rule<Action<Int>>> {
   if costs.bar is some(bar_cost) {
     range.minimize_with_bars(wants, bar_cost, value => costs.values[value]).rules()
   } else {

@@ -46,6 +46,10 @@ pub fn Costs.actions(self) -> List<Action<Int>> {
   actions
 }
 
+pub fn Costs.random_action(self, edit rng: Rng) -> Action<Int> {
+  rng.choice(@actions()) else panic("there are values")
+}
+
 pub fn Costs.score(self, actions: [Action<Int>]) -> Score {
   total = actions.sum(action => Int(match action {
     :gives(value) => @values[value]
