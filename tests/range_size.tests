@@ -1,19 +1,20 @@
-// Checks that long rows which README.md says need no search don't get one. Each takes milliseconds,
-// where a search would take minutes.
+// Checks that folding saves time on long rows, and doesn't lose any. Those that README.md says need
+// no search take milliseconds, where a search would take minutes. One that folding would make
+// slower is searched whole.
 
 import random { Rng }
 import tasks
 import ../fewest { Cost, Want }
 import ../range { BarTable, Rule, Table }
-import ./random_wants { BarScore, Score, large_costs, random_costs, random_want, score_with_bars }
-import ./range_model { rule }
+import ./random_wants { random_want }
+import ./range_model { exactly, rule }
+import ./scores { Costs, Score, random_costs }
 
 const limits = tasks.Limits { cpu: :total(2s), memory: 32 << 20 }
 
 // Returns costs from the lowest up.
 fn drawn_costs(edit rng: Rng, count: Size, are_large: Bool) -> List<Cost> {
-  costs = if are_large { large_costs(edit rng, count) } else { random_costs(edit rng, count) }
-  costs.sorted()
+  random_costs(edit rng, count, :without_bars, are_large).values.sorted()
 }
 
 // Gives each of the values to a short range, and the keys around those to the blanket.
@@ -22,9 +23,9 @@ fn under_blanket(values: [Int], blanket: Int) -> List<Rule<Int>> {
     + [rule(0, 10 * values.size + 4, blanket)]
 }
 
-// Minimizing, shrinking and keeping all come to the score, within the limits.
-fn expect_quickly(rules: List<Rule<Int>>, costs: [Cost], score: Score) {
-  wants = Table.new(rules.map(each => rule(each.low, each.high, Want.exactly(each.value))))
+// Minimizing, shrinking and keeping all come to the total and the size, within the limits.
+fn expect_quickly(rules: List<Rule<Int>>, costs: [Cost], total: Int, size: Int) {
+  wants = Table.new(rules.map(each => exactly(each.low, each.high, each.value)))
   given = Table.new(rules)
   tables = tasks.isolated(limits, () => [
     range.minimize(wants, value => costs[value]),
@@ -33,7 +34,7 @@ fn expect_quickly(rules: List<Rule<Int>>, costs: [Cost], score: Score) {
   ])
 
   for table in tables {
-    expect (table.cost(value => costs[value]), table.rules.size) == score
+    expect (table.cost(value => costs[value]), table.rules.size) == (total, size)
   }
 
   expect tasks.isolated(limits, () => {
@@ -43,12 +44,13 @@ fn expect_quickly(rules: List<Rule<Int>>, costs: [Cost], score: Score) {
 
 test "5,000 exceptions that are dearer than their blanket" {
   (road, air) = (0, 1)
-  expect_quickly(under_blanket(List.filled(5000, air), road), [1, 5], (5005, 5001))
+  expect_quickly(under_blanket(List.filled(5000, air), road), [1, 5], total: 5005, size: 5001)
 }
 
 test "10,000 exceptions of 20 values, under a dearer blanket" {
   costs = List.filled(20, Cost(1)) + [Cost(2)]
-  expect_quickly(under_blanket(List.filled_by(10_000, at => at % 20), 20), costs, (10_002, 10_001))
+  rules = under_blanket(List.filled_by(10_000, at => at % 20), 20)
+  expect_quickly(rules, costs, total: 10_002, size: 10_001)
 }
 
 test "any costs are quick, if at most one value is dearer than the blanket" (
@@ -67,7 +69,7 @@ test "any costs are quick, if at most one value is dearer than the blanket" (
   // The dearer value needs just one rule, if the blanket's value is laid on top between its ranges.
   best = values.sum(value => Int(costs[min(value, blanket)]))
     + Int(costs[max(blanket, values.max() else 0)])
-  expect_quickly(under_blanket(values, blanket), costs, (best, values.size + 1))
+  expect_quickly(under_blanket(values, blanket), costs, total: best, size: values.size + 1)
 }
 
 // Gives each of the wants to a short range, with a gap on both sides.
@@ -76,12 +78,10 @@ fn apart(wants: [Want<Int>]) -> Table<Want<Int>> {
 }
 
 // Minimizes with bars, within the limits. The last of the costs is a bar's.
-fn quick_score(wants: Table<Want<Int>>, costs: [Cost]) -> BarScore {
-  table = tasks.isolated(limits, () => {
-    range.minimize_with_bars(wants, costs[costs.size - 1], value => costs[value])
-  })
-
-  score_with_bars(table.rules().map(each => each.value), costs)
+fn quick_score(wants: Table<Want<Int>>, costs: [Cost]) -> Score {
+  (values, bar) = (costs[..costs.size - 1], costs[costs.size - 1])
+  table = tasks.isolated(limits, () => range.minimize_with_bars(wants, bar, value => values[value]))
+  Costs { values, bar }.score(table.rules().map(each => each.value))
 }
 
 test "with bars, 5,000 separate ranges that may go unmatched take no rules" {
