@@ -85,7 +85,7 @@ fn search_rest(whole: [Demand], prices: [RulePrice], take folded: Folded) -> Lis
 
 // Whether searching one row with every link could take longer than searching another with few.
 fn could_take_longer(shorter: [Demand], whole: [Demand]) -> Bool {
-  // The 16 allows for how few pairs of choices can be linked, and how quick a link is to try. It
+  // The 16 allows for how few pairs of candidates can be linked, and how quick a link is to try. It
   // was measured on 12,000 random rows that repeat a few wants, without bars: none took longer than
   // it did with no folding, and together they took half as long. Another number could also change
   // which of several equally good tables a caller gets.
@@ -93,11 +93,12 @@ fn could_take_longer(shorter: [Demand], whole: [Demand]) -> Bool {
     and work(shorter, pieces => pieces * pieces) > 16 * work(whole, pieces => pieces)
 }
 
-// Adds up the work on each choice, which depends on how many pieces lie side by side with its own.
-fn work(demands: [Demand], per_choice: fn(i128) -> i128) -> i128 {
+// Adds up the work on each candidate, which depends on how many pieces lie side by side with its
+// own.
+fn work(demands: [Demand], per_candidate: fn(i128) -> i128) -> i128 {
   demands
     .split_where(demand => demand.values.is_empty())
-    .sum(row => per_choice(row.size) * row.sum(demand => demand.values.size))
+    .sum(row => per_candidate(row.size) * row.sum(demand => demand.values.size))
 }
 
 fn fold_row(demands: [Demand], prices: [RulePrice], exceptions: Exceptions) -> Folded {

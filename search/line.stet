@@ -6,7 +6,7 @@
 // problem of the same kind, whose rules go on top.
 //
 // The search moves an end along the row, and prices every stretch that stops there. It keeps only
-// the prices for the current end, and the links that a best chain might use. For n choices and k
+// the prices for the current end, and the links that a best chain might use. For n candidates and k
 // links, that takes n * (n + k) steps and n + k memory.
 
 part proofs/line_floor, proofs/line_recurrence
@@ -20,30 +20,31 @@ pub data Stroke { first: Int, last: Int, value: ValueId }
 // The pieces from `start` up to, but not including, `end`.
 data Stretch { start: Int, end: Int }
 
-// A way for a chain to go on to a later choice, and the price of covering the pieces that it skips.
-data Link { choice: Int, gap: Price }
+// A way for a chain to go on to a later candidate, and the price of covering the pieces that it
+// skips.
+data Link { candidate: Int, gap: Price }
 
-// One value that one piece accepts. `previous` is the nearest earlier choice of the same value.
-data Choice { piece: Int, value: ValueId, previous: Int? }
+// One value that one piece accepts. `previous` is the nearest earlier candidate of the same value.
+data Candidate { piece: Int, value: ValueId, previous: Int? }
 
 type Search {
   demands: [Demand],
   prices: [RulePrice],
-  choices: List<Choice>,
-  // A piece's choices are those from its own entry up to the next piece's.
-  first_choice: List<Int>,
-  // For each choice, the links from it, nearest first.
+  candidates: List<Candidate>,
+  // A piece's candidates are those from its own entry up to the next piece's.
+  first_candidate: List<Int>,
+  // For each candidate, the links from it, nearest first.
   links: List<List<Link>>,
   // For each piece, the price of covering it and all the others before the current end.
   cover: List<Price>,
-  // For each choice, the price of the pieces between it and the current end, once its rule is paid
-  // for.
+  // For each candidate, the price of the pieces between it and the current end, once its rule is
+  // paid for.
   remainder: List<Price>,
 }
   claim is_row(@demands)
-  claim lists_choices(@demands, @choices, @first_choice)
-  claim chains_values(@choices)
-  claim @links.size == @choices.size and @remainder.size == @choices.size
+  claim lists_candidates(@demands, @candidates, @first_candidate)
+  claim chains_values(@candidates)
+  claim @links.size == @candidates.size and @remainder.size == @candidates.size
   claim @cover.size == @demands.size + 1
 
 // Any first-match table, as the pieces see it: the value of each of its rules, and the position of
@@ -130,34 +131,34 @@ fn Search.new(demands: [Demand], prices: [RulePrice]) -> Search {
   claim result.demands == demands and result.prices == prices
   claim result.has_links(0) and result.is_priced(0, 0)
 
-  var choices = List<Choice>(), first_choice: List<Int> = [0], latest = Map<ValueId, Int>()
+  var candidates = List<Candidate>(), first_candidate: List<Int> = [0], latest = Map<ValueId, Int>()
   for piece, demand in demands {
-    invariant chains_values(choices) and has_latest(latest, choices)
+    invariant chains_values(candidates) and has_latest(latest, candidates)
 
-    spec before = choices
+    spec before = candidates
     for done, value in demand.values {
-      invariant choices.size == before.size + done and choices[..before.size] == before
-      invariant every at in before.size..choices.size {
-        choices[at].piece == piece and choices[at].value == demand.values[at - before.size]
+      invariant candidates.size == before.size + done and candidates[..before.size] == before
+      invariant every at in before.size..candidates.size {
+        candidates[at].piece == piece and candidates[at].value == demand.values[at - before.size]
       }
 
-      invariant chains_values(choices) and has_latest(latest, choices)
+      invariant chains_values(candidates) and has_latest(latest, candidates)
 
-      previous = latest.put(value, choices.size)
-      choices.push(Choice { piece, value, previous })
+      previous = latest.put(value, candidates.size)
+      candidates.push(Candidate { piece, value, previous })
     }
 
-    first_choice.push(choices.size)
+    first_candidate.push(candidates.size)
   }
 
   Search {
     demands,
     prices,
-    links: List.filled(choices.size, List<Link>()),
+    links: List.filled(candidates.size, List<Link>()),
     cover: List.filled(demands.size + 1, Price(0)),
-    remainder: List.filled(choices.size, Price(0)),
-    choices,
-    first_choice,
+    remainder: List.filled(candidates.size, Price(0)),
+    candidates,
+    first_candidate,
   }
 }
 
@@ -172,7 +173,7 @@ fn Search.stretches_to_cover(edit self) -> (List<Stretch>, Price) {
   var totals: List<Price> = [0], starts: List<Int> = [0]
   for piece in 0..@demands.size {
     // The links and prices are right for the current end, and no table beats any of the totals.
-    invariant @has_links(@first_choice[piece]) and @is_priced(0, piece)
+    invariant @has_links(@first_candidate[piece]) and @is_priced(0, piece)
     invariant totals.size == piece + 1 and are_floors(@demands, @prices, totals)
 
     @link_to(piece)
@@ -204,116 +205,117 @@ fn Search.stretches_to_cover(edit self) -> (List<Stretch>, Price) {
   (stretches, totals[@demands.size])
 }
 
-// Makes the stretch's end the current one, and prices the pieces and choices within the stretch.
+// Makes the stretch's end the current one, and prices the pieces and candidates within the stretch.
 fn Search.price_stretches(edit self, stretch: Stretch) {
   require 0 <= stretch.start <= stretch.end <= @demands.size
-  claim if (old self).has_links(@first_choice[stretch.end]) {
+  claim if (old self).has_links(@first_candidate[stretch.end]) {
     @is_priced(stretch.start, stretch.end)
   }
 
-  spec is_linked = @has_links(@first_choice[stretch.end])
+  spec is_linked = @has_links(@first_candidate[stretch.end])
   @cover[stretch.end] = 0
   for piece in reverse stretch.start..stretch.end {
     invariant if is_linked { @is_priced(piece, stretch.end) }
 
     var best = Price.max_value()
-    for at in @first_choice[piece]..@first_choice[piece + 1] {
+    for at in @first_candidate[piece]..@first_candidate[piece + 1] {
       invariant if is_linked { @is_priced(piece + 1, stretch.end) }
-      invariant every done in @first_choice[piece]..at {
-        best <= price_of(@prices, @choices[done].value) + @remainder[done]
+      invariant every done in @first_candidate[piece]..at {
+        best <= price_of(@prices, @candidates[done].value) + @remainder[done]
           and if is_linked { @remainder[done] == @plain_remainder(done, stretch.end) }
       }
 
-      invariant if at == @first_choice[piece] {
+      invariant if at == @first_candidate[piece] {
         best == Price.max_value()
       } else {
-        any done in @first_choice[piece]..at {
-          best == price_of(@prices, @choices[done].value) + @remainder[done]
+        any done in @first_candidate[piece]..at {
+          best == price_of(@prices, @candidates[done].value) + @remainder[done]
         }
       }
 
       remainder = @best_remainder(at, piece, stretch.end)
       @remainder[at] = remainder
-      best = min(best, @prices[@choices[at].value] + remainder)
+      best = min(best, @prices[@candidates[at].value] + remainder)
     }
 
-    proof if is_linked { cheapest_choice(self, piece, stretch.end, best) }
+    proof if is_linked { cheapest_candidate(self, piece, stretch.end, best) }
     @cover[piece] = best
   }
 }
 
-// Prices what follows a choice at some piece, given the prices of the later pieces and choices.
+// Prices what follows a candidate at some piece, given the prices of the later pieces and
+// candidates.
 fn Search.best_remainder(self, at: Int, piece: Int, end: Int) -> Price {
   proved require 0 <= piece < end <= @demands.size
-  proved require @first_choice[piece] <= at < @first_choice[piece + 1]
-  claim if @has_links(@first_choice[end]) and @is_priced(piece + 1, end) {
+  proved require @first_candidate[piece] <= at < @first_candidate[piece + 1]
+  claim if @has_links(@first_candidate[end]) and @is_priced(piece + 1, end) {
     result == @plain_remainder(at, end)
   }
 
-  spec is_ready = @has_links(@first_choice[end]) and @is_priced(piece + 1, end)
-  proof best_next_is_least(@demands, @prices, piece, @choices[at].value, end, end - 1)
-  end_choice = @first_choice[end]
+  spec is_ready = @has_links(@first_candidate[end]) and @is_priced(piece + 1, end)
+  proof best_next_is_least(@demands, @prices, piece, @candidates[at].value, end, end - 1)
+  end_candidate = @first_candidate[end]
   var best = @cover[piece + 1]
   for done, link in @links[at] {
     invariant if is_ready { @is_least(best, at, done, end) }
 
-    if link.choice >= end_choice { break }
-    best = min(best, link.gap + @remainder[link.choice])
+    if link.candidate >= end_candidate { break }
+    best = min(best, link.gap + @remainder[link.candidate])
   }
 
   proof if is_ready { links_suffice(self, best, at, end) }
   best
 }
 
-// Links earlier choices to those of the piece at the current end. A link is left out if the chain
-// could get there as cheaply by way of a piece in between, which keeps the links few.
+// Links earlier candidates to those of the piece at the current end. A link is left out if the
+// chain could get there as cheaply by way of a piece in between, which keeps the links few.
 fn Search.link_to(edit self, piece: Int) {
   proved require 0 <= piece < @demands.size
-  proved require @has_links(@first_choice[piece]) and @is_priced(0, piece)
-  claim @has_links(@first_choice[piece + 1])
+  proved require @has_links(@first_candidate[piece]) and @is_priced(0, piece)
+  claim @has_links(@first_candidate[piece + 1])
 
-  for target in @first_choice[piece]..@first_choice[piece + 1] {
+  for target in @first_candidate[piece]..@first_candidate[piece + 1] {
     invariant @has_links(target)
 
-    var earlier = @choices[target].previous
+    var earlier = @candidates[target].previous
     while earlier is some(at) {
       @link_if_needed(at, target)
-      earlier = @choices[at].previous
+      earlier = @candidates[at].previous
     }
   }
 }
 
 fn Search.link_if_needed(edit self, at: Int, target: Int) {
-  proved require @is_linking(at, target) and @is_priced(0, @choices[target].piece)
-  claim @is_linking(@choices[at].previous, target)
+  proved require @is_linking(at, target) and @is_priced(0, @candidates[target].piece)
+  claim @is_linking(@candidates[at].previous, target)
 
-  if @best_link(at, @choices[target].piece) is none {
-    gap = @cover[@choices[at].piece + 1]
-    @links[at].push(Link { choice: target, gap })
+  if @best_link(at, @candidates[target].piece) is none {
+    gap = @cover[@candidates[at].piece + 1]
+    @links[at].push(Link { candidate: target, gap })
   }
 
   proof best_next_is_least(
     @demands,
     @prices,
-    @choices[at].piece,
-    @choices[at].value,
-    @choices[target].piece,
-    @choices[target].piece - 1,
+    @candidates[at].piece,
+    @candidates[at].value,
+    @candidates[target].piece,
+    @candidates[target].piece - 1,
   )
   prove @reaches(at, target)
 }
 
-// Returns the choice that a cheapest chain goes on to, or none if it has to stop at this one.
+// Returns the candidate that a cheapest chain goes on to, or none if it has to stop at this one.
 fn Search.best_link(self, at: Int, end: Int) -> Int? {
   claim if result is some(next) {
-    next < @first_choice[end] and any link in @links[at] {
-      link.choice == next and link.gap + @remainder[next] == @remainder[at]
+    next < @first_candidate[end] and any link in @links[at] {
+      link.candidate == next and link.gap + @remainder[next] == @remainder[at]
     }
   }
 
   for link in @links[at] {
-    if link.choice >= @first_choice[end] { break }
-    if link.gap + @remainder[link.choice] == @remainder[at] { return link.choice }
+    if link.candidate >= @first_candidate[end] { break }
+    if link.gap + @remainder[link.candidate] == @remainder[at] { return link.candidate }
   }
 
   none
@@ -321,12 +323,12 @@ fn Search.best_link(self, at: Int, end: Int) -> Int? {
 
 // Returns the rule that starts at a piece in the cheapest cover, and adds its gaps to `gaps`.
 fn Search.best_stroke(self, first: Int, end: Int, edit gaps: List<Stretch>) -> Stroke {
-  var at = @first_choice[first]
-  while @prices[@choices[at].value] + @remainder[at] != @cover[first] { at += 1 }
+  var at = @first_candidate[first]
+  while @prices[@candidates[at].value] + @remainder[at] != @cover[first] { at += 1 }
   while @best_link(at, end) is some(next) {
-    gaps.push(Stretch { start: @choices[at].piece + 1, end: @choices[next].piece })
+    gaps.push(Stretch { start: @candidates[at].piece + 1, end: @candidates[next].piece })
     at = next
   }
 
-  Stroke { first, last: @choices[at].piece, value: @choices[at].value }
+  Stroke { first, last: @candidates[at].piece, value: @candidates[at].value }
 }

@@ -152,164 +152,184 @@ proof fn by_way_of(
   }
 }
 
-// The choices are each piece's values in turn.
-spec fn lists_choices(demands: [Demand], choices: [Choice], first_choice: [Int]) -> Bool {
-  first_choice.size == demands.size + 1
-    and first_choice[0] == 0
-    and first_choice[demands.size] == choices.size
-    and (every j in 0..first_choice.size {
-      every i in 0..j { first_choice[i] <= first_choice[j] }
+// The candidates are each piece's values in turn.
+spec fn lists_candidates(
+  demands: [Demand],
+  candidates: [Candidate],
+  first_candidate: [Int],
+) -> Bool {
+  first_candidate.size == demands.size + 1
+    and first_candidate[0] == 0
+    and first_candidate[demands.size] == candidates.size
+    and (every j in 0..first_candidate.size {
+      every i in 0..j { first_candidate[i] <= first_candidate[j] }
     })
     and (every piece, demand in demands {
-      first_choice[piece + 1] == first_choice[piece] + demand.values.size
+      first_candidate[piece + 1] == first_candidate[piece] + demand.values.size
     })
-    and every at, choice in choices {
-      0 <= choice.piece < demands.size
-        and first_choice[choice.piece] <= at < first_choice[choice.piece + 1]
-        and demands[choice.piece].values.get(at - first_choice[choice.piece]) == choice.value
+    and every at, candidate in candidates {
+      0 <= candidate.piece < demands.size
+        and first_candidate[candidate.piece] <= at < first_candidate[candidate.piece + 1]
+        and demands[candidate.piece].values.get(at - first_candidate[candidate.piece])
+          == candidate.value
     }
 }
 
-// Whether `found` is the last choice of a value before `end`.
-spec fn is_latest(choices: [Choice], value: ValueId, end: Int, found: Int?) -> Bool {
-  (if found is some(at) { 0 <= at < end <= choices.size and choices[at].value == value })
-    and every at, choice in choices {
-      if (found else -1) < at < end { choice.value != value }
+// Whether `found` is the last candidate of a value before `end`.
+spec fn is_latest(candidates: [Candidate], value: ValueId, end: Int, found: Int?) -> Bool {
+  (if found is some(at) {
+    0 <= at < end <= candidates.size and candidates[at].value == value
+  })
+    and every at, candidate in candidates {
+      if (found else -1) < at < end { candidate.value != value }
     }
 }
 
-spec fn chains_values(choices: [Choice]) -> Bool {
-  every at, choice in choices { is_latest(choices, choice.value, at, choice.previous) }
+spec fn chains_values(candidates: [Candidate]) -> Bool {
+  every at, candidate in candidates {
+    is_latest(candidates, candidate.value, at, candidate.previous)
+  }
 }
 
-spec fn has_latest(latest: Map<ValueId, Int>, choices: [Choice]) -> Bool {
-  every value: ValueId { is_latest(choices, value, choices.size, latest.get(value)) }
+spec fn has_latest(latest: Map<ValueId, Int>, candidates: [Candidate]) -> Bool {
+  every value: ValueId {
+    is_latest(candidates, value, candidates.size, latest.get(value))
+  }
 }
 
 spec fn Search.plain_remainder(self, at: Int, end: Int) -> Int {
-  choice = @choices.get(at) else return 0
-  plain_remainder(@demands, @prices, choice.piece, choice.value, end)
+  candidate = @candidates.get(at) else return 0
+  plain_remainder(@demands, @prices, candidate.piece, candidate.value, end)
 }
 
-// The pieces from `start` up to `end`, and their choices, have the plain recurrence's prices.
+// The pieces from `start` up to `end`, and their candidates, have the plain recurrence's prices.
 spec fn Search.is_priced(self, start: Int, end: Int) -> Bool {
   0 <= start <= end <= @demands.size
     and (every piece in start..end + 1 {
       @cover[piece] == plain_cover(@demands, @prices, piece, end)
     })
-    and every at, choice in @choices {
-      if start <= choice.piece < end {
-        @remainder[at] == plain_remainder(@demands, @prices, choice.piece, choice.value, end)
+    and every at, candidate in @candidates {
+      if start <= candidate.piece < end {
+        @remainder[at] == plain_remainder(@demands, @prices, candidate.piece, candidate.value, end)
       }
     }
 }
 
-// Each link leads to a later choice of the same value, before `limit`, and has the right price.
+// Each link leads to a later candidate of the same value, before `limit`, and has the right price.
 spec fn Search.has_true_links(self, limit: Int) -> Bool {
-  limit <= @choices.size and every at, choice in @choices {
+  limit <= @candidates.size and every at, candidate in @candidates {
     every link in @links[at] {
-      0 <= link.choice < limit
-        and choice.piece < @choices[link.choice].piece
-        and choice.value == @choices[link.choice].value
+      0 <= link.candidate < limit
+        and candidate.piece < @candidates[link.candidate].piece
+        and candidate.value == @candidates[link.candidate].value
         and link.gap
-          == plain_cover(@demands, @prices, choice.piece + 1, @choices[link.choice].piece)
+          == plain_cover(@demands, @prices, candidate.piece + 1, @candidates[link.candidate].piece)
     }
   }
 }
 
-// Some link from one choice gets a chain to another as cheaply as a direct link would.
+// Some link from one candidate gets a chain to another as cheaply as a direct link would.
 spec fn Search.reaches(self, at: Int, target: Int) -> Bool {
-  if not (0 <= at < target < @choices.size) { return false }
-  end = @choices[target].piece
+  if not (0 <= at < target < @candidates.size) { return false }
+  end = @candidates[target].piece
   any link in @links[at] {
-    0 <= link.choice < @choices.size
-      and @choices[link.choice].piece <= end
-      and link.gap + @plain_remainder(link.choice, end)
-        <= plain_cover(@demands, @prices, @choices[at].piece + 1, end)
+    0 <= link.candidate < @candidates.size
+      and @candidates[link.candidate].piece <= end
+      and link.gap + @plain_remainder(link.candidate, end)
+        <= plain_cover(@demands, @prices, @candidates[at].piece + 1, end)
   }
 }
 
 spec fn Search.reaches_all(self, limit: Int) -> Bool {
-  limit <= @choices.size and every target in 0..limit {
+  limit <= @candidates.size and every target in 0..limit {
     every at in 0..target {
-      if @choices[at].value == @choices[target].value { @reaches(at, target) }
+      if @candidates[at].value == @candidates[target].value { @reaches(at, target) }
     }
   }
 }
 
-// The choices before `limit` have all the links that they need.
+// The candidates before `limit` have all the links that they need.
 spec fn Search.has_links(self, limit: Int) -> Bool {
   @has_true_links(limit) and @reaches_all(limit)
 }
 
-// Linking to `target` has been done for the choices after `next`.
+// Linking to `target` has been done for the candidates after `next`.
 spec fn Search.is_linking(self, next: Int?, target: Int) -> Bool {
-  0 <= target < @choices.size
+  0 <= target < @candidates.size
     and @has_true_links(target + 1)
     and @reaches_all(target)
     and (if next is some(at) {
-      0 <= at < target and @choices[at].value == @choices[target].value
+      0 <= at < target and @candidates[at].value == @candidates[target].value
     })
     and every at in (next else -1) + 1..target {
-      if @choices[at].value == @choices[target].value { @reaches(at, target) }
+      if @candidates[at].value == @candidates[target].value { @reaches(at, target) }
     }
 }
 
-// A price is no more than stopping at a choice, or taking one of its first links, would come to.
+// A price is no more than stopping at a candidate, or taking one of its first links, would come to.
 spec fn Search.is_least(self, price: Int, at: Int, link_count: Int, end: Int) -> Bool {
-  0 <= at < @choices.size
+  0 <= at < @candidates.size
     and link_count <= @links[at].size
     and @plain_remainder(at, end) <= price
-    and price <= plain_cover(@demands, @prices, @choices[at].piece + 1, end)
+    and price <= plain_cover(@demands, @prices, @candidates[at].piece + 1, end)
     and every i in 0..link_count {
-      price <= @links[at][i].gap + @plain_remainder(@links[at][i].choice, end)
+      price <= @links[at][i].gap + @plain_remainder(@links[at][i].candidate, end)
     }
 }
 
 // No link that was left out would have given a lower price.
 proof fn links_suffice(search: Search, price: Int, at: Int, end: Int) {
-  require 0 <= at < search.choices.size, search.choices[at].piece < end <= search.demands.size
-  require search.has_links(search.first_choice[end])
+  require 0 <= at < search.candidates.size, search.candidates[at].piece < end <= search.demands.size
+  require search.has_links(search.first_candidate[end])
   require search.is_least(price, at, search.links[at].size, end)
   claim price == search.plain_remainder(at, end)
 
-  (demands, prices, choice) = (search.demands, search.prices, search.choices[at])
-  best_next_is_least(demands, prices, choice.piece, choice.value, end, end - 1)
-  prove every next in choice.piece + 1..end {
-    if demands[next].values.has(choice.value) {
+  (demands, prices, candidate) = (search.demands, search.prices, search.candidates[at])
+  best_next_is_least(demands, prices, candidate.piece, candidate.value, end, end - 1)
+  prove every next in candidate.piece + 1..end {
+    if demands[next].values.has(candidate.value) {
       price
-        <= plain_cover(demands, prices, choice.piece + 1, next)
-          + plain_remainder(demands, prices, next, choice.value, end)
+        <= plain_cover(demands, prices, candidate.piece + 1, next)
+          + plain_remainder(demands, prices, next, candidate.value, end)
     }
   } by {
-    target = search.first_choice[next] + (demands[next].values.find(choice.value) else 0)
+    target = search.first_candidate[next] + (demands[next].values.find(candidate.value) else 0)
     prove search.reaches(at, target)
     prove every link in search.links[at] {
-      if search.choices[link.choice].piece <= next {
-        search.plain_remainder(link.choice, end)
-          <= search.plain_remainder(link.choice, next) + search.plain_remainder(target, end)
+      if search.candidates[link.candidate].piece <= next {
+        search.plain_remainder(link.candidate, end)
+          <= search.plain_remainder(link.candidate, next) + search.plain_remainder(target, end)
       }
     } by {
-      by_way_of(demands, prices, search.choices[link.choice].piece, choice.value, next, end)
+      by_way_of(
+        demands,
+        prices,
+        search.candidates[link.candidate].piece,
+        candidate.value,
+        next,
+        end,
+      )
     }
   }
 }
 
-proof fn cheapest_choice(search: Search, piece: Int, end: Int, best: Int) {
+proof fn cheapest_candidate(search: Search, piece: Int, end: Int, best: Int) {
   require 0 <= piece < end <= search.demands.size
 
-  spec (first, limit) = (search.first_choice[piece], search.first_choice[piece + 1])
+  spec (first, limit) = (search.first_candidate[piece], search.first_candidate[piece + 1])
 
   require every at in first..limit {
-    best <= price_of(search.prices, search.choices[at].value) + search.plain_remainder(at, end)
+    best <= price_of(search.prices, search.candidates[at].value) + search.plain_remainder(at, end)
   }
 
   require any at in first..limit {
-    best == price_of(search.prices, search.choices[at].value) + search.plain_remainder(at, end)
+    best == price_of(search.prices, search.candidates[at].value) + search.plain_remainder(at, end)
   }
 
   claim best == plain_cover(search.demands, search.prices, piece, end)
 
   best_value_is_least(search.demands, search.prices, piece, end, limit - first - 1)
-  prove every i, value in search.demands[piece].values { search.choices[first + i].value == value }
+  prove every i, value in search.demands[piece].values {
+    search.candidates[first + i].value == value
+  }
 }
