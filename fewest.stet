@@ -35,8 +35,9 @@ pub fn Want.accepts<V: Owned + Equal>(self, outcome: V?) -> Bool {
 
 // Whether a rule could cover these keys at all.
 pub fn Want.accepts_some_value<V: Owned + Equal>(self) -> Bool {
-  // Importers prove this for their own types. The prover can't make up a value of each of those for
-  // `:anything`, and only sees that a byte will do if it's in an optional.
+  // An importer whose claims rest on this proves it for its own types. The prover can't make up a
+  // value of each of those for `:anything`, and only sees that a byte will do if it's in an
+  // optional.
   claim result
     == (self is :anything or any outcome: V? { outcome is not none and @accepts(outcome) })
 

@@ -96,8 +96,8 @@ pub fn Table.lookup<V: Owned + Copy>(self, key: Str) -> V? {
   @value_of(@index.find(key))
 }
 
-// Returns the value of the rule at a position, if there is a position.
-fn Table.value_of<V: Owned + Copy>(self, rule: Int?) -> V? { @rules[try rule].value }
+// Returns a key's outcome, given the position of the rule that decides it, if one does.
+fn Table.value_of<V: Owned + Copy>(self, decider: Int?) -> V? { @rules[try decider].value }
 
 // Returns the same prefixes with other values.
 fn Table.map_values<V: Owned, W: Owned>(self, change: pure fn(V) -> W) -> Table<W> {

@@ -10,7 +10,8 @@ Listed is Shown {
 }
 
 // Two ranges want different things of the same key, and the earlier isn't an exception to the
-// later. Nothing says which was meant, and to go by the first could match a key that's barred.
+// later. Nothing says which was meant, and to go by the first could match a key that must have no
+// match.
 pub data Clash { earlier: Listed, later: Listed }
 
 Clash is Shown {

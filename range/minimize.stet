@@ -36,8 +36,9 @@ pub fn minimize<V: Owned + Key + Copy>(
 }
 
 // As `minimize`, but the table may have bars, each of which costs `bar_cost`. Of the shortest
-// tables that cost the least, it has the fewest bars. A gap between regions slows the search as
-// much as another region would.
+// tables that cost the least, it has the fewest bars. A rule can then cross a gap, so gaps don't
+// cut the search into short rows. Many regions between gaps need no search, and README.md says
+// which.
 pub fn minimize_with_bars<V: Owned + Key + Copy>(
   wants: Table<Want<V>>,
   bar_cost: Cost,

@@ -5,7 +5,7 @@ import ../prefix
 import ../range
 import ./prefix_model { World }
 import ./random_wants { allows, random_want }
-import ./range_model { Color, Stroke, first_match, table_of }
+import ./range_model { Color, DrawnRule, first_match, table_of }
 
 test "a range that takes six plain prefixes takes three with exceptions" {
   ports = range.Table.new([range_model.rule(1, 14, 1), range.otherwise(0)])
@@ -20,8 +20,8 @@ test "a range that's all of a prefix's codes takes just that prefix" {
   expect to_prefixes(zone, prefix.codes("0123456789", 5)).rules == [prefix_model.rule("12", 1)]
 }
 
-test "a code has what its number does" (strokes: List<Stroke<Color>>) {
-  ranges = table_of(strokes)
+test "a code has what its number does" (drawn: List<DrawnRule<Color>>) {
+  ranges = table_of(drawn)
   bits = to_prefixes(ranges, prefix.codes("01", 3))
   for number in 0..8 {
     expect bits.lookup(number.to_radix(2, 3)) == first_match(ranges.rules, number)

@@ -4,7 +4,7 @@ import ../fewest { Action }
 import ../prefix
 import ../range
 import ./prefix_model { World }
-import ./range_model { Color, Stroke, bar, bar_table_of, first_value, gives }
+import ./range_model { Color, DrawnRule, bar, bar_table_of, first_value, gives }
 
 const digits = prefix.codes("0123456789", 2)
 
@@ -36,10 +36,10 @@ test "a bar is refused where another rule would be" {
 }
 
 test "a code has what its number does, under any last rule" (
-  strokes: List<Stroke<Action<Color>>>,
+  drawn: List<DrawnRule<Action<Color>>>,
   fallback: Action<Color>?,
 ) {
-  var rules = copy bar_table_of(strokes).rules()
+  var rules = copy bar_table_of(drawn).rules()
   if fallback is some(action) { rules.push(range.otherwise(action)) }
 
   bits = to_prefixes_without_bars(range.BarTable.new(rules), prefix.codes("01", 4))

@@ -4,7 +4,7 @@ import ../convert { to_prefixes, to_ranges }
 import ../prefix
 import ../range
 import ./prefix_model
-import ./range_model { Stroke, first_match, table_of }
+import ./range_model { DrawnRule, first_match, table_of }
 
 const nan = 0.0 / 0.0
 
@@ -44,11 +44,11 @@ table as_float(reading: Reading) -> F64 {
 fn bits_of(outcome: F64?) -> u64? { outcome.map(value => value.bits()) }
 
 test "each key keeps its float in both styles, there and back" (
-  strokes: List<Stroke<Reading>>,
+  drawn: List<DrawnRule<Reading>>,
   fallback: Reading?,
 ) {
   var rules =
-    table_of(strokes).rules.map(rule => range_model.rule(rule.low, rule.high, as_float(rule.value)))
+    table_of(drawn).rules.map(rule => range_model.rule(rule.low, rule.high, as_float(rule.value)))
   if fallback is some(reading) { rules.push(range.otherwise(as_float(reading))) }
 
   ranges = range.Table.new(rules)

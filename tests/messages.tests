@@ -1,4 +1,5 @@
-// A refusal has to name the rule or key at fault, or the user can't find it in a long table.
+// Checks the words of each refusal. If a rule or a key is at fault they have to name it, or the
+// user can't find it in a long table.
 
 import ../convert
 import ../fewest { Want }

@@ -46,7 +46,7 @@ test "shrinking drops a bar over nothing, and can't do without one under a value
   expect prefix.shrink_without_bars(table) fails :hole("src", "src/vendor")
 }
 
-test "with bars, only an empty choice that isn't hidden is impossible" {
+test "with bars, only an empty `one_of` that isn't hidden is impossible" {
   wants = [rule("", Want<Text>.one_of([])), no_match("0")]
   bits = prefix.codes("01", 2)
   expect prefix.minimize_with_bars(Table.new(bits, wants), 0) fails :no_outcome("10")

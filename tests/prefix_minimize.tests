@@ -69,7 +69,7 @@ test "nothing wanted takes no rules, and a code may be empty" {
   expect minimized(prefix.codes("01", 0), [exactly("", 1)]) == [rule("", 1)]
 }
 
-test "an empty choice is impossible, unless longer prefixes hide it" {
+test "an empty `one_of` is impossible, unless longer prefixes hide it" {
   wants: List<Rule<Want<Int>>> = [rule("", :one_of([])), exactly("0", 1)]
   expect minimized(prefix.codes("01", 2), wants) fails :no_outcome("10")
   expect minimized(prefix.codes("01", 2), wants + [exactly("1", 1)]) == [rule("", 1)]

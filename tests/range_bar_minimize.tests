@@ -26,10 +26,10 @@ test "no match takes no rule, even if bars are free" {
 
 test "wants may still clash or be impossible, and a clash comes first" {
   clashing: List<Rule<Want<Text>>> = [exactly(0, 99, "road"), rule(50, 59, :no_match)]
-  empty_choice: List<Rule<Want<Text>>> = [rule(5, 5, :one_of([]))]
+  no_outcome: List<Rule<Want<Text>>> = [rule(5, 5, :one_of([]))]
   expect minimized(clashing, 0) fails Clash { .. }
-  expect minimized(empty_choice, 0) fails Impossible { key: 5 }
-  expect minimized(empty_choice + clashing, 0) fails Clash { .. }
+  expect minimized(no_outcome, 0) fails Impossible { key: 5 }
+  expect minimized(no_outcome + clashing, 0) fails Clash { .. }
 
   // These accept the same outcomes, but differ by `==`.
   expect minimized([rule(0, 9, :no_match), rule(0, 9, :no_match_or([]))], 0) fails Clash { .. }

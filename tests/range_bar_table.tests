@@ -1,6 +1,6 @@
 import ../fewest { Action, Want }
 import ../range { Backwards, BarTable, Clash, Difference, Rule, Table }
-import ./range_model { Color, Stroke, bar, bar_table_of, first_value, gives, rule, table_of }
+import ./range_model { Color, DrawnRule, bar, bar_table_of, first_value, gives, rule, table_of }
 
 test "a bar takes keys out of a rule, and may have exceptions with bars of their own" {
   rules = [bar(5, 5), gives(4, 6, "air"), bar(2, 8), gives(0, 9, "road")]
@@ -51,9 +51,9 @@ fn key_by_key(table: BarTable<Color>) -> Table<Color> {
 }
 
 test "every call treats a barred key as one that no rule covers" (
-  a: List<Stroke<Action<Color>>>,
-  b: List<Stroke<Action<Color>>>,
-  regions: List<Stroke<Want<Color>>>,
+  a: List<DrawnRule<Action<Color>>>,
+  b: List<DrawnRule<Action<Color>>>,
+  regions: List<DrawnRule<Want<Color>>>,
 ) {
   (left, right) = (bar_table_of(a), bar_table_of(b))
   for key in -1..=8 { expect left.lookup(key) == first_value(left.rules(), key) }

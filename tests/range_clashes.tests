@@ -7,7 +7,7 @@ type Wants = List<Rule<Want<Text>>>
 
 fn road(low: Int, high: Int) -> Rule<Want<Text>> { rule(low, high, :exactly("road")) }
 fn air(low: Int, high: Int) -> Rule<Want<Text>> { rule(low, high, :exactly("air")) }
-fn barred(low: Int, high: Int) -> Rule<Want<Text>> { rule(low, high, :no_match) }
+fn no_match(low: Int, high: Int) -> Rule<Want<Text>> { rule(low, high, :no_match) }
 
 // The positions that the check names, which have to come with the right bounds.
 fn clash_in<V: Owned + Copy + Equal>(wants: List<Rule<Want<V>>>) -> (Int, Int)? {
@@ -23,19 +23,19 @@ fn clash_in<V: Owned + Copy + Equal>(wants: List<Rule<Want<V>>>) -> (Int, Int)? 
 }
 
 test "an exception has to come before the broader range" {
-  expect range.check_wants(Table.new([road(0, 99), barred(50, 59)])) fails Clash {
+  expect range.check_wants(Table.new([road(0, 99), no_match(50, 59)])) fails Clash {
     earlier: Listed { position: 0, low: 0, high: 99 },
     later: Listed { position: 1, low: 50, high: 59 },
   }
 
-  expect clash_in([barred(50, 59), road(0, 99)]) is none
+  expect clash_in([no_match(50, 59), road(0, 99)]) is none
 }
 
 test "ranges clash if they cross, share one key, have the same keys or follow `otherwise`" {
   wants = each<Wants>(
     [rule(0, 99, :one_of(["a", "b"])), rule(50, 149, :one_of(["b", "c"]))],
-    [road(0, 99), barred(90, 109)],
-    [barred(90, 109), road(0, 99)],
+    [road(0, 99), no_match(90, 109)],
+    [no_match(90, 109), road(0, 99)],
     [road(0, 50), air(50, 99)],
     [road(0, 99), air(0, 99)],
     [range.otherwise(:anything), air(50, 99)],
@@ -46,7 +46,7 @@ test "ranges clash if they cross, share one key, have the same keys or follow `o
 
 test "ranges clash however far apart they're listed, and whatever hides their keys" {
   expect clash_in([road(0, 99), air(200, 299), road(300, 399), air(99, 99)]) == (0, 3)
-  expect clash_in([barred(50, 50), road(0, 50), air(50, 99)]) == (1, 2)
+  expect clash_in([no_match(50, 50), road(0, 50), air(50, 99)]) == (1, 2)
   expect clash_in([road(3, 6), air(0, 9), road(5, 5)]) == (1, 2)
   expect clash_in([air(40, 60), road(0, 100), road(0, 50)]) == (0, 2)
 }
@@ -55,7 +55,7 @@ test "equal wants may overlap in any way, and an exception may share an end" {
   wants = each<Wants>(
     [],
     [road(0, 99), road(90, 109), road(0, 99)],
-    [road(0, 49), air(50, 99), barred(0, 99), range.otherwise(:anything)],
+    [road(0, 49), air(50, 99), no_match(0, 99), range.otherwise(:anything)],
   )
 
   expect clash_in(wants) is none
@@ -90,8 +90,8 @@ fn wrong_on_road(wants: Wants) -> List<(Int, Int)> {
 
 test "wants that overrule each other get neither a table nor a clean report" {
   wants = each<Wants>(
-    [road(0, 99), barred(50, 59)],
-    [road(0, 99), barred(90, 109)],
+    [road(0, 99), no_match(50, 59)],
+    [road(0, 99), no_match(90, 109)],
     [range.otherwise(:anything), air(50, 99)],
   )
 
@@ -102,14 +102,14 @@ test "wants that overrule each other get neither a table nor a clean report" {
 }
 
 test "a clash is reported before wants that are impossible" {
-  expect minimized([road(0, 99), barred(50, 59), rule(200, 200, :one_of([]))]) fails Clash {
+  expect minimized([road(0, 99), no_match(50, 59), rule(200, 200, :one_of([]))]) fails Clash {
     earlier: Listed { position: 0, low: 0, high: 99 },
     later: Listed { position: 1, low: 50, high: 59 },
   }
 }
 
 test "an exception replaces the broader want for its keys" {
-  wants = [barred(50, 59), road(0, 99)]
+  wants = [no_match(50, 59), road(0, 99)]
   expect minimized(wants) == [rule(0, 49, "road"), rule(60, 99, "road")]
   expect wrong_on_road(wants) == [(50, 59)]
 }
@@ -119,12 +119,12 @@ test "equal wants that overlap are minimized as one" {
 }
 
 test "exceptions may take all of a want's keys" {
-  expect minimized([road(0, 49), air(50, 99), barred(0, 99), range.otherwise(:anything)])
+  expect minimized([road(0, 49), air(50, 99), no_match(0, 99), range.otherwise(:anything)])
     == [rule(0, 49, "road"), rule(50, 99, "air")]
 }
 
 test "the first range still wins in the runs of wants, and in an ordinary table" {
-  expect minimized(Table.new([road(0, 99), barred(50, 59)]).runs()) == [rule(0, 99, "road")]
+  expect minimized(Table.new([road(0, 99), no_match(50, 59)]).runs()) == [rule(0, 99, "road")]
   table = Table<Text>.new([rule(0, 99, "road"), rule(50, 59, "air")])
   expect range.shrink(table).rules == [rule(0, 99, "road")] and table.unused_rules() == [1]
 }

@@ -1,6 +1,6 @@
 import ../fewest { Want }
 import ../range { Difference, Table }
-import ./range_model { Color, Stroke, first_match, rule, table_of }
+import ./range_model { Color, DrawnRule, first_match, rule, table_of }
 
 test "tables that say the same thing in different ways have no differences" {
   listed = Table.new([rule(0, 3, 1), rule(4, 4, 2), rule(5, 9, 1)])
@@ -19,8 +19,8 @@ test "a difference runs across rules for as long as both values stay the same" {
 }
 
 test "compare lists each differing key once, in order" (
-  a: List<Stroke<Color>>,
-  b: List<Stroke<Color>>,
+  a: List<DrawnRule<Color>>,
+  b: List<DrawnRule<Color>>,
 ) {
   var expected = List<Difference<Color, Color>>()
   for key in -1..=8 {

@@ -2,7 +2,7 @@ import random
 import ../fewest { Want, one_each }
 import ../range { Clash, Impossible, Rule, Table }
 import ./random_wants { random_want }
-import ./range_model { Color, Stroke, first_match, rule, table_of }
+import ./range_model { Color, DrawnRule, first_match, rule, table_of }
 
 fn minimized(wants: List<Rule<Want<Int>>>) -> List<Rule<Int>> {
   range.minimize(Table.new(wants)).rules
@@ -74,7 +74,7 @@ test "nothing wanted takes no rules, and every Int takes one" {
   expect minimized([range.otherwise(:exactly(1))]) == [range.otherwise(1)]
 }
 
-test "an empty choice is impossible, unless earlier regions hide it" {
+test "an empty `one_of` is impossible, unless earlier regions hide it" {
   expect minimized([rule(0, 3, :exactly(1)), rule(0, 9, :one_of([]))]) fails Impossible { key: 4 }
   expect minimized([rule(0, 4, :exactly(1)), rule(5, 9, :exactly(1)), rule(0, 9, :one_of([]))])
     == [rule(0, 9, 1)]
@@ -90,9 +90,9 @@ test "shrink drops hidden rules and joins the rest, at a lower cost" {
 }
 
 test "shrink changes no outcome, and each rule that it keeps is needed" (
-  strokes: List<Stroke<Color>>,
+  drawn: List<DrawnRule<Color>>,
 ) {
-  table = table_of(strokes)
+  table = table_of(drawn)
   rules = range.shrink(table, color => u32(Int(color))).rules
   keys = List.filled_by(10, at => at - 1)
   expect keys.all(key => first_match(rules, key) == first_match(table.rules, key))

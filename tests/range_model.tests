@@ -7,13 +7,14 @@ import ../range { BarTable, Rule, Table }
 pub type Point = Int where 0 <= it <= 7
 pub type Color = red | green | blue
 
-pub data Stroke<V: Owned> { one_end: Point, other_end: Point, value: V }
+// A generated rule, whose ends may come in either order.
+pub data DrawnRule<V: Owned> { one_end: Point, other_end: Point, value: V }
 
-pub fn table_of<V: Owned + Copy>(strokes: [Stroke<V>]) -> Table<V> {
-  Table.new(strokes.map(stroke => Rule<V> {
-    low: min(stroke.one_end, stroke.other_end),
-    high: max(stroke.one_end, stroke.other_end),
-    value: stroke.value,
+pub fn table_of<V: Owned + Copy>(drawn: [DrawnRule<V>]) -> Table<V> {
+  Table.new(drawn.map(each => Rule<V> {
+    low: min(each.one_end, each.other_end),
+    high: max(each.one_end, each.other_end),
+    value: each.value,
   }))
 }
 
@@ -25,8 +26,8 @@ pub fn first_match<V: Owned + Copy>(rules: [Rule<V>], key: Int) -> V? {
   none
 }
 
-pub fn bar_table_of<V: Owned + Copy>(strokes: [Stroke<Action<V>>]) -> BarTable<V> {
-  BarTable.new(table_of(strokes).rules)
+pub fn bar_table_of<V: Owned + Copy>(drawn: [DrawnRule<Action<V>>]) -> BarTable<V> {
+  BarTable.new(table_of(drawn).rules)
 }
 
 // The same rules, as those of a table that may have bars.

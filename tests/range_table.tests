@@ -1,5 +1,5 @@
 import ../range { Backwards, Table }
-import ./range_model { Color, Stroke, first_match, rule, table_of }
+import ./range_model { Color, DrawnRule, first_match, rule, table_of }
 
 test "the first rule that covers a key decides it" {
   table = Table.new([rule(5, 5, 1), rule(0, 9, 2), rule(8, 12, 3)])
@@ -17,8 +17,8 @@ test "a range that ends before it starts is refused" {
   expect Table.new([rule(0, 9, 1), rule(5, 4, 2)]) fails Backwards { low: 5, high: 4 }
 }
 
-test "lookup agrees with reading the rules from the top" (strokes: List<Stroke<Color>>) {
-  table = table_of(strokes)
+test "lookup agrees with reading the rules from the top" (drawn: List<DrawnRule<Color>>) {
+  table = table_of(drawn)
   for key in -1..=8 { expect table.lookup(key) == first_match(table.rules, key) }
 }
 
