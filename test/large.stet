@@ -9,11 +9,9 @@ import ../fewest { Cost, Want }
 import ../prefix { KeySpace }
 import ../range
 
-const addresses = prefix.codes("01", 32)
-
 fn main() {
   var rng = random.new(1)
-  shrink_prefixes(edit rng, Case("routes", 1_000_000), addresses, bits, 24)
+  shrink_prefixes(edit rng, Case("routes", 1_000_000), addresses(), bits, 24)
   shrink_prefixes(edit rng, Case("paths", 500_000), :paths('/'), folders, 10)
   shrink_prefixes(edit rng, Case("texts", 500_000), :text, letters, 30)
   shrink_ranges(edit rng, Case("layered ranges", 20_000), broad_count: 200)
@@ -24,7 +22,7 @@ fn main() {
   check_nested_wants(Case("nested wants", 500_000, clash_limits))
   check_overlapping_wants(edit rng, Case("overlapping wants", 500_000, clash_limits))
 
-  minimize_under_one_of(edit rng, Case("routes under one_of", 100_000, tree_limits), addresses)
+  minimize_under_one_of(edit rng, Case("routes under one_of", 100_000, tree_limits), addresses())
   minimize_under_one_of(edit rng, Case("texts under one_of", 100_000, tree_limits), :text)
   minimize_under_one_of(edit rng, Case("paths under one_of", 100_000, tree_limits), :paths('0'))
 
@@ -72,6 +70,8 @@ fn Case.timed<R: Copy + Owned, E: Copy>(self, work: concurrent fn() -> R fails E
 fn Case.check(self, is_right: Bool, take problem: Problem) {
   if not is_right { fail CaseFailed { name: @name, problem } }
 }
+
+fn addresses() -> KeySpace { prefix.codes("01", 32) }
 
 const bits: List<Text> = ["0", "1"]
 const folders: List<Text> = ["src/", "src.old/", "docs/", "a/", "b/"]
@@ -167,7 +167,7 @@ fn minimize_both_ways(edit rng: Rng, case: Case) {
   (ranges, prefixes) = case.timed(
     () => (
       range.minimize(wants, scattered_cost),
-      prefix.minimize(convert.to_prefixes(wants, addresses), scattered_cost),
+      prefix.minimize(convert.to_prefixes(wants, addresses()), scattered_cost),
     )
   )
 
@@ -239,7 +239,7 @@ fn bar_subnets(edit rng: Rng, case: Case) {
     routes[routes.key_at(rng.below(1000)) + spell(edit rng, bits, 14)] = :no_match
   }
 
-  wants = prefix.Table.new(addresses, rules_of(routes))
+  wants = prefix.Table.new(addresses(), rules_of(routes))
   table = case.timed(() => prefix.minimize_with_bars(wants, 1))
   case.check(table.rules().size <= case.count, :too_many_rules)
   case.check(prefix.violations_with_bars(wants, table).is_empty(), :wrong_outcome)
@@ -292,13 +292,13 @@ fn fold_optional_ranges(edit rng: Rng, case: Case) {
 fn keep_routes(edit rng: Rng, case: Case) {
   var routes = Map<Text, Want<Int>>()
   add_routes(edit rng, edit routes, case.count, length: 24, value_count: 500)
-  wants = prefix.Table.new(addresses, rules_of(routes))
+  wants = prefix.Table.new(addresses(), rules_of(routes))
   rules = prefix.minimize(wants).rules.reversed()
-  loaded = prefix.Table.new(addresses, rules)
+  loaded = prefix.Table.new(addresses(), rules)
   choice = case.timed(() => prefix.minimize_or_keep(wants, loaded))
   case.check(choice is :kept(kept) and kept.rules == rules, :not_kept)
 
-  short = prefix.BarTable.of(prefix.Table.new(addresses, rules[1..]))
+  short = prefix.BarTable.of(prefix.Table.new(addresses(), rules[1..]))
   case.check(prefix.minimize_or_keep_with_bars(wants, short, 1) is :replaced(_), :wrong_table_kept)
 }
 
