@@ -132,6 +132,15 @@ pub fn Table.unused_rules(self) -> List<Int> {
     result.has(at) == (0 <= at < @rules.size and not @decides_a_key(at))
   }
 
+  is_used = @which_are_used()
+  List.filled_by(@rules.size, at => at).filter(at => not is_used[at])
+}
+
+// Returns whether each rule decides a key.
+fn Table.which_are_used(self) -> List<Bool> {
+  claim result.size == @rules.size
+  claim every at in 0..@rules.size { result[at] == @decides_a_key(at) }
+
   var is_used = List.filled(@rules.size, false)
   for done, span in @spans {
     invariant every at in 0..@rules.size {
@@ -153,7 +162,7 @@ pub fn Table.unused_rules(self) -> List<Int> {
     prove @spans[spans.locate(@spans, key)].label == @decider(key)
   }
 
-  List.filled_by(@rules.size, at => at).filter(at => not is_used[at])
+  is_used
 }
 
 pub spec fn Table.decides_a_key(self, at: Int) -> Bool {

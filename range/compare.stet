@@ -171,13 +171,11 @@ fn is_right_and_all_used<W: Owned + Copy + Equal, V: Owned + Copy + Equal>(
     == ((every key: Int { suits(wants.outcome(key), table.outcome(key)) })
       and every at in 0..table.rules.size { table.decides_a_key(at) })
 
-  // If either list isn't empty, its first item shows what's wrong with the table.
   if differences(wants, table, suits).first() is some(wrong) {
+    // A table that's listed as wrong for some keys is wrong for the lowest of them.
     prove not suits(wants.outcome(wrong.low), table.outcome(wrong.low))
     return false
   }
 
-  unused = table.unused_rules()
-  prove if unused.first() is some(at) { 0 <= at < table.rules.size and not table.decides_a_key(at) }
-  unused.is_empty()
+  not table.which_are_used().has(false)
 }
