@@ -1,7 +1,8 @@
 # fewest
-A Stet package that finds the cheapest table of prefix or range rules that gives every key an acceptable value, using broad rules with narrower exceptions on top. If you allow it, a rule can also say "no match": see "Bars". It can compare any two tables too, and keep the table that you've loaded while it's still as cheap.
+Long tables that map codes, paths or number ranges to outcomes can often be said in a few lines, by using broad rules with narrower exceptions on top. This Stet package finds those lines. You say which outcomes are acceptable for each region of keys, and what a rule costs, and it returns the cheapest table. It can also shorten a table that you have, compare two tables, and tell you whether the table on your devices is still good enough to keep.
 
-Add it to your project with `stet add PATH/TO/THIS/FOLDER local/fewest`.
+## Finding the cheapest table
+Add the package to your project with `stet add PATH/TO/THIS/FOLDER local/fewest`. Then list your **wants**, and minimize them.
 
 ```stet
 import local/fewest { Want }
@@ -32,34 +33,19 @@ fn main() {
   for rule in prefix.shrink(routes).rules { Console.print("{rule.prefix} {rule.value}") }
 }
 ```
-demo/main.stet is a longer example.
+There's a longer example in demo/main.stet.
 
-## The two styles
-In **`range`**, keys are Ints, a rule covers `low` to `high` inclusive, and the first rule that covers a key decides it. Ordinary tables may overlap in any way, but wants may not: see "Overlapping wants".
-
-In **`prefix`**, keys are texts, and the longest prefix that covers a key decides it. A table has one of three key spaces:
-
-| Key space | Keys | A prefix covers |
-|-|-|-|
-| `:text` | Any text | Every key that starts with it |
-| `:paths('/')` | Any text | Whole names: `src` covers `src` and `src/a` but not `src2`, and `src/` covers only what's inside |
-| `prefix.codes("0123456789", 5)` | Texts of that length (up to 1,024) in that ASCII alphabet | Every code that starts with it |
-
-Codes shrink furthest, since ten rules for `120` to `129` say the same as one for `12`. For any text they don't, because `12` and `12x` are keys too.
-
-A range whose `low` is above its `high` is refused. So is a prefix that no code starts with, or one that's given two different values, though a plain repeat is accepted. In a table of codes, a text that isn't one of the codes has no match, even under the empty prefix. Keys are compared byte for byte, so case isn't folded and paths aren't normalized. Tables with different key spaces aren't compared, even if their alphabets differ only in order.
-
-## Wants and costs
 A want is `:exactly(v)`, `:one_of([…])`, `:no_match`, `:no_match_or([…])` or `:anything`. If the keys that you left out don't matter, end with `range.otherwise(:anything)`, or give the empty prefix `:anything`.
 
-To be minimized or shrunk, values have to be of a type that can be a Map's key. A program that only calls the package can be released with any such type. The other calls only need `==`, so they take floats too. A cost is a function from a rule's value to a u32, and is 1 if you leave it out. Of the cheapest tables, you get one with the fewest rules.
+A cost is a function from a rule's value to a u32, and is 1 if you leave it out. Of the cheapest tables, you get one with the fewest rules, so no rule can be dropped, even a free one.
 
-Values and wants are compared by `==`. So `compare` reports a key that has NaN in both tables, a prefix can't be given NaN twice, and `:one_of([a, b])` differs from `:one_of([b, a])`.
+To be minimized or shrunk, values have to be of a type that can be a Map's key. The other calls only need `==`, so they take floats too. Values and wants are always compared by `==`. So `compare` reports a key that has NaN in both tables, a prefix can't be given NaN twice, and `:one_of([a, b])` differs from `:one_of([b, a])`.
 
-## Overlapping wants
-An exception replaces the broader want for its keys, as a longer prefix does. Among ranges, an exception lies wholly inside the broader range, has fewer keys and is listed before it. The two may share an end.
+## The two styles
+### Ranges
+Keys are Ints, a rule covers `low` to `high` inclusive, and the first rule that covers a key decides it. A rule whose `low` is above its `high` is refused.
 
-Two ranges **clash** if they share a key, their wants differ by `==`, and the earlier isn't an exception to the later. They needn't be neighbors in the list, and it doesn't matter what other ranges cover their keys.
+Ordinary tables may overlap in any way, but wants may not. An **exception** lies wholly inside a broader range, has fewer keys and is listed before it, though the two may share an end. It replaces the broader want for its keys. Two ranges **clash** if they share a key, their wants differ, and the earlier isn't an exception to the later. They needn't be neighbors in the list, and it doesn't matter what other ranges cover their keys.
 
 | Wants, in order | Do they clash? |
 |-|-|
@@ -69,33 +55,44 @@ Two ranges **clash** if they share a key, their wants differ by `==`, and the ea
 | 90-109 `:no_match`, 0-99 road | Yes, neither is inside the other. |
 | 0-99 road, 0-99 air | Yes, neither has fewer keys. |
 
-`range.minimize` and `range.violations` fail with `range.Clash` if any two ranges clash, even if the wants are also impossible. Its `earlier` and `later` each have a `position`, counted from 0, a `low` and a `high`. `range.check_wants(wants)` makes just that check.
+Every call in `range` that takes wants fails with `range.Clash` if any two clash, even if the wants are also impossible. Its `earlier` and `later` each have a `position`, counted from 0, a `low` and a `high`. `range.check_wants(wants)` makes just that check. If you really mean that the first range wins, use `range.Table.new(wants.runs())`, where `runs()` writes a table out with no exceptions.
 
-If you really mean that the first range wins, use `range.Table.new(wants.runs())`, which never clashes. Nor do wants from `convert.to_ranges`.
+### Prefixes
+Keys are texts, and the longest prefix that covers a key decides it, in wants too. Minimizing and shrinking return the rules longest first, so they also work where the first match wins. A table has one of three key spaces.
 
-**`convert.to_prefixes` doesn't check wants.** It lets the first range win, and the prefixes show no sign of what was overruled. So call `range.check_wants` before you convert them.
+| Key space | Keys | A prefix covers |
+|-|-|-|
+| `:text` | Any text | Every key that starts with it |
+| `:paths('/')` | Any text | Whole names: `src` covers `src` and `src/a` but not `src2`, and `src/` covers only what's inside |
+| `prefix.codes("0123456789", 5)` | Texts of that length (up to 1,024) in that ASCII alphabet | Every code that starts with it |
 
-## Calls
-Both modules have these.
+Codes shrink furthest, since ten rules for `120` to `129` say the same as one for `12`. For any text they don't, because `12` and `12x` are keys too.
 
-| Call | What it does |
-|-|-|
-| `Table.new(…)` | Makes a table, or says which rule is malformed. |
-| `minimize(wants, cost)` | Returns the cheapest table that meets the wants, or fails with `Impossible` or `range.Clash`. |
-| `minimize_or_keep(wants, loaded, cost)` | Keeps the loaded table or replaces it: see "Keeping a loaded table". |
-| `shrink(table, cost)` | Returns the cheapest table that resolves every key the same way. |
-| `compare(left, right)` | Returns the regions where two tables differ, with what each gives there. |
-| `violations(wants, table)` | Returns the regions where a table doesn't give what's wanted. For ranges, it may fail with `range.Clash`. |
-| `table.lookup(key)` | Returns the key's value, or none. |
-| `table.rules`, `table.cost(cost)` | The rules, and their total cost. With no costs, that's the number of rules. |
-| `table.unused_rules()` | Returns the positions of the rules that decide no key. |
+- Keys are compared byte for byte. Case isn't folded and paths aren't normalized, so a rule for `src/vendor` doesn't cover `src//vendor`.
+- In a table of codes, a text that isn't one of the codes has no match, even under the empty prefix.
+- A prefix is refused if no code starts with it, or if it's given two different values. A plain repeat is accepted.
+- A call that's given two key spaces fails with `prefix.DifferentKeys` before anything else, even if their alphabets differ only in order.
 
-Wants are impossible if a key has `:one_of([])`. With text or paths, they're also impossible if a key that must have no match is under one that must have a match, unless you allow bars.
+## The calls
+Both modules have these. The second column is for tables with bars, which the next section explains.
 
-A range table's `runs()` writes it out with no exceptions. `convert.to_ranges` and `convert.to_prefixes` translate between codes and the numbers that they spell, so you can give regions in one style and minimize in the other, or compare a table of each.
+| Call | With bars | What it does |
+|-|-|-|
+| `Table.new(…)` | `BarTable.new(…)` | Makes a table, or says which rule is malformed. |
+| `minimize(wants, cost)` | `minimize_with_bars(wants, bar_cost, cost)` | Returns the cheapest table that meets the wants. |
+| `shrink(table, cost)` | `shrink_with_bars(table, bar_cost, cost)` | Returns the cheapest table that resolves every key the same way. |
+| `minimize_or_keep(wants, loaded, cost)` | `minimize_or_keep_with_bars(wants, loaded, bar_cost, cost)` | Keeps the loaded table or replaces it. |
+| `compare(left, right)` | `compare_with_bars(left, right)` | Returns the regions where two tables differ, with what each gives there. |
+| `violations(wants, table)` | `violations_with_bars(wants, table)` | Returns the regions where a table doesn't give what's wanted. |
+| `table.lookup(key)` | The same | Returns the key's value, or none. |
+| `table.rules` | `table.rules()` | Gives the rules. |
+| `table.cost(cost)` | `table.cost(bar_cost, cost)` | Adds up what the rules cost. |
+| `table.unused_rules()` | The same | Returns the positions of the rules that decide no key. |
 
-## Bars
-A **bar** is a rule with a prefix or a range, and no value. It takes precedence as any rule does, and a key that it decides has no match, exactly as if no rule covered it. Wants are written as before, and you allow bars by saying what one costs.
+Minimizing fails with `Impossible` if a key has `:one_of([])`. With text or paths and no bars, it also does if a key that must have no match is under one that must have a match.
+
+## Rules that say "no match"
+A **bar** is a rule with a prefix or a range, and no value. It takes precedence as any rule does, and a key that it decides has no match, exactly as if no rule covered it. You write your wants as usual, and allow bars by saying what one costs, which may be 0.
 
 ```stet
 import local/fewest { Want }
@@ -119,64 +116,58 @@ fn main() {
 }
 ```
 
-A table that may have bars is a `BarTable`, and a `Table` never has any. In place of a value, each of its rules has a `fewest.Action`, which is `:gives(value)` or `:bar`. Both modules have these.
+A table that may have bars is a `BarTable`, and a `Table` never has any. In place of a value, each of its rules has a `fewest.Action`, which is `:gives(value)` or `:bar`.
 
-| Call | What it does |
-|-|-|
-| `BarTable.new(…)` | As `Table.new`. A prefix with both a bar and a value is refused as `:two_values`. |
-| `BarTable.of(table)` | Returns a `Table`'s rules as a `BarTable`, so that you can pass it to the calls below. |
-| `minimize_with_bars(wants, bar_cost, cost)` | Returns the cheapest table, with or without bars. Of those it has the fewest rules, counting bars, and then the fewest bars. It fails only with `range.Clash`, or if a key has `:one_of([])`. |
-| `minimize_or_keep_with_bars(wants, loaded, bar_cost, cost)` | Keeps the loaded `BarTable` or replaces it: see "Keeping a loaded table". |
-| `shrink_with_bars(table, bar_cost, cost)` | Returns the best table, in that sense, that resolves every key the same way. |
-| `shrink_without_bars(table, cost)` | Returns the cheapest `Table` that does. With text or paths there may be none, and then it fails with a `:hole` that names two keys. |
-| `compare_with_bars(left, right)`, `violations_with_bars(wants, table)` | As `compare` and `violations`. |
-| `table.lookup(key)`, and for ranges `table.runs()` | As for a `Table`. |
-| `table.rules()`, `table.cost(bar_cost, cost)` | The rules, and their total cost. |
-| `table.unused_rules()` | Returns the positions of the rules that decide no key. A bar that decides one is used, even if nothing lies under it. |
-
-`convert.to_ranges_with_bars` keeps bars as bars. `convert.to_prefixes_without_bars` writes out a range table's runs, and returns a `Table`.
+- Of the cheapest tables, you get one with the fewest rules, counting bars, and then the fewest bars.
+- A bar is refused where any other rule would be, and a prefix with both a bar and a value is refused as `:two_values`.
+- A bar that decides a key counts as used, even if nothing lies under it.
+- `BarTable.of(table)` turns a `Table` into a `BarTable`.
+- `shrink_without_bars(table, cost)` returns the cheapest `Table` that resolves every key as a `BarTable` does. With text or paths there may be none, and then it fails with a `:hole` that names two keys.
 
 ## Keeping a loaded table
-Several tables often tie, so `minimize` may give you a new one when the one on your devices is just as good. To avoid that reload, give the loaded table too.
+Several tables often tie, so `minimize` may give you a new one when the one on your devices is just as good. To avoid that reload, call `minimize_or_keep` with the loaded table. The answer is a `fewest.Choice`, whose `table()` is the table in either case. Wants that minimizing refuses fail in the same way, whatever is loaded.
 
-```stet
-import local/fewest { Want }
-import local/fewest/range
+- **`:kept(table)`** has the rules that you gave, in their order. You get it if they meet the wants, they cost no more than the cheapest table at the costs that you give now, and each decides some key. It doesn't matter if a table that ties has fewer rules or bars, or if your ranges overlap or end at keys that you don't care about. Nor need your prefixes be longest first, so a kept table may not work where the first match wins.
+- **`:replaced(table)`** has exactly what minimizing gives. A loaded table with an unused rule is replaced even if that rule costs 0.
 
-fn main() {
-  wants = range.Table<Want<Text>>.new([
-    range.Rule { low: 0, high: 9, value: :exactly("road") },
-    range.Rule { low: 10, high: 19, value: :exactly("air") },
-  ])
+Your cost function is only asked about the loaded table's values if that table meets the wants. It may then be asked about any of them, even one that no want names.
 
-  loaded = range.Table<Text>.new([
-    range.Rule { low: 10, high: 19, value: "air" },
-    range.Rule { low: 0, high: 19, value: "road" },
-  ])
+## Converting between the styles
+`convert.to_ranges` and `convert.to_prefixes` translate between codes and the numbers that they spell. So you can give regions in one style and minimize in the other, or compare a table of each. `convert.to_ranges_with_bars` keeps bars as bars, and `convert.to_prefixes_without_bars` writes out a range table's runs as a `Table`.
 
-  // Prints "nothing to load".
-  match range.minimize_or_keep(wants, loaded, carrier => if carrier == "air" { 5 } else { 1 }) {
-    :kept(_) => Console.print("nothing to load")
-    :replaced(table) => Console.print("load these {table.rules.size} rules")
-  }
-}
-```
-
-`prefix.minimize_or_keep` works the same way, in every key space. To allow bars in either style, call `minimize_or_keep_with_bars(wants, loaded, bar_cost, cost)` with a `BarTable`. They all return a `fewest.Choice`, whose `table()` is the table in either case.
-
-- **`:kept(table)`** has the rules that you gave, in their order. You get it if they meet the wants, their total at the costs that you give now is no more than the cheapest table's, and each decides some key. It doesn't matter if a table that ties has fewer rules or bars, or if your ranges overlap or end at keys that you don't care about. Nor need your prefixes be longest first, so unlike those from `minimize`, they may not work where the first match wins.
-- **`:replaced(table)`** has exactly what `minimize` or `minimize_with_bars` gives.
-
-No table that you get has an unused rule. So a loaded table that has one is replaced, even if that rule costs 0 and the table ties. `loaded.unused_rules()` finds them.
-
-A loaded table with another key space than the wants fails with `prefix.DifferentKeys`, before anything else. Wants that minimizing refuses fail in the same way, whatever is loaded. If the loaded table meets the wants, your cost function may be asked about any of its values, even one that no want names.
+- **`convert.to_prefixes` doesn't check wants for a clash.** It lets the first range win, and the prefixes show no sign of what was overruled. So call `range.check_wants` before you convert them.
+- A conversion is refused if the keys aren't codes, if a code's number wouldn't fit in an Int, or if a range other than `range.otherwise` reaches past the codes, even a bar. A table that's minimized from wants that end with `otherwise` may have such a range.
 
 ## How long it takes
-For prefixes of up to a few hundred bytes, the prefix search takes time roughly in proportion to their total size. A million random IPv4 routes take about 6 seconds and 1.3 GB, or 10 seconds under a default that accepts 500 values. Longer prefixes are slower if they have many different lengths or nest deeply. 10,000 texts of up to 8,000 bytes take 8 seconds, and 2,000 prefixes of up to 1,024 bits take 7.
+### Prefixes
+For prefixes of up to a few hundred bytes, the time is roughly in proportion to their total size. Longer ones are slower if they have many different lengths or nest deeply. Allowing bars takes up to about a quarter more time and memory. But bars that cost much less than rules can make the cheapest table longer, and the time grows with it.
 
-The range search is between quadratic and cubic in the number of regions that lie side by side with no unmatched key between them. With 20 values at random, 5,000 take under a second and 20,000 take about a minute and a half. Each value that a region accepts adds to the work: those 5,000 take 3 seconds if each accepts three values, and 1,000 exceptions to a want that accepts 200 take 3 to 6.
+| Wants | Time | Memory |
+|-|-|-|
+| A million random IPv4 routes, each a /24 with one of 500 values | 7 to 9 seconds | 1.2 GB |
+| The same, with bars | 7 to 10 seconds | 1.5 GB |
+| A million random routes, under a default that accepts 500 values | 10 seconds | |
+| A million scattered /32 routes with one value | 7 seconds | 2.4 GB |
+| The same with free bars, which gives 11 million rules | 75 seconds | 5.3 GB |
+| A million scattered /32 routes with 500 values and free bars, which gives 1.9 million rules | Twice as long as without bars | |
+| 10,000 texts of up to 8,000 bytes | 8 seconds | |
+| 2,000 prefixes of up to 1,024 bits | 7 seconds | |
 
-**A blanket with exceptions needs no search** if it wants exactly one value, the exceptions don't touch each other, and each accepts a value that costs no more than the blanket's. Or some may all want exactly the same dearer value. 10,000 such exceptions take milliseconds and 250,000 take about 0.15 seconds, to minimize or to shrink. But without bars, exceptions that cost just what their blanket does are still searched if the wants also have a long row of other regions side by side, such as 1,200 along with 5,000 exceptions. They then count among those regions, and if they're mixed with a dearer value they can take minutes.
+### Ranges
+The search is between quadratic and cubic in the number of regions that lie side by side with no unmatched key between them, and each value that a region accepts adds to the work. **With bars, gaps don't keep the search fast.** A rule can cross a gap, so all the regions count as side by side, and each gap as one more. On random rows that takes up to three times what a value in each gap would, and often less.
+
+Two common shapes need no search, to minimize or to shrink:
+- **A blanket with exceptions** needs none if it wants exactly one value, the exceptions don't touch each other, and each accepts a value that costs no more than the blanket's. Some exceptions may instead want a dearer value, if they all want exactly the same one.
+- **With bars, a region that has a gap on both sides** needs none if it costs no more than a bar, or if it may go unmatched, whatever it costs.
+
+| Wants | Time |
+|-|-|
+| A blanket with exceptions that needs no search | 10,000 take milliseconds, and 250,000 take 0.15 seconds. |
+| With bars, separate regions that need no search | 500,000 take half a second. |
+| Regions side by side, with 20 values at random | 5,000 take under a second, and 20,000 take a minute and a half. |
+| The same, if each accepts three values | 5,000 take 3 seconds. |
+| Exceptions to a want that accepts 200 values | 1,000 take 3 to 6 seconds. |
+| 20 values at random, with a gap after three regions in ten | Without bars they take milliseconds. With bars, 5,000 take 1.5 seconds and 15,000 take a minute. |
 
 **These range wants are slow.** Twice as many can take ten times as long, or more.
 
@@ -186,72 +177,59 @@ The range search is between quadratic and cubic in the number of regions that li
 | Separate ranges, where `:anything` will do for all other keys | They count as side by side. With 20 values, 5,000 take 0.8 seconds and 20,000 take two minutes. |
 | Exceptions under a dearer blanket that accepts either of two values | With 20 values, 2,000 take half a second and 10,000 take two minutes. |
 | Pairs of exceptions that touch, under a dearer blanket | With 20 values, 2,000 pairs take 2 seconds and 5,000 take a minute. |
+| Without bars, exceptions that cost just what their blanket does, if the wants also have a long row of other regions side by side, such as 1,200 along with 5,000 exceptions | They're searched, and count among those regions. Mixed with a dearer value, they can take minutes. |
 | With bars, exceptions that accept no match or a value that's dearer than their blanket | 2,000 take 18 seconds. |
 | With bars, separate ranges that each touch one that may go unmatched | 2,000 pairs take a minute. |
+| With free bars, separate ranges that must match | With 20 values, 5,000 take 10 seconds. |
+| The same few regions over and over, if their costs differ. A bar counts as slightly dearer than a rule of its cost. | With bars, "a, b, gap" 1,300 times over takes 9 seconds. With a third value of the same cost in each gap, it takes 0.1. |
 
-**With bars,** a million random IPv4 routes take up to about a quarter more time and memory: 6 to 7 seconds and 1.2 GB, against 5 to 6 and 1.0. Bars that cost much less than rules can make the cheapest table longer, and the time grows with it. With free bars, a million scattered /32 routes with 500 values become 1.9 million rules, in twice the time. If they all have one value they become 11 million, in 75 seconds and 5.3 GB against 7 and 2.4.
+### Keeping and checking
+Minimizing with a loaded table takes about as long as minimizing and then calling `violations`, whether it's kept or replaced.
 
-**With bars, gaps no longer keep the range search fast.** A rule can cross a gap, so all the regions count as side by side, and each gap as one more. With 20 values at random and a gap after three regions in ten, 5,000 take 1.5 seconds and 15,000 take a minute, where they take milliseconds without bars. On random rows that's up to three times what a value in each gap would take, and often less. It depends on the costs and the pattern:
-- A region that has a gap on both sides needs no search if it costs no more than a bar, or if it may go unmatched, whatever it costs. 500,000 of those take about half a second. With free bars, 5,000 that must match, with 20 values, take 10 seconds.
-- The search is slowest where the same few regions repeat and their costs differ, and to find the fewest bars it treats a bar as slightly dearer than a rule of the same cost. So "a, b, gap" 1,300 times over takes 9 seconds, where a third value of the same cost in each gap would take 0.1.
-
-Minimizing with a loaded table takes about as long as minimizing and then calling `violations`, whether it's kept or replaced. For a million random IPv4 routes that's about one and a half times minimizing alone, and for 500,000 separate ranges about a quarter of a second, or half a second with bars.
-
-Checking 500,000 ranges for a clash takes up to about 0.15 seconds, whether they're separate, nested or overlapping. That's less than making their table does.
+| Job | Time |
+|-|-|
+| Keeping a million random IPv4 routes | Up to one and a half times as long as minimizing them |
+| Keeping 500,000 separate ranges | A quarter of a second, or half a second with bars |
+| Checking 500,000 separate, nested or overlapping ranges for a clash | Up to 0.15 seconds, which is less than making their table takes |
 
 ## What's proved and what's tested
-The proofs are about calls that return. Minimizing and shrinking check their own answers, and would panic rather than give you a wrong table. That no call ever panics is only tested.
+All of this holds in both styles, with or without bars, and for every key. The proofs are about calls that return, and that no call ever panics is only tested.
 
-**Proved,** in both styles and for every key:
-- `Table.new` fails exactly when a rule is malformed, and otherwise keeps your rules as they are.
-- `lookup` gives the value of the first range, or the longest prefix, that covers the key.
-- `compare` and `violations` report a key exactly when it differs or is wrong, and with the values that it really has.
-- `unused_rules` lists a rule exactly when it decides no key, and lists nothing else. `cost` adds up every rule, and with no costs it's the number of rules.
-- `runs` gives every key what the table does, and its runs are in order and as long as they can be.
-- `range.check_wants`, `range.minimize` and `range.violations` report a clash exactly when there is one. The two ranges named do clash, and have the positions and bounds that are given.
-- If `range.violations` doesn't report a key, every listed range that has the key gets what it wants there, unless an exception inside that range has the key too.
-- Wants never clash if they come from `runs`, or from `to_ranges`.
-- Unless the wants clash, `minimize` fails exactly when they're impossible, as "Calls" describes. Every table of that style is then wrong for a key that the failure names.
-- Each search works out a lowest possible cost, by your costs. No table that meets the wants costs less, or costs the same with fewer rules. That your table reaches this bound is checked on every call.
-- The prefix rules from `minimize` and `shrink` come longest first.
-- A conversion gives each code and its number the same value, or no match for both, and `to_ranges` matches no number past the codes. So range wants that are converted, minimized and converted back are still met for every code's number. If those wants clash, that's only so of the first range that has the number.
-- A conversion is refused exactly when the keys aren't codes, a code's number wouldn't fit in an Int, or a range other than `range.otherwise` reaches past the codes.
+### Proved
+- Making a table fails exactly when a rule is malformed, and otherwise keeps your rules as they are. `BarTable.of` changes no outcome and adds no bar.
+- `lookup` gives the value of the first range, or the longest prefix, that covers the key, and no match if that's a bar. `runs` gives every key the same, and its runs are in order and as long as they can be.
+- `compare` and `violations` report a key exactly when it differs or is wrong, and with the values that it really has. If a key isn't reported as a violation, every listed range that has it gets what it wants there, unless an exception inside that range has the key too.
+- `unused_rules` lists a rule exactly when it decides no key, and lists nothing else. `cost` adds up every rule, and for a `Table` with no costs given it's the number of rules.
+- A clash is reported exactly when there is one. The two ranges named do clash, and have the positions and bounds that are given. Wants never clash if they come from `runs` or from `convert.to_ranges`.
+- Apart from a clash or different key spaces, minimizing fails exactly when the wants are impossible. When it or `shrink_without_bars` finds no table, every table of the kind that you asked for is wrong for a key that the failure names.
+- Each search works out a bound by your costs, which no table that meets the wants can beat: by cost, then by rules, and then by bars.
+- Prefix rules come longest first, unless a loaded table is kept. A call that doesn't allow bars returns a `Table`, whose type can't hold one.
+- A loaded table is kept exactly when it meets the wants, each of its rules decides a key, and it costs no more than what minimizing gives. A kept table is the very one that you gave, and a replacement is the very one that minimizing gives. So either one meets the wants, has no unused rule and costs the same, given the checks below.
+- A conversion gives each code and its number the same value, or no match for both. Converting to ranges matches no number past the codes, and bars a number exactly when its code is barred. So range wants that are converted, minimized and converted back are still met for every code's number, though if they clash, that's only so of the first range that has the number.
+- A conversion is refused just in the three cases that are given above, and tables are refused for their key spaces just when those differ.
 
-**Proved of tables with bars:**
-- `BarTable.new`, `lookup`, `compare_with_bars`, `violations_with_bars`, `unused_rules`, `cost`, `runs` and both conversions do as above, with no match for a barred key.
-- `to_ranges_with_bars` bars a code's number exactly when the code is barred. `BarTable.of` changes no outcome and adds no bar.
-- `minimize_with_bars` fails exactly when ranges clash or some key accepts no outcome, and names those ranges or such a key.
-- If `prefix.shrink_without_bars` fails, every table without bars is wrong for one of the two keys that the failure names.
-- No table, with or without bars, beats the bound that a search with bars works out: by cost, then by rules, and then by bars. `shrink_without_bars` has the same bound as `minimize`.
-- Prefix rules from minimizing and shrinking come longest first, bars among them, unless a loaded table is kept.
-- `minimize`, `shrink` and `shrink_without_bars` return a `Table`, whose type can't hold a bar.
-
-**Proved of loaded tables,** in both styles, with or without bars. What these say of minimizing's table rests on the checks below.
-- A table is kept exactly when it meets the wants, each of its rules decides a key, and it costs no more than what minimizing gives.
-- A kept table is the very one that you gave, and a replacement is the very one that minimizing gives.
-- Either one meets the wants, has no unused rule, and costs just what minimizing's table does.
-- A call fails exactly when the key spaces differ or minimizing would fail. Different key spaces come first and then a clash, and the ranges or keys that are named really are at fault. That they're the same ones that minimizing names is only tested.
-
-**Checked on every call,** by proved code, with or without bars. How a search picks its rules isn't proved, so it checks these before it returns:
-- The table from `minimize` gives every key an acceptable value, and no match where none is wanted. A listed range is only overruled by an exception inside it.
-- The table from `shrink` resolves every key as the old one does.
-- Every rule in either, bar or not, decides some key.
-- Either table reaches the search's bound, so no table is better.
+### Checked on every call
+How a search picks its rules isn't proved. So proved code checks these before minimizing or shrinking returns, and would panic rather than give you a wrong table.
+- A minimized table gives every key an acceptable value, and no match where none is wanted. A listed range is only overruled by an exception inside it.
+- A shrunk table resolves every key as the old one does.
+- Every rule decides some key.
+- The table reaches the search's bound, so no table is better.
 - The prefix search has laid out its tree of prefixes correctly, which its bound depends on.
 
-**Only tested:**
-- That those checks always pass, so that you get a table whenever one exists. Range tables are compared with every possible table on six keys, and with a slow, plain search on up to 36, or 24 with bars. Prefix tables are compared with a search that tries every value on every prefix of ten small key spaces. Both get small costs, and costs up to the largest u32. Conversions get codes of up to 63 bits.
-- Time and memory, and only on some inputs: the check for clashes on 500,000 ranges, blankets with exceptions and separate ranges with bars that need no search, and many prefixes inside a want that lists many values. The other times were measured by hand.
-- That a program which only calls the package can be released. test/release.sh makes every call with ten types of value, and checks that the release proves none of the package's claims again.
-- That the costs of a loaded table that's wrong aren't asked for.
-- The order of differences and of unused rules, and that none is listed twice.
-- That range rules nest, where they start and end, and how few prefixes a conversion takes.
-- Which rule, number or reason is named when a table or a conversion is refused, and the words of each message.
+### Only tested
+- Those checks always pass, so you get a table whenever one exists. Range tables are compared with every possible table on six keys, and with a slow, plain search on up to 36, or 24 with bars. Prefix tables are compared with a search that tries every value on every prefix of ten small key spaces. Both get small costs, and costs up to the largest u32. Conversions get codes of up to 63 bits.
+- Time and memory are tested on some inputs: the check for clashes on 500,000 ranges, the range wants that need no search, and many prefixes inside a want that lists many values. The other times were measured by hand.
+- A program that only calls the package can be released, whatever its type of value. test/release.sh makes every call with ten types, and checks that the release proves none of the package's claims again.
+- The costs of a loaded table that's wrong aren't asked for, and keeping names the same clash or key that minimizing does.
+- Differences and unused rules are listed in order, and none is listed twice.
+- Range rules nest, and start and end at keys that matter. A conversion takes few prefixes.
+- A refused table or conversion names the right rule, number or reason, and each message has the right words.
 
-**Where the proofs stop.**
+### Where the proofs stop
 - With bars, what's proved of the lowest cost leaves out tables of 2^32 rules or more, loaded ones included.
 - Which texts are keys, and which keys a prefix covers, is defined at the end of key_space.stet, and taken as given.
 - The proofs are checked for Int values, and for any cost function that depends only on the value and never panics. Floats are only tested.
-- A program that imports the package can build on these claims, as test/importer.sh does. Stet then proves those that it needs again, for that program's type of value. slow/importer_types.sh tries that with texts, optional and bounded texts, pairs, records, bytes, small numbers and durations. With another type, one of those proofs could still fail, and would stop the release of a program whose own claims rest on it.
+- Your own claims can build on the package's, as those in test/importer.sh do. Stet then proves the ones that it needs again, for your type of value. slow/importer_types.sh tries that with texts, optional and bounded texts, pairs, records, bytes, small numbers and durations. With another type, one of those proofs could still fail, and would stop your release.
 
-The claims are on the functions that they're about, and in proved.stet. Their lemmas are mostly in proofs/ and search/proofs/.
+## Where the code is
+range.stet and prefix.stet have the tables, and the folders range/ and prefix/ have a file for each job, such as minimize.stet. The searches are in search/. Claims are on the functions that they're about and in proved.stet, and their lemmas are mostly in proofs/ and search/proofs/. NOTES.md has the rules that any change has to keep.
