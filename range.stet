@@ -143,6 +143,7 @@ fn Table.which_are_used(self) -> List<Bool> {
 
   var is_used = List.filled(@rules.size, false)
   for done, span in @spans {
+    // Only rules that decide a key are marked, and the winner of each span so far is.
     invariant every at in 0..@rules.size {
       if is_used[at] { @decides_a_key(at) }
     }

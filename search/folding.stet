@@ -67,6 +67,8 @@ fn search_rest(whole: [Demand], prices: [RulePrice], take folded: Folded) -> Lis
   claim has_lowest_price(result, whole, prices)
 
   searched = line.cheapest(folded.row, prices)
+
+  // A rival pays for the settled rules, and then for some table of the shorter row.
   spec floor = price_of_all(searched, prices) + price_of_all(folded.strokes, prices)
   prove every rival: Painting {
     if rival.meets(whole) { floor <= total(rival, prices) }
